@@ -1,0 +1,114 @@
+// The page tables, their cache, and the owner of each frame. Only this module can change them, so
+// its claims hold whatever the memory manager does.
+import ./page_tables { Entry, Mapping, PageTables }
+import ./pages { Extent, Frame, Page, PageCount }
+import ./tlb { Capacity, Tlb }
+
+pub type Access = load | store
+
+pub type Mmu {
+  pub readonly tables: PageTables,
+  pub readonly tlb: Tlb,
+  pub readonly owners: List<Page?>,  // the page that's in each frame
+}
+  // A cached translation agrees with a fresh walk, down to its referenced and dirty bits.
+  claim every cached in @tlb.entries {
+    every page: Page {
+      if cached.extent.has(page) { @tables.walk(page) == cached }
+    }
+  }
+  // Every mapping is aligned in physical memory.
+  claim every page: Page {
+    if @tables.walk(page) is some(mapping) {
+      mapping.entry.first_frame % mapping.extent.size.pages == 0
+    }
+  }
+  // A page's frame exists, and that page is its owner.
+  claim every page: Page {
+    if @tables.frame_of(page) is some(frame) {
+      0 <= frame < @owners.size and @owners[frame] == page
+    }
+  }
+
+pub proof fn no_frame_is_shared(mmu: Mmu, a: Page, b: Page) {
+  claim if a != b and mmu.tables.frame_of(a) is some(frame) { mmu.tables.frame_of(b) != frame }
+}
+
+pub fn Mmu.new(pages: PageCount, frames: PageCount, tlb_entries: Capacity) -> Mmu {
+  Mmu {
+    tables: PageTables.new(pages),
+    tlb: Tlb.new(tlb_entries),
+    owners: List.filled(frames, none),
+  }
+}
+
+// Translates a page by the cache. Returns none for a miss.
+pub inline fn Mmu.lookup(edit self, page: Page, access: Access) -> Frame? {
+  claim if result is some(frame) { (old @tables).frame_of(page) == frame }
+
+  cached = try @tlb.lookup(page)
+  if access is :store and not cached.entry.dirty { return @refill(page, access) }
+  cached.frame_of(page)
+}
+
+// Translates a page by a walk, records the access in its entry, and caches that.
+pub fn Mmu.refill(edit self, page: Page, access: Access) -> Frame {
+  claim (old @tables).frame_of(page) == result
+  claim every other: Page { @tables.frame_of(other) == (old @tables).frame_of(other) }
+  claim @tables.walk(page) is some(mapping)
+    and mapping.entry.referenced
+    and (mapping.entry.dirty or access is :load)
+
+  Mapping { extent, entry } = @tables.walk(page) else panic("the page is resident")
+  used = Entry { ..entry, referenced: true, dirty: entry.dirty or access is :store }
+  if used != entry {
+    @tlb.invalidate(extent)
+    @tables.set(extent, used)
+  }
+
+  mapping = Mapping { extent, entry: used }
+  @tlb.insert(mapping)
+  mapping.frame_of(page)
+}
+
+// Maps a small page, which counts as referenced because it's about to be used.
+pub fn Mmu.map(edit self, page: Page, frame: Frame) {
+  require @tables.walk(page) is none, @owners[frame] is none
+  claim every other: Page {
+    @tables.frame_of(other) == if other == page { frame } else { (old @tables).frame_of(other) }
+  }
+
+  @tables.set(Extent.around(page, :small), Entry {
+    first_frame: frame,
+    referenced: true,
+    dirty: false,
+  })
+
+  @owners[frame] = page
+}
+
+// Unmaps a small page, and returns its last entry.
+pub fn Mmu.unmap(edit self, page: Page) -> Entry {
+  claim every other: Page {
+    @tables.frame_of(other) == if other == page { none } else { (old @tables).frame_of(other) }
+  }
+
+  Mapping { extent, entry } = @tables.walk(page) else panic("the page is resident")
+  if extent.size is not :small {
+    panic("a superpage is demoted before a page is taken from it")
+  }
+
+  @tlb.invalidate(extent)
+  @tables.set(extent, none)
+  @owners[entry.first_frame] = none
+  entry
+}
+
+// The cached copy is dropped too, or the next access would never reach the entry to set the bit.
+pub fn Mmu.set_referenced(edit self, page: Page, referenced: Bool) {
+  claim every other: Page { @tables.frame_of(other) == (old @tables).frame_of(other) }
+
+  Mapping { extent, entry } = @tables.walk(page) else panic("the page is resident")
+  @tlb.invalidate(extent)
+  @tables.set(extent, Entry { ..entry, referenced })
+}
