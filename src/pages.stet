@@ -9,6 +9,9 @@ pub type Page = Int where 0 <= it < max_pages
 pub type Frame = Int where 0 <= it < max_pages
 pub type PageCount = Int where 0 <= it <= max_pages
 
+// A virtual address counts words.
+pub type Address = Int where 0 <= it < max_pages * words_per_page
+
 // The two larger sizes are the superpages. Each size has its own level in the page tables.
 pub table PageSize | order: Int | pages: Int {
   small            | 0          | 1

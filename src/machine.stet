@@ -1,0 +1,127 @@
+// The invented machine and its kernel: loads and stores, page faults, and eviction.
+import hint
+import ./address_space { AddressSpace }
+import ./buddy { Buddy }
+import ./memory { Memory }
+import ./mmu { Access, Mmu }
+import ./pages { Address, Frame, Page, PageCount, words_per_page }
+import ./tlb { Capacity }
+
+// After passing this many frames in one fault, the clock takes the next page even if it's in use.
+// Otherwise, a fault would sweep all of memory whenever every page had been referenced.
+const scan_limit = 64
+
+pub type FrameCount = PageCount where it >= 1
+
+pub data Config { frames: FrameCount, tlb_entries: Capacity }
+
+pub data Counts {
+  accesses: Int = 0,
+  misses: Int = 0,
+  faults: Int = 0,
+  evictions: Int = 0,
+  page_ins: Int = 0,
+  page_outs: Int = 0,
+  longest_scan: Int = 0,  // the most frames that the clock passed in one fault
+}
+
+pub type Machine {
+  space: AddressSpace,
+  mmu: Mmu,
+  allocator: Buddy,
+  ram: List<u32>,
+  backing_store: List<List<u32>?>,  // each page's words when it was last written out
+  hand: Frame = 0,                  // the next frame that the clock will look at
+  pub readonly counts: Counts = Counts {},
+}
+
+pub fn Machine.new(take space: AddressSpace, config: Config) -> Machine {
+  Machine {
+    mmu: Mmu.new(space.pages(), config.frames, config.tlb_entries),
+    allocator: Buddy.new(config.frames),
+    ram: List.filled(config.frames * words_per_page, 0),
+    backing_store: List.filled(space.pages(), none),
+    space,
+  }
+}
+
+pub Machine is Memory {
+  fn load(edit self, address: Address) -> u32 {
+    physical = @translate(address, :load)
+    @ram[physical]
+  }
+
+  fn store(edit self, address: Address, value: u32) {
+    physical = @translate(address, :store)
+    @ram[physical] = value
+  }
+
+  fn discard(edit self, page: Page) {
+    @backing_store[page] = none
+    if @mmu.tables.walk(page) is none { return }
+    @allocator.release(@mmu.unmap(page).first_frame, 0)
+  }
+}
+
+inline fn Machine.translate(edit self, address: Address, access: Access) -> Int {
+  @counts.accesses += 1
+  page = address / words_per_page
+  frame = @mmu.lookup(page, access) else @handle_miss(page, access)
+  frame * words_per_page + address % words_per_page
+}
+
+fn Machine.handle_miss(edit self, page: Page, access: Access) -> Frame {
+  hint.no_inline()
+  @counts.misses += 1
+  if @mmu.tables.walk(page) is none { @handle_fault(page) }
+  @mmu.refill(page, access)
+}
+
+fn Machine.handle_fault(edit self, page: Page) {
+  @counts.faults += 1
+  frame = @allocator.allocate(0) else {
+    @evict(@choose_victim())
+    @allocator.allocate(0) else panic("an eviction frees a frame")
+  }
+
+  edit words = @ram[frame * words_per_page..(frame + 1) * words_per_page]
+  if @backing_store[page] is some(saved) {
+    words.copy_from(saved)
+    @counts.page_ins += 1
+  } else {
+    words.fill(0)
+  }
+
+  @mmu.map(page, frame)
+}
+
+// The clock algorithm: the hand goes around the frames, and a page that has been referenced since
+// its last visit gets another turn.
+fn Machine.choose_victim(edit self) -> Page {
+  var scanned = 0
+  loop {
+    page = @mmu.owners[@hand] else panic("a page is only evicted when every frame has one")
+    mapping = @mmu.tables.walk(page) else panic("a frame's owner is resident")
+    @hand = (@hand + 1) % @mmu.owners.size
+    if not mapping.entry.referenced or scanned >= scan_limit {
+      @counts.longest_scan = max(@counts.longest_scan, scanned)
+      return page
+    }
+
+    @mmu.set_referenced(page, false)
+    scanned += 1
+  }
+}
+
+// A clean page isn't written, since it's still all zeros or the same as in the backing store.
+fn Machine.evict(edit self, page: Page) {
+  @counts.evictions += 1
+  entry = @mmu.unmap(page)
+  frame = entry.first_frame
+  if entry.dirty {
+    @backing_store[page] = copy @ram[frame * words_per_page..(frame + 1) * words_per_page]
+    @counts.page_outs += 1
+  }
+
+  @allocator.release(frame, 0)
+}

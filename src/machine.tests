@@ -1,0 +1,106 @@
+import ./memory { PlainMemory }
+
+// Makes a machine with one region, which starts at page 0.
+fn machine_with(pages: PageCount, frames: FrameCount) -> Machine {
+  var space = AddressSpace()
+  _ = space.add_region(pages)
+  Machine.new(space, Config { frames, tlb_entries: 4 })
+}
+
+// These write a number that's different for each page, and expect to read it back.
+fn Machine.write_pages(edit self, first: Page, end: PageCount) {
+  for page in first..end { @store(page * words_per_page, u32(page + 1)) }
+}
+
+fn Machine.read_pages(edit self, first: Page, end: PageCount) {
+  for page in first..end { expect @load(page * words_per_page) == u32(page + 1) }
+}
+
+fn Machine.is_resident(self, page: Page) -> Bool { @mmu.tables.walk(page) is not none }
+
+test "a page faults once, and misses only when it has left the cache" {
+  var machine = machine_with(pages: 8, frames: 8)
+  machine.write_pages(0, 5)
+  machine.read_pages(1, 5)
+  machine.read_pages(0, 1)
+  expect machine.counts == Counts { accesses: 10, misses: 6, faults: 5 }
+}
+
+test "only a page that has changed is written out" {
+  var machine = machine_with(pages: 8, frames: 1)
+  machine.write_pages(0, 2)
+  machine.read_pages(0, 2)
+  expect machine.load(5 * words_per_page) == 0
+  machine.read_pages(0, 1)
+  expect machine.counts
+    == Counts { ..machine.counts, faults: 6, evictions: 5, page_ins: 3, page_outs: 2 }
+}
+
+test "the clock spares a page that's in use" {
+  var machine = machine_with(pages: 8, frames: 4)
+  machine.write_pages(0, 5)
+  machine.read_pages(1, 2)
+  machine.write_pages(5, 6)
+  expect [0, 1, 2, 3].map(page => machine.is_resident(page)) == [false, true, false, true]
+}
+
+test "a fault doesn't sweep memory, even if every page is in use" {
+  var machine = machine_with(pages: 2049, frames: 2048)
+  machine.write_pages(0, 2049)
+  expect machine.counts.longest_scan == 64
+}
+
+// The generated steps run over two regions, which have room for every size of page.
+const first_region = 256 + 16 + 3
+const used_pages = first_region + 20
+
+type UsedPage = Int where 0 <= it < used_pages
+type FewFrames = Int where 1 <= it <= 320
+type FewEntries = Int where 1 <= it <= 8
+type Action = load | store | discard
+
+// A step acts on a run of pages, since single ones would seldom fill a superpage.
+data Step { action: Action, first: UsedPage, more: UsedPage, is_long: Bool, word: u8 }
+
+fn Step.pages(self) -> List<Page> {
+  count = 1 + if @is_long { @more } else { @more % 20 }
+  List.filled_by(count, offset => {
+    used = (@first + offset) % used_pages
+    if used < first_region { used } else { used - first_region + first_region.round_up(16) }
+  })
+}
+
+test "the machine reads back what plain memory does" (
+  frames: FewFrames,
+  tlb_entries: FewEntries,
+  steps: List<Step>,
+) {
+  var space = AddressSpace()
+  _ = space.add_region(first_region)
+  _ = space.add_region(used_pages - first_region)
+  var plain = PlainMemory.new(space.pages())
+  var machine = Machine.new(space, Config { frames, tlb_entries })
+  var stored = Set<Address>()
+  for number, step in steps {
+    for page in step.pages() {
+      address = page * words_per_page + Int(step.word) % 2 * (words_per_page - 1)
+      match step.action {
+        :load => expect machine.load(address) == plain.load(address)
+        :store => {
+          value = u32(1000 * number + page + 1)
+          machine.store(address, value)
+          plain.store(address, value)
+          stored.add(address)
+        }
+        :discard => {
+          machine.discard(page)
+          plain.discard(page)
+        }
+      }
+    }
+
+    expect machine.allocator.free_frames() == machine.mmu.owners.count(owner => owner is none)
+  }
+
+  for address in stored { expect machine.load(address) == plain.load(address) }
+}
