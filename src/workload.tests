@@ -1,0 +1,33 @@
+import ./memory { PlainMemory }
+
+fn run_plainly(plan: Plan) -> (Outcome, List<Int>) {
+  workload = Workload.new(plan)
+  var memory = PlainMemory.new(workload.space.pages())
+  outcome = workload.run(edit memory)
+  var contacts = List<Int>()
+  for number in 0..plan.chains { contacts.push(workload.chain(number).contacts(edit memory)) }
+  (outcome, contacts)
+}
+
+const small_plan = Plan { chains: 5, moves: 2000, seed: 1 }
+
+test "a seed decides the outcome" {
+  expect run_plainly(small_plan) == run_plainly(small_plan)
+  expect run_plainly(small_plan) != run_plainly(Plan { ..small_plan, seed: 2 })
+}
+
+test "the race is won by the chain with the most contacts" {
+  (outcome, contacts) = run_plainly(small_plan)
+  expect outcome.best_contacts > 5 and outcome.best_contacts == contacts.max()
+}
+
+test "with no moves, the chain stays straight" {
+  (outcome, _) = run_plainly(Plan { ..small_plan, moves: 0 })
+  best_shape = List.filled_by(48, column => (Int(column), 0))
+  expect outcome == Outcome { best_shape, best_contacts: 0, traced_moves: 0, traced_contacts: 0 }
+}
+
+test "a full trace keeps only the latest moves" {
+  (outcome, _) = run_plainly(Plan { ..small_plan, chains: 1, moves: 50_000 })
+  expect outcome.traced_moves == 4096
+}
