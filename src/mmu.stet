@@ -112,3 +112,52 @@ pub fn Mmu.set_referenced(edit self, page: Page, referenced: Bool) {
   @tlb.invalidate(extent)
   @tables.set(extent, Entry { ..entry, referenced })
 }
+
+// Maps an extent by one entry, if its pages are all resident and referenced, and lie in order in an
+// aligned run of frames. Returns whether it did. Nothing is ever copied to make a superpage.
+pub fn Mmu.promote(edit self, extent: Extent) -> Bool {
+  // No page moves, and none that was dirty becomes clean, which would lose its stores at an
+  // eviction.
+  claim every page: Page { @tables.frame_of(page) == (old @tables).frame_of(page) }
+  claim every page: Page {
+    if (old @tables).is_dirty(page) { @tables.is_dirty(page) }
+  }
+
+  entry = @joined_entry(extent) else return false
+  @tlb.invalidate(extent)
+  @tables.set(extent, entry)
+  true
+}
+
+fn Mmu.joined_entry(self, extent: Extent) -> Entry? {
+  claim if result is some(entry) {
+    entry.first_frame % extent.size.pages == 0 and every page in extent.first()..extent.end() {
+      @tables.frame_of(page) == entry.first_frame + page - extent.first()
+        and (entry.dirty or not @tables.is_dirty(page))
+    }
+  }
+
+  first_frame = try @tables.frame_of(extent.first())
+  if first_frame % extent.size.pages != 0 { return none }
+
+  var dirty = false
+  for page in extent.first()..extent.end() {
+    mapping = try @tables.walk(page)
+    is_in_place = mapping.frame_of(page) == first_frame + page - extent.first()
+    if not is_in_place or not mapping.entry.referenced { return none }
+    dirty = dirty or mapping.entry.dirty
+  }
+
+  Entry { first_frame, referenced: true, dirty }
+}
+
+// Splits the superpage that holds this page into small pages, which stay in their frames.
+pub fn Mmu.demote(edit self, page: Page) {
+  claim every other: Page { @tables.frame_of(other) == (old @tables).frame_of(other) }
+  claim every other: Page { @tables.is_dirty(other) == (old @tables).is_dirty(other) }
+  claim @tables.walk(page) is some(mapping) and mapping.extent.size is :small
+
+  mapping = @tables.walk(page) else panic("the page is resident")
+  @tlb.invalidate(mapping.extent)
+  @tables.split(page)
+}

@@ -27,3 +27,37 @@ test "clearing the referenced bit makes the next access set it" {
   _ = mmu.refill(3, :load)
   expect mmu.entry(3) == Entry { first_frame: 5, referenced: true, dirty: true }
 }
+
+const second_extent = Extent { size: :medium, index: 1 }
+
+// Maps pages 16 to 31, or as many of them as there are frames for.
+fn mapped_to(frames: [Int]) -> Mmu {
+  var mmu = Mmu.new(pages: 256, frames: 256, tlb_entries: 4)
+  for offset, frame in frames { mmu.map(16 + offset, frame) }
+  mmu
+}
+
+fn run_from(first: Int) -> List<Int> { List.filled_by(16, offset => first + offset) }
+
+test "a promoted extent needs one cache entry, and a demoted one needs its own again" {
+  var mmu = mapped_to(run_from(32))
+  _ = mmu.refill(20, :store)
+  expect mmu.promote(second_extent)
+  expect mmu.lookup(20, :load) is none and mmu.refill(20, :load) == 36
+  for page in 16..32 { expect mmu.lookup(page, :load) == page + 16 }
+
+  mmu.demote(25)
+  expect mmu.lookup(20, :load) is none and mmu.refill(20, :load) == 36
+  expect mmu.lookup(21, :load) is none
+  expect mmu.unmap(20).dirty and mmu.tables.frame_of(21) == 37
+}
+
+test "a misaligned, shuffled, unfilled or partly cold extent isn't promoted" {
+  var shuffled = run_from(32)
+  shuffled.swap(14, 15)
+  var partly_cold = mapped_to(run_from(32))
+  partly_cold.set_referenced(31, false)
+  var mmu =
+    each(mapped_to(run_from(40)), mapped_to(shuffled), mapped_to(run_from(32)[..15]), partly_cold)
+  expect not mmu.promote(second_extent)
+}

@@ -11,6 +11,11 @@ pub data Mapping { extent: Extent, entry: Entry }
 
 pub fn Mapping.frame_of(self, page: Page) -> Int { @entry.first_frame + page - @extent.first() }
 
+fn Mapping.piece(self, page: Page) -> Mapping {
+  entry = Entry { ..@entry, first_frame: @frame_of(page) }
+  Mapping { extent: Extent.around(page, :small), entry }
+}
+
 pub type PageTables { large: List<Entry?>, medium: List<Entry?>, small: List<Entry?> }
   where medium.size == 16 * large.size and small.size == 16 * medium.size
 
@@ -43,6 +48,10 @@ pub fn PageTables.walk(self, page: Page) -> Mapping? {
 
 pub fn PageTables.frame_of(self, page: Page) -> Int? { (try @walk(page)).frame_of(page) }
 
+pub spec fn PageTables.is_dirty(self, page: Page) -> Bool {
+  @walk(page) is some(mapping) and mapping.entry.dirty
+}
+
 // Writes or clears the extent's own entry.
 pub fn PageTables.set(edit self, extent: Extent, entry: Entry?) {
   match extent.size {
@@ -52,13 +61,22 @@ pub fn PageTables.set(edit self, extent: Extent, entry: Entry?) {
   }
 }
 
-// Replaces a mapping with small ones, on the same frames. Nothing says which of its pages were used
-// or written, so each inherits both bits.
-pub fn PageTables.split(edit self, mapping: Mapping) {
-  Mapping { extent, entry } = mapping
-  for page in extent.first()..extent.end() {
-    @small[page] = Entry { ..entry, first_frame: mapping.frame_of(page) }
-    @medium[page / 16] = none
-    @large[page / 256] = none
+// Replaces the page's mapping with small ones, on the same frames. Nothing says which of its pages
+// were used or written, so each inherits both bits.
+pub fn PageTables.split(edit self, page: Page) {
+  claim every other: Page {
+    @walk(other)
+      == if (old @walk(page)) is some(whole) and whole.extent.has(other) {
+        whole.piece(other)
+      } else {
+        old @walk(other)
+      }
   }
+
+  whole = @walk(page) else panic("the page is resident")
+  first = whole.extent.first()
+  end = whole.extent.end()
+  for part in first..end { @small[part] = whole.piece(part).entry }
+  @medium[first / 16..end.ceil_div(16)].fill(none)
+  @large[first / 256] = none
 }

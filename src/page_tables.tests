@@ -23,7 +23,7 @@ test "a split leaves small pages on the same frames, and nothing stale" {
   tables.set(Extent.around(300, :medium), clean(32))
   large = Mapping { extent: Extent.around(300, :large), entry: Entry { ..clean(0), dirty: true } }
   tables.set(large.extent, large.entry)
-  tables.split(large)
+  tables.split(300)
   expect tables.walk(255) is none
   for page in 256..512 {
     entry = Entry { ..clean(page - 256), dirty: true }
