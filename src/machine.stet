@@ -1,10 +1,11 @@
-// The invented machine and its kernel: loads and stores, page faults, and eviction.
+// The invented machine and its kernel: loads and stores, page faults, eviction, and the
+// superpage manager's promotions and demotions.
 import hint
 import ./address_space { AddressSpace }
-import ./buddy { Buddy }
+import ./allocator { Allocator }
 import ./memory { Memory }
 import ./mmu { Access, Mmu }
-import ./pages { Address, Frame, Page, PageCount, words_per_page }
+import ./pages { Address, Extent, Frame, Page, PageCount, PageSize, words_per_page }
 import ./tlb { Capacity }
 
 // After passing this many frames in one fault, the clock takes the next page even if it's in use.
@@ -13,7 +14,8 @@ const scan_limit = 64
 
 pub type FrameCount = PageCount where it >= 1
 
-pub data Config { frames: FrameCount, tlb_entries: Capacity }
+// Without the manager, every page is small and nothing is reserved.
+pub data Config { frames: FrameCount, tlb_entries: Capacity, has_manager: Bool }
 
 pub data Counts {
   accesses: Int = 0,
@@ -22,13 +24,16 @@ pub data Counts {
   evictions: Int = 0,
   page_ins: Int = 0,
   page_outs: Int = 0,
+  promotions: Int = 0,
+  demotions: Int = 0,
   longest_scan: Int = 0,  // the most frames that the clock passed in one fault
 }
 
 pub type Machine {
   space: AddressSpace,
+  has_manager: Bool,
   mmu: Mmu,
-  allocator: Buddy,
+  pub readonly allocator: Allocator,
   ram: List<u32>,
   backing_store: List<List<u32>?>,  // each page's words when it was last written out
   hand: Frame = 0,                  // the next frame that the clock will look at
@@ -38,7 +43,8 @@ pub type Machine {
 pub fn Machine.new(take space: AddressSpace, config: Config) -> Machine {
   Machine {
     mmu: Mmu.new(space.pages(), config.frames, config.tlb_entries),
-    allocator: Buddy.new(config.frames),
+    has_manager: config.has_manager,
+    allocator: Allocator.new(space.pages(), config.frames),
     ram: List.filled(config.frames * words_per_page, 0),
     backing_store: List.filled(space.pages(), none),
     space,
@@ -59,7 +65,8 @@ pub Machine is Memory {
   fn discard(edit self, page: Page) {
     @backing_store[page] = none
     if @mmu.tables.walk(page) is none { return }
-    @allocator.release(@mmu.unmap(page).first_frame, 0)
+    @demote_around(page)
+    @allocator.release(page, @mmu.unmap(page).first_frame)
   }
 }
 
@@ -79,9 +86,10 @@ fn Machine.handle_miss(edit self, page: Page, access: Access) -> Frame {
 
 fn Machine.handle_fault(edit self, page: Page) {
   @counts.faults += 1
-  frame = @allocator.allocate(0) else {
+  largest = @largest_size(page)
+  frame = @allocator.allocate(page, largest) else {
     @evict(@choose_victim())
-    @allocator.allocate(0) else panic("an eviction frees a frame")
+    @allocator.allocate(page, largest) else panic("an eviction frees a frame")
   }
 
   edit words = @ram[frame * words_per_page..(frame + 1) * words_per_page]
@@ -93,17 +101,45 @@ fn Machine.handle_fault(edit self, page: Page) {
   }
 
   @mmu.map(page, frame)
+  @counts.promotions += @promote_around(page)
+}
+
+fn Machine.largest_size(self, page: Page) -> PageSize {
+  largest = @space.largest_size(page)
+  if @has_manager { largest } else { :small }
+}
+
+// Promotes the page's medium extent if it's ready, and then its large one. Returns how many it did.
+// A reservation that has just filled is always ready: the clock only runs when nothing is reserved,
+// so its pages are all still referenced.
+fn Machine.promote_around(edit self, page: Page) -> Int {
+  var promoted = 0
+  for size in [PageSize.medium, PageSize.large] {
+    if size.pages > @largest_size(page).pages { break }
+    if not @mmu.promote(Extent.around(page, size)) { break }
+    promoted += 1
+  }
+
+  promoted
+}
+
+// Makes sure that a resident page has an entry of its own.
+fn Machine.demote_around(edit self, page: Page) {
+  if @mmu.mapping_of(page).extent.size is :small { return }
+  @mmu.demote(page)
+  @counts.demotions += 1
 }
 
 // The clock algorithm: the hand goes around the frames, and a page that has been referenced since
-// its last visit gets another turn.
+// its last visit gets another turn. A superpage's one bit can't say which of its pages are cold, so
+// the hand demotes each that it meets.
 fn Machine.choose_victim(edit self) -> Page {
   var scanned = 0
   loop {
     page = @mmu.owners[@hand] else panic("a page is only evicted when every frame has one")
-    mapping = @mmu.tables.walk(page) else panic("a frame's owner is resident")
+    @demote_around(page)
     @hand = (@hand + 1) % @mmu.owners.size
-    if not mapping.entry.referenced or scanned >= scan_limit {
+    if not @mmu.mapping_of(page).entry.referenced or scanned >= scan_limit {
       @counts.longest_scan = max(@counts.longest_scan, scanned)
       return page
     }
@@ -123,5 +159,5 @@ fn Machine.evict(edit self, page: Page) {
     @counts.page_outs += 1
   }
 
-  @allocator.release(frame, 0)
+  @allocator.release(page, frame)
 }

@@ -1,10 +1,10 @@
 import ./memory { PlainMemory }
 
 // Makes a machine with one region, which starts at page 0.
-fn machine_with(pages: PageCount, frames: FrameCount) -> Machine {
+fn machine_with(pages: PageCount, frames: FrameCount, has_manager: Bool = false) -> Machine {
   var space = AddressSpace()
   _ = space.add_region(pages)
-  Machine.new(space, Config { frames, tlb_entries: 4 })
+  Machine.new(space, Config { frames, tlb_entries: 4, has_manager })
 }
 
 // These write a number that's different for each page, and expect to read it back.
@@ -45,9 +45,55 @@ test "the clock spares a page that's in use" {
 }
 
 test "a fault doesn't sweep memory, even if every page is in use" {
-  var machine = machine_with(pages: 2049, frames: 2048)
+  var machine = machine_with(pages: 2049, frames: 2048, has_manager: each(false, true))
   machine.write_pages(0, 2049)
-  expect machine.counts.longest_scan == 64
+  expect machine.counts.longest_scan == 64 and machine.counts.demotions <= 1
+}
+
+fn Machine.size_at(self, page: Page) -> PageSize { @mmu.mapping_of(page).extent.size }
+
+test "a reservation is promoted as it fills, and then seldom misses" {
+  var machine = machine_with(pages: 256, frames: 256, has_manager: true)
+  machine.write_pages(1, 256)
+  expect machine.size_at(15) == :small and machine.size_at(16) == :medium
+  machine.write_pages(0, 1)
+  expect machine.size_at(15) == :large
+  machine.read_pages(0, 256)
+  expect machine.counts == Counts { accesses: 512, misses: 256, faults: 256, promotions: 17 }
+}
+
+test "a superpage never spans two regions" {
+  var space = AddressSpace()
+  for _ in 0..2 { _ = space.add_region(8) }
+  var machine = Machine.new(space, Config { frames: 16, tlb_entries: 4, has_manager: true })
+  machine.write_pages(0, 16)
+  expect machine.counts.promotions == 0
+}
+
+test "reservations are broken up before anything is evicted" {
+  var machine = machine_with(pages: 512, frames: 256, has_manager: true)
+  for page in 0..512 by 2 { machine.write_pages(page, page + 1) }
+  expect machine.allocator.counts.breakups > 0 and machine.counts.evictions == 0
+}
+
+test "under pressure a superpage is demoted, and only its cold parts are evicted" {
+  var machine = machine_with(pages: 32, frames: 16, has_manager: true)
+  machine.write_pages(0, 16)
+  for page in 16..24 {
+    machine.write_pages(page, page + 1)
+    machine.read_pages(1, 8)
+  }
+
+  expect machine.counts == Counts { ..machine.counts, demotions: 1, evictions: 8, page_ins: 0 }
+  machine.read_pages(0, 24)
+}
+
+test "discarding one page of a superpage keeps the others" {
+  var machine = machine_with(pages: 16, frames: 16, has_manager: true)
+  machine.write_pages(0, 16)
+  machine.discard(0)
+  machine.read_pages(1, 16)
+  expect machine.counts.demotions == 1 and machine.load(0) == 0
 }
 
 // The generated steps run over two regions, which have room for every size of page.
@@ -73,13 +119,14 @@ fn Step.pages(self) -> List<Page> {
 test "the machine reads back what plain memory does" (
   frames: FewFrames,
   tlb_entries: FewEntries,
+  has_manager: Bool,
   steps: List<Step>,
 ) {
   var space = AddressSpace()
   _ = space.add_region(first_region)
   _ = space.add_region(used_pages - first_region)
   var plain = PlainMemory.new(space.pages())
-  var machine = Machine.new(space, Config { frames, tlb_entries })
+  var machine = Machine.new(space, Config { frames, tlb_entries, has_manager })
   var stored = Set<Address>()
   for number, step in steps {
     for page in step.pages() {
@@ -99,7 +146,8 @@ test "the machine reads back what plain memory does" (
       }
     }
 
-    expect machine.allocator.free_frames() == machine.mmu.owners.count(owner => owner is none)
+    unused = machine.allocator.buddy.free_frames() + machine.allocator.idle_frames
+    expect unused == machine.mmu.owners.count(owner => owner is none)
   }
 
   for address in stored { expect machine.load(address) == plain.load(address) }

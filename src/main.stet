@@ -28,7 +28,12 @@ fn main() -> u8 {
   options = cli.read<Options>("superpages") catch e { return cli.report(e) }
   plan = Plan { chains: options.chains, moves: options.moves, seed: options.seed }
   memories = if options.memory.is_empty() { default_memories } else { options.memory }
-  configs = memories.map(amount => Config { frames: amount.pages, tlb_entries: options.tlb })
+  configs = memories.map(amount => Config {
+    frames: amount.pages,
+    tlb_entries: options.tlb,
+    has_manager: false,
+  })
+
   results = experiment.run(plan, configs) catch e {
     amount = Amount { pages: e.config.frames }
     return io.report(

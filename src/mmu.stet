@@ -42,6 +42,10 @@ pub fn Mmu.new(pages: PageCount, frames: PageCount, tlb_entries: Capacity) -> Mm
   }
 }
 
+pub fn Mmu.mapping_of(self, page: Page) -> Mapping {
+  @tables.walk(page) else panic("the page is resident")
+}
+
 // Translates a page by the cache. Returns none for a miss.
 pub inline fn Mmu.lookup(edit self, page: Page, access: Access) -> Frame? {
   claim if result is some(frame) { (old @tables).frame_of(page) == frame }
@@ -59,7 +63,7 @@ pub fn Mmu.refill(edit self, page: Page, access: Access) -> Frame {
     and mapping.entry.referenced
     and (mapping.entry.dirty or access is :load)
 
-  Mapping { extent, entry } = @tables.walk(page) else panic("the page is resident")
+  Mapping { extent, entry } = @mapping_of(page)
   used = Entry { ..entry, referenced: true, dirty: entry.dirty or access is :store }
   if used != entry {
     @tlb.invalidate(extent)
@@ -93,7 +97,7 @@ pub fn Mmu.unmap(edit self, page: Page) -> Entry {
     @tables.frame_of(other) == if other == page { none } else { (old @tables).frame_of(other) }
   }
 
-  Mapping { extent, entry } = @tables.walk(page) else panic("the page is resident")
+  Mapping { extent, entry } = @mapping_of(page)
   if extent.size is not :small {
     panic("a superpage is demoted before a page is taken from it")
   }
@@ -108,7 +112,7 @@ pub fn Mmu.unmap(edit self, page: Page) -> Entry {
 pub fn Mmu.set_referenced(edit self, page: Page, referenced: Bool) {
   claim every other: Page { @tables.frame_of(other) == (old @tables).frame_of(other) }
 
-  Mapping { extent, entry } = @tables.walk(page) else panic("the page is resident")
+  Mapping { extent, entry } = @mapping_of(page)
   @tlb.invalidate(extent)
   @tables.set(extent, Entry { ..entry, referenced })
 }
@@ -157,7 +161,7 @@ pub fn Mmu.demote(edit self, page: Page) {
   claim every other: Page { @tables.is_dirty(other) == (old @tables).is_dirty(other) }
   claim @tables.walk(page) is some(mapping) and mapping.extent.size is :small
 
-  mapping = @tables.walk(page) else panic("the page is resident")
+  mapping = @mapping_of(page)
   @tlb.invalidate(mapping.extent)
   @tables.split(page)
 }
