@@ -1,11 +1,12 @@
 // superpages [OPTIONS]
 //
-// Runs a protein-folding workload on an invented machine, and reports on its memory system.
+// Runs a protein-folding workload on an invented machine, with and without a superpage manager, and
+// compares the two.
 import cli
 import io
 import ./amount { Amount }
 import ./experiment
-import ./machine { Config }
+import ./machine { FrameCount }
 import ./report
 import ./tlb { Capacity }
 import ./workload { ChainCount, Plan }
@@ -28,13 +29,8 @@ fn main() -> u8 {
   options = cli.read<Options>("superpages") catch e { return cli.report(e) }
   plan = Plan { chains: options.chains, moves: options.moves, seed: options.seed }
   memories = if options.memory.is_empty() { default_memories } else { options.memory }
-  configs = memories.map(amount => Config {
-    frames: amount.pages,
-    tlb_entries: options.tlb,
-    has_manager: false,
-  })
-
-  results = experiment.run(plan, configs) catch e {
+  frame_counts = memories.map(amount => FrameCount(amount.pages))
+  results = experiment.run(plan, frame_counts, options.tlb) catch e {
     amount = Amount { pages: e.config.frames }
     return io.report(
       1,

@@ -1,63 +1,97 @@
 // Turns an experiment's results into text.
 import unicode { Align }
+import ./allocator
 import ./amount { Amount }
-import ./experiment { Results, Run }
+import ./experiment { Comparison, Results, Run }
+import ./machine { Counts }
 import ./protein
 import ./workload { Outcome }
 
 pub fn text(results: Results) -> Text {
-  Results { plan, outcome, runs } = results
+  comparisons = results.comparisons
   sections: List<Text> = [
-    "Folded {plan.chains.with_noun("chain")} in {plan.moves.with_noun("move")}, with seed {plan.seed}.\n"
-      + "Each run made {runs[0].counts.accesses.with_commas()} accesses, and read back what it wrote.\n",
-    translation(runs),
-    paging(runs),
-    folding(outcome),
+    introduction(results),
+    translation(comparisons),
+    paging(comparisons),
+    management(comparisons),
+    folding(results.outcome),
   ]
 
   sections.join("\n")
 }
 
-fn translation(runs: [Run]) -> Text {
-  title = "Translation, with {runs[0].config.tlb_entries.with_noun("cache entry", "cache entries")}"
-  section(title, ["misses", "miss rate"], runs, run => {
-    [run.counts.misses.with_commas(), percent(run.counts.misses, run.counts.accesses, places: 3)]
-  })
+fn introduction(results: Results) -> Text {
+  chains = results.plan.chains.with_noun("chain")
+  moves = results.plan.moves.with_noun("move")
+  accesses = results.comparisons[0].managed.counts.accesses.with_commas()
+  "Folded {chains} in {moves}, with seed {results.plan.seed}.\n"
+    + "Each run made {accesses} accesses, and read back what it wrote.\n"
 }
 
-fn paging(runs: [Run]) -> Text {
-  section(
-    "Paging",
-    ["faults", "evictions", "read in", "written out", "longest scan"],
-    runs,
-    run => {
-      counts = run.counts
-      numbers([
-        counts.faults,
-        counts.evictions,
-        counts.page_ins,
-        counts.page_outs,
-        counts.longest_scan,
-      ])
-    },
-  )
-}
-
-// Makes a table with a row for each run.
-fn section(title: Str, headings: [Str], runs: [Run], cells: fn(Run) -> List<Text>) -> Text {
-  var rows: List<List<Text>> = [(["memory"] + headings).map(heading => "{heading}")]
-  for run in runs {
-    labels: List<Text> = ["{Amount { pages: run.config.frames }}"]
-    rows.push(labels + cells(run))
+fn translation(comparisons: [Comparison]) -> Text {
+  var rows: List<Row> = [row(["memory", "misses without", "with the manager", "saved"])]
+  for comparison in comparisons {
+    without = comparison.unmanaged.counts.misses
+    managed = comparison.managed.counts.misses
+    saved = percent(without - managed, without)
+    rows.push(row([
+      memory(comparison.managed),
+      without.with_commas(),
+      managed.with_commas(),
+      saved,
+    ]))
   }
 
+  entries = comparisons[0].managed.config.tlb_entries.with_noun("entry", "entries")
+  section("Translation, with a cache of {entries}", rows)
+}
+
+fn paging(comparisons: [Comparison]) -> Text {
+  headings: [Str] = ["faults", "evictions", "read in", "written out", "longest scan"]
+  section("Paging", rows_for_runs(comparisons, headings, run => {
+    Counts { faults, evictions, page_ins, page_outs, longest_scan, .. } = run.counts
+    numbers([faults, evictions, page_ins, page_outs, longest_scan])
+  }))
+}
+
+fn management(comparisons: [Comparison]) -> Text {
+  var rows: List<Row> = [row(["memory", "reserved", "broken up", "promoted", "demoted"])]
+  for comparison in comparisons {
+    run = comparison.managed
+    Counts { promotions, demotions, .. } = run.counts
+    allocator.Counts { reservations, breakups } = run.allocator_counts
+    rows.push(row([memory(run)]) + numbers([reservations, breakups, promotions, demotions]))
+  }
+
+  section("What the manager did", rows)
+}
+
+type Row = List<Text>
+
+fn row(cells: [Str]) -> Row { cells.map(cell => "{cell}") }
+
+// Makes the headings, and then a row for each run.
+fn rows_for_runs(comparisons: [Comparison], headings: [Str], cells: fn(Run) -> Row) -> List<Row> {
+  var rows: List<Row> = [row(["memory", "manager"]) + row(headings)]
+  for comparison in comparisons {
+    rows.push(row([memory(comparison.unmanaged), "off"]) + cells(comparison.unmanaged))
+    rows.push(row(["", "on"]) + cells(comparison.managed))
+  }
+
+  rows
+}
+
+fn section(title: Str, rows: [Row]) -> Text {
   "{title}\n{unicode.format_table(rows, List.filled(rows[0].size, Align.right))}"
 }
 
-fn numbers(counts: [Int]) -> List<Text> { counts.map(count => count.with_commas()) }
+fn memory(run: Run) -> Text { "{Amount { pages: run.config.frames }}" }
+fn numbers(counts: [Int]) -> Row { counts.map(count => count.with_commas()) }
 
-fn percent(part: Int, whole: Int, places: Int = 1) -> Text {
-  if whole == 0 { "-" } else { "{(100.0 * F64(part) / F64(whole)).to_fixed(places)}%" }
+fn percent(part: Int, whole: Int) -> Text {
+  if whole == 0 { return "-" }
+  digits = (100.0 * F64(part) / F64(whole)).to_fixed(1)
+  if digits == "-0.0" { "0.0%" } else { "{digits}%" }
 }
 
 fn folding(outcome: Outcome) -> Text {
@@ -81,9 +115,9 @@ fn drawing(shape: [(Int, Int)]) -> Text {
   }
 
   var picture = ""
-  for row in 2 * top..=2 * bottom {
+  for line_number in 2 * top..=2 * bottom {
     var line = "  "
-    for column in 2 * left..=2 * right { line.add(marks.get((column, row)) else " ") }
+    for column in 2 * left..=2 * right { line.add(marks.get((column, line_number)) else " ") }
     picture.add("{line.trim_end()}\n")
   }
 
