@@ -26,6 +26,7 @@ pub data Counts {
   page_outs: Int = 0,
   promotions: Int = 0,
   demotions: Int = 0,
+  repromotions: Int = 0,
   longest_scan: Int = 0,  // the most frames that the clock passed in one fault
 }
 
@@ -80,7 +81,15 @@ inline fn Machine.translate(edit self, address: Address, access: Access) -> Int 
 fn Machine.handle_miss(edit self, page: Page, access: Access) -> Frame {
   hint.no_inline()
   @counts.misses += 1
-  if @mmu.tables.walk(page) is none { @handle_fault(page) }
+  match @mmu.tables.walk(page) {
+    none => @handle_fault(page)
+    some(mapping) => if not mapping.entry.referenced {
+      // This may be the last page of a demoted superpage to show that it's still in use.
+      @mmu.set_referenced(page, true)
+      @counts.repromotions += @promote_around(page)
+    }
+  }
+
   @mmu.refill(page, access)
 }
 

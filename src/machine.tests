@@ -88,6 +88,15 @@ test "under pressure a superpage is demoted, and only its cold parts are evicted
   machine.read_pages(0, 24)
 }
 
+test "a demoted superpage comes back once all of its pages are used again" {
+  var machine = machine_with(pages: 48, frames: 32, has_manager: true)
+  machine.write_pages(0, 33)
+  machine.read_pages(16, 31)
+  expect machine.size_at(16) == :small
+  machine.read_pages(31, 32)
+  expect machine.size_at(16) == :medium and machine.counts.repromotions == 1
+}
+
 test "discarding one page of a superpage keeps the others" {
   var machine = machine_with(pages: 16, frames: 16, has_manager: true)
   machine.write_pages(0, 16)

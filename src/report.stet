@@ -55,12 +55,15 @@ fn paging(comparisons: [Comparison]) -> Text {
 }
 
 fn management(comparisons: [Comparison]) -> Text {
-  var rows: List<Row> = [row(["memory", "reserved", "broken up", "promoted", "demoted"])]
+  var rows: List<Row> = [
+    row(["memory", "reserved", "broken up", "promoted", "demoted", "promoted again"]),
+  ]
   for comparison in comparisons {
     run = comparison.managed
-    Counts { promotions, demotions, .. } = run.counts
+    Counts { promotions, demotions, repromotions, .. } = run.counts
     allocator.Counts { reservations, breakups } = run.allocator_counts
-    rows.push(row([memory(run)]) + numbers([reservations, breakups, promotions, demotions]))
+    counts = numbers([reservations, breakups, promotions, demotions, repromotions])
+    rows.push(row([memory(run)]) + counts)
   }
 
   section("What the manager did", rows)
