@@ -5,12 +5,18 @@ import ./address_space { AddressSpace }
 import ./allocator { Allocator }
 import ./memory { Memory }
 import ./mmu { Access, Mmu }
+import ./page_tables { Mapping }
 import ./pages { Address, Extent, Frame, Page, PageCount, PageSize, words_per_page }
 import ./tlb { Capacity }
 
-// After passing this many frames in one fault, the clock takes the next page even if it's in use.
+// After passing this many entries in one fault, the clock takes the next page even if it's in use.
 // Otherwise, a fault would sweep all of memory whenever every page had been referenced.
 const scan_limit = 64
+
+// Each eviction lets the clock demote this many pages' worth of superpages that are in use. So a
+// small shortage costs few superpages, and a lasting one goes on until it has found their cold
+// parts.
+const credit_per_eviction = 2
 
 pub type FrameCount = PageCount where it >= 1
 
@@ -27,7 +33,7 @@ pub data Counts {
   promotions: Int = 0,
   demotions: Int = 0,
   repromotions: Int = 0,
-  longest_scan: Int = 0,  // the most frames that the clock passed in one fault
+  longest_scan: Int = 0,  // the most entries that the clock passed in one fault
 }
 
 pub type Machine {
@@ -38,6 +44,7 @@ pub type Machine {
   ram: List<u32>,
   backing_store: List<List<u32>?>,  // each page's words when it was last written out
   hand: Frame = 0,                  // the next frame that the clock will look at
+  demotion_credit: Size = 0,
   pub readonly counts: Counts = Counts {},
 }
 
@@ -124,6 +131,7 @@ fn Machine.largest_size(self, page: Page) -> PageSize {
 fn Machine.promote_around(edit self, page: Page) -> Int {
   var promoted = 0
   for size in [PageSize.medium, PageSize.large] {
+    if size.pages <= @mmu.mapping_of(page).extent.size.pages { continue }
     if size.pages > @largest_size(page).pages { break }
     if not @mmu.promote(Extent.around(page, size)) { break }
     promoted += 1
@@ -140,15 +148,23 @@ fn Machine.demote_around(edit self, page: Page) {
 }
 
 // The clock algorithm: the hand goes around the frames, and a page that has been referenced since
-// its last visit gets another turn. A superpage's one bit can't say which of its pages are cold, so
-// the hand demotes each that it meets.
+// its last visit gets another turn.
 fn Machine.choose_victim(edit self) -> Page {
   var scanned = 0
   loop {
     page = @mmu.owners[@hand] else panic("a page is only evicted when every frame has one")
-    @demote_around(page)
-    @hand = (@hand + 1) % @mmu.owners.size
-    if not @mmu.mapping_of(page).entry.referenced or scanned >= scan_limit {
+    Mapping { extent, entry } = @mmu.mapping_of(page)
+    is_victim = not entry.referenced or scanned == scan_limit
+
+    // A superpage's one bit can't say which of its pages are cold. Only demoting it can show that.
+    if extent.size is not :small and (is_victim or @demotion_credit >= extent.size.pages) {
+      @demotion_credit = max(@demotion_credit - extent.size.pages, 0)
+      @demote_around(page)
+      continue
+    }
+
+    @hand = (entry.first_frame + extent.size.pages) % @mmu.owners.size
+    if is_victim {
       @counts.longest_scan = max(@counts.longest_scan, scanned)
       return page
     }
@@ -161,6 +177,7 @@ fn Machine.choose_victim(edit self) -> Page {
 // A clean page isn't written, since it's still all zeros or the same as in the backing store.
 fn Machine.evict(edit self, page: Page) {
   @counts.evictions += 1
+  @demotion_credit += credit_per_eviction
   entry = @mmu.unmap(page)
   frame = entry.first_frame
   if entry.dirty {

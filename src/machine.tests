@@ -45,7 +45,11 @@ test "the clock spares a page that's in use" {
 }
 
 test "a fault doesn't sweep memory, even if every page is in use" {
-  var machine = machine_with(pages: 2049, frames: 2048, has_manager: each(false, true))
+  // Small regions make more superpages than the hand may pass.
+  var space = AddressSpace()
+  for _ in 0..129 { _ = space.add_region(16) }
+  has_manager = each(false, true)
+  var machine = Machine.new(space, Config { frames: 2048, tlb_entries: 4, has_manager })
   machine.write_pages(0, 2049)
   expect machine.counts.longest_scan == 64 and machine.counts.demotions <= 1
 }
@@ -88,8 +92,31 @@ test "under pressure a superpage is demoted, and only its cold parts are evicted
   machine.read_pages(0, 24)
 }
 
+test "a shortage of one page costs one superpage" {
+  var machine = machine_with(pages: 1025, frames: 1024, has_manager: true)
+  machine.write_pages(0, 1025)
+  machine.read_pages(256, 1024)
+  expect machine.counts == Counts { ..machine.counts, demotions: 1, repromotions: 0 }
+  expect [1, 256, 512, 768].map(page => machine.size_at(page).pages) == [1, 256, 256, 256]
+}
+
+test "a lasting shortage demotes a superpage that's always in use" {
+  var space = AddressSpace()
+  _ = space.add_region(16)
+  for _ in 0..400 { _ = space.add_region(1) }
+  var machine = Machine.new(space, Config { frames: 116, tlb_entries: 4, has_manager: true })
+  machine.write_pages(0, 16)
+  for page in 16..416 {
+    machine.write_pages(page, page + 1)
+    machine.read_pages(3, 4)
+  }
+
+  expect machine.is_resident(3) and not machine.is_resident(4)
+}
+
 test "a demoted superpage comes back once all of its pages are used again" {
   var machine = machine_with(pages: 48, frames: 32, has_manager: true)
+  machine.demotion_credit = 32  // This is enough to demote both superpages.
   machine.write_pages(0, 33)
   machine.read_pages(16, 31)
   expect machine.size_at(16) == :small
