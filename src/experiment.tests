@@ -1,4 +1,4 @@
-const plan = Plan { chains: 8, moves: 300, seed: 1 }
+const plan = Plan { chains: 8, moves: 300, neighbor_pages: 16, seed: 1 }
 
 test "every machine sees the same accesses, down to one with a single frame" {
   comparisons = run(plan, [1, 20, 100], tlb_entries: 4).comparisons

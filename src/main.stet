@@ -9,25 +9,34 @@ import ./experiment
 import ./machine { FrameCount }
 import ./report
 import ./tlb { Capacity }
-import ./workload { ChainCount, Plan }
+import ./workload { ChainCount, Plan, max_neighbor_pages }
 
 // These run from plenty of memory for the default workload to far too little.
 const default_memories = [64, 32, 24, 16].map(mebibytes => Amount { pages: 256 * mebibytes })
 
 // Measures how many translation misses superpages save, as memory gets tight.
 data Options {
-  memory: List<Amount>,       // physical memory (64M, 32M, 24M and 16M by default)
-  tlb: Capacity = 32,         // entries in the translation cache
-  chains: ChainCount = 1024,  // proteins to fold, at about 20K of memory each
-  moves: Size = 1_000_000,    // moves to try in all, at about 40 accesses each
-  seed: u64 = 1,              // the same seed gives the same report
-} where memory.all(amount => amount.pages > 0), "--memory must be at least 4K"
+  memory: List<Amount>,                       // physical memory (64M, 32M, 24M and 16M by default)
+  tlb: Capacity = 32,                         // entries in the translation cache
+  chains: ChainCount = 1024,                  // proteins to fold, at about 20K of memory each
+  moves: Size = 1_000_000,                    // moves to try in all, at about 40 accesses each
+  neighbor: Amount = Amount { pages: 2048 },  // another program's size, about half of it in use
+  seed: u64 = 1,                              // the same seed gives the same report
+}
+  where memory.all(amount => amount.pages > 0), "--memory must be at least 4K",
+    neighbor.pages <= max_neighbor_pages, "--neighbor must be at most 1G"
 
-Options is cli.Cli { memory as "-m --memory SIZE" }
+Options is cli.Cli { memory as "-m --memory SIZE", neighbor as "--neighbor SIZE" }
 
 fn main() -> u8 {
   options = cli.read<Options>("superpages") catch e { return cli.report(e) }
-  plan = Plan { chains: options.chains, moves: options.moves, seed: options.seed }
+  plan = Plan {
+    chains: options.chains,
+    moves: options.moves,
+    neighbor_pages: options.neighbor.pages,
+    seed: options.seed,
+  }
+
   memories = if options.memory.is_empty() { default_memories } else { options.memory }
   frame_counts = memories.map(amount => FrameCount(amount.pages))
   results = experiment.run(plan, frame_counts, options.tlb) catch e {

@@ -5,7 +5,7 @@ fn with_tool(scene: fn()) { scenarios.run(main, autostart: false, scene) }
 
 test "the smallest machine runs the smallest workload" with scenarios {
   with_tool(() => {
-    result = run_command("--memory 4K --tlb 1 --chains 1 --moves 0")
+    result = run_command("--memory 4K --tlb 1 --chains 1 --moves 0 --neighbor 0")
     expect result.exit_code == 0 and result.stderr == ""
     expect result.stdout.starts_with("Folded 1 chain in 0 moves, with seed 1.\n")
     expect result.stdout.contains("The best fold has 0 contacts.\n  p-p-H-p-p-H-H-")
@@ -14,21 +14,22 @@ test "the smallest machine runs the smallest workload" with scenarios {
 
 test "a seed decides the report" with scenarios {
   with_tool(() => {
-    arguments = "-m 64K -m 1M --chains 4 --moves 200"
+    arguments = "-m 64K -m 1M --chains 4 --moves 200 --neighbor 64K"
     first = run_command(arguments)
     expect first.exit_code == 0 and run_command(arguments) == first
     expect run_command("{arguments} --seed 2").stdout.lines()[1..] != first.stdout.lines()[1..]
   })
 }
 
-table Mistake | arguments: Str   | option: Str {
-  no_memory   | "-m 0"           | "--memory"
-  part_page   | "-m 5000"        | "--memory"
-  huge_memory | "-m 5G"          | "--memory"
-  no_cache    | "--tlb 0"        | "--tlb"
-  no_chains   | "--chains 0"     | "--chains"
-  many_chains | "--chains 65537" | "--chains"
-  negative    | "--moves=-1"     | "--moves"
+table Mistake   | arguments: Str   | option: Str {
+  no_memory     | "-m 0"           | "--memory"
+  part_page     | "-m 5000"        | "--memory"
+  huge_memory   | "-m 5G"          | "--memory"
+  no_cache      | "--tlb 0"        | "--tlb"
+  no_chains     | "--chains 0"     | "--chains"
+  many_chains   | "--chains 65537" | "--chains"
+  huge_neighbor | "--neighbor 2G"  | "--neighbor"
+  negative      | "--moves=-1"     | "--moves"
 }
 
 test "a bad option is refused by name" with scenarios {

@@ -8,6 +8,7 @@
 import random
 import ./address_space { AddressSpace }
 import ./memory { Memory }
+import ./neighbor { Neighbor }
 import ./pages { Address, words_per_page }
 import ./protein { Chain, lattice_words, record_words }
 
@@ -16,10 +17,14 @@ const temperatures = [0.5, 0.4, 0.33, 0.27]
 // A trace is a ring of a chain's contacts after each of its latest moves.
 const trace_words = 4096
 
-// This many fit in the machine's virtual addresses.
-pub type ChainCount = Int where 1 <= it <= 65_536
+const moves_per_neighbor_turn = 256
 
-pub data Plan { chains: ChainCount, moves: Size, seed: u64 }
+// With these limits, everything fits in the machine's virtual addresses.
+pub type ChainCount = Int where 1 <= it <= 65_536
+pub const max_neighbor_pages = 1 << 18
+pub type NeighborPages = Int where 0 <= it <= max_neighbor_pages
+
+pub data Plan { chains: ChainCount, moves: Size, neighbor_pages: NeighborPages, seed: u64 }
 
 pub type Workload {
   plan: Plan,
@@ -27,6 +32,7 @@ pub type Workload {
   records: Address,
   lattices: Address,
   traces: Address,
+  neighbor: Neighbor,
 }
 
 pub data Outcome {
@@ -41,7 +47,8 @@ pub fn Workload.new(plan: Plan) -> Workload {
   records = add_array(edit space, plan.chains * record_words)
   lattices = add_array(edit space, plan.chains * lattice_words)
   traces = add_array(edit space, plan.chains * trace_words)
-  Workload { plan, space, records, lattices, traces }
+  neighbor = Neighbor.new(edit space, plan.neighbor_pages)
+  Workload { plan, space, records, lattices, traces, neighbor }
 }
 
 fn add_array(edit space: AddressSpace, words: Int) -> Address {
@@ -58,13 +65,18 @@ fn Workload.trace_entry(self, number: Int, move: Int) -> Address {
 
 // The accesses depend only on the plan and on what the loads return.
 pub fn Workload.run<M: Memory>(self, edit memory: M) -> Outcome {
+  // The neighbor has its own random numbers, so that its size doesn't change the folds.
+  var neighbor_rng = random.stream(@plan.seed, 1)
+  @neighbor.start(edit memory, edit neighbor_rng)
+
   var rng = random.new(@plan.seed), kept_moves = List.filled(@plan.chains, 0)
   var racing = List.filled_by(@plan.chains, number => number)
   for number in racing { @chain(number).start(edit memory, rng.below(lattice_words)) }
 
   for stage, temperature in temperatures {
     // The stages' shares add up to all of the moves.
-    for _ in 0..(@plan.moves + stage) / temperatures.size {
+    for move in 0..(@plan.moves + stage) / temperatures.size {
+      if move % moves_per_neighbor_turn == 0 { @neighbor.take_turn(edit memory, edit neighbor_rng) }
       number = racing[rng.below(racing.size)]
       contacts = @chain(number).try_move(edit memory, edit rng, temperature) else continue
       memory.store(@trace_entry(number, kept_moves[number]), u32(contacts))

@@ -9,11 +9,15 @@ fn run_plainly(plan: Plan) -> (Outcome, List<Int>) {
   (outcome, contacts)
 }
 
-const small_plan = Plan { chains: 5, moves: 2000, seed: 1 }
+const small_plan = Plan { chains: 5, moves: 2000, neighbor_pages: 0, seed: 1 }
 
 test "a seed decides the outcome" {
   expect run_plainly(small_plan) == run_plainly(small_plan)
   expect run_plainly(small_plan) != run_plainly(Plan { ..small_plan, seed: 2 })
+}
+
+test "a neighbor doesn't disturb the folding" {
+  expect run_plainly(Plan { ..small_plan, neighbor_pages: 50 }) == run_plainly(small_plan)
 }
 
 test "the race is won by the chain with the most contacts" {
