@@ -5,9 +5,10 @@ import ./allocator
 import ./machine { Config, Counts, FrameCount, Machine }
 import ./memory { Checksummed, PlainMemory }
 import ./tlb { Capacity }
+import ./usage { Usage }
 import ./workload { Outcome, Plan, Workload }
 
-pub data Run { config: Config, counts: Counts, allocator_counts: allocator.Counts }
+pub data Run { config: Config, counts: Counts, allocator_counts: allocator.Counts, usage: Usage }
 pub data Comparison { unmanaged: Run, managed: Run }
 pub data Results { plan: Plan, outcome: Outcome, comparisons: List<Comparison> }
 
@@ -31,8 +32,14 @@ pub fn run(plan: Plan, memories: [FrameCount], tlb_entries: Capacity) -> Results
 }
 
 fn run_on(config: Config, workload: Workload, expected_checksum: u64) -> Run {
-  var machine = Checksummed.new(Machine.new(workload.space, config))
-  _ = workload.run(edit machine)
-  if machine.checksum != expected_checksum { fail Corrupted { config } }
-  Run { config, counts: machine.memory.counts, allocator_counts: machine.memory.allocator.counts }
+  var checked = Checksummed.new(Machine.new(workload.space, config))
+  _ = workload.run(edit checked)
+  if checked.checksum != expected_checksum { fail Corrupted { config } }
+  machine = checked.memory
+  Run {
+    config,
+    counts: machine.counts,
+    allocator_counts: machine.allocator.counts,
+    usage: machine.usage(),
+  }
 }

@@ -8,6 +8,7 @@ import ./mmu { Access, Mmu }
 import ./page_tables { Mapping }
 import ./pages { Address, Extent, Frame, Page, PageCount, PageSize, words_per_page }
 import ./tlb { Capacity }
+import ./usage { Usage }
 
 // After passing this many entries in one fault, the clock takes the next page even if it's in use.
 // Otherwise, a fault would sweep all of memory whenever every page had been referenced.
@@ -17,6 +18,8 @@ const scan_limit = 64
 // small shortage costs few superpages, and a lasting one goes on until it has found their cold
 // parts.
 const credit_per_eviction = 2
+
+const accesses_per_sample = 1 << 16
 
 pub type FrameCount = PageCount where it >= 1
 
@@ -45,6 +48,7 @@ pub type Machine {
   backing_store: List<List<u32>?>,  // each page's words when it was last written out
   hand: Frame = 0,                  // the next frame that the clock will look at
   demotion_credit: Size = 0,
+  samples: Usage = Usage {},
   pub readonly counts: Counts = Counts {},
 }
 
@@ -78,8 +82,17 @@ pub Machine is Memory {
   }
 }
 
+// Returns the samples so far and one of this moment, so that even a short run has one.
+pub fn Machine.usage(self) -> Usage {
+  hint.no_inline()
+  var total = @samples
+  total.add_sample(@mmu.owners.size, @mmu.tables, @allocator)
+  total
+}
+
 inline fn Machine.translate(edit self, address: Address, access: Access) -> Int {
   @counts.accesses += 1
+  if @counts.accesses % accesses_per_sample == 0 { @samples = @usage() }
   page = address / words_per_page
   frame = @mmu.lookup(page, access) else @handle_miss(page, access)
   frame * words_per_page + address % words_per_page

@@ -66,6 +66,18 @@ test "a reservation is promoted as it fills, and then seldom misses" {
   expect machine.counts == Counts { accesses: 512, misses: 256, faults: 256, promotions: 17 }
 }
 
+test "usage tells superpages, idle frames and scattered free ones apart" {
+  var machine = machine_with(pages: 512 + 16, frames: 1024, has_manager: true)
+  machine.write_pages(0, 256 + 17)
+  machine.write_pages(512, 513)
+  expect machine.usage()
+    == Usage { frames: 1024, in_superpages: 272, idle: 239 + 15, free: 496, scattered: 240 }
+  expect machine.usage().resident() == 274
+
+  for _ in 0..accesses_per_sample { _ = machine.load(0) }
+  expect machine.usage().resident() == 2 * 274
+}
+
 test "a superpage never spans two regions" {
   var space = AddressSpace()
   for _ in 0..2 { _ = space.add_region(8) }

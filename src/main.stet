@@ -12,11 +12,11 @@ import ./tlb { Capacity }
 import ./workload { ChainCount, Plan, max_neighbor_pages }
 
 // These run from plenty of memory for the default workload to far too little.
-const default_memories = [64, 32, 24, 16].map(mebibytes => Amount { pages: 256 * mebibytes })
+const default_memories = [64, 28, 22, 12].map(mebibytes => Amount { pages: 256 * mebibytes })
 
 // Measures how many translation misses superpages save, as memory gets tight.
 data Options {
-  memory: List<Amount>,                       // physical memory (64M, 32M, 24M and 16M by default)
+  memory: List<Amount>,                       // physical memory (64M, 28M, 22M and 12M by default)
   tlb: Capacity = 32,                         // entries in the translation cache
   chains: ChainCount = 1024,                  // proteins to fold, at about 20K of memory each
   moves: Size = 1_000_000,                    // moves to try in all, at about 40 accesses each

@@ -52,6 +52,16 @@ pub spec fn PageTables.is_dirty(self, page: Page) -> Bool {
   @walk(page) is some(mapping) and mapping.entry.dirty
 }
 
+pub fn PageTables.pages_in_superpages(self) -> Int {
+  var pages = 0
+  for index, entry in @large {
+    below = @medium[16 * index..16 * (index + 1)]
+    pages += if entry is none { 16 * below.count(part => part is not none) } else { 256 }
+  }
+
+  pages
+}
+
 // Writes or clears the extent's own entry.
 pub fn PageTables.set(edit self, extent: Extent, entry: Entry?) {
   match extent.size {

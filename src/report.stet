@@ -12,6 +12,7 @@ pub fn text(results: Results) -> Text {
   sections: List<Text> = [
     introduction(results),
     translation(comparisons),
+    fragmentation(comparisons),
     paging(comparisons),
     management(comparisons),
     folding(results.outcome),
@@ -44,6 +45,17 @@ fn translation(comparisons: [Comparison]) -> Text {
 
   entries = comparisons[0].managed.config.tlb_entries.with_noun("entry", "entries")
   section("Translation, with a cache of {entries}", rows)
+}
+
+fn fragmentation(comparisons: [Comparison]) -> Text {
+  headings: [Str] = ["in use", "in superpages", "reserved, idle", "free", "free, scattered"]
+  rows = rows_for_runs(comparisons, headings, run => {
+    usage = run.usage
+    parts = [usage.resident(), usage.in_superpages, usage.idle, usage.free, usage.scattered]
+    parts.map(part => percent(part, usage.frames))
+  })
+
+  section("Fragmentation, as average shares of memory", rows)
 }
 
 fn paging(comparisons: [Comparison]) -> Text {
