@@ -1,3 +1,4 @@
+import random
 import ./memory { PlainMemory }
 
 // Makes a machine with one region, which starts at page 0.
@@ -164,21 +165,37 @@ fn Step.pages(self) -> List<Page> {
   })
 }
 
-test "the machine reads back what plain memory does" (
-  frames: FewFrames,
-  tlb_entries: FewEntries,
-  has_manager: Bool,
-  steps: List<Step>,
-) {
+// Says whether the page is the last one that a reservation is waiting for, judging by the frames
+// alone: all of the extent's other pages are in place, and its own frame is neither used nor free.
+fn Machine.would_fill(self, page: Page, size: PageSize) -> Bool {
+  extent = Extent.around(page, size)
+  sibling = if page == extent.first() { page + 1 } else { page - 1 }
+  first_frame = (@mmu.tables.frame_of(sibling) else return false) - (sibling - extent.first())
+  for other in extent.first()..extent.end() {
+    expected: Int? = if other == page { none } else { first_frame + other - extent.first() }
+    if @mmu.tables.frame_of(other) != expected { return false }
+  }
+
+  var allocator = copy @allocator
+  frame = allocator.allocate(page, :small) else return false
+  frame == first_frame + page - extent.first()
+    and allocator.counts == @allocator.counts
+    and allocator.idle_frames == @allocator.idle_frames - 1
+}
+
+// Takes the steps on a machine and on plain memory, and checks the rules on the way.
+fn run_beside_plain_memory(config: Config, steps: [Step]) -> Counts {
   var space = AddressSpace()
   _ = space.add_region(first_region)
   _ = space.add_region(used_pages - first_region)
-  var plain = PlainMemory.new(space.pages())
-  var machine = Machine.new(space, Config { frames, tlb_entries, has_manager })
+  var plain = PlainMemory.new(space.pages()), machine = Machine.new(space, config)
   var stored = Set<Address>()
   for number, step in steps {
     for page in step.pages() {
       address = page * words_per_page + Int(step.word) % 2 * (words_per_page - 1)
+      unused = machine.unused_frames()
+      evictions = machine.counts.evictions
+      filled = [PageSize.large, PageSize.medium].first_where(size => machine.would_fill(page, size))
       match step.action {
         :load => expect machine.load(address) == plain.load(address)
         :store => {
@@ -190,13 +207,63 @@ test "the machine reads back what plain memory does" (
         :discard => {
           machine.discard(page)
           plain.discard(page)
+          continue
         }
       }
+
+      expect machine.counts.evictions - evictions <= if unused == 0 { 1 } else { 0 }
+      if filled is some(size) { expect machine.size_at(page).pages >= size.pages }
     }
 
-    unused = machine.allocator.buddy.free_frames() + machine.allocator.idle_frames
-    expect unused == machine.mmu.owners.count(owner => owner is none)
+    expect machine.unused_frames() == machine.mmu.owners.count(owner => owner is none)
   }
 
   for address in stored { expect machine.load(address) == plain.load(address) }
+  machine.counts
+}
+
+fn Machine.unused_frames(self) -> Int { @allocator.buddy.free_frames() + @allocator.idle_frames }
+
+test "the machine reads back what plain memory does" (
+  frames: FewFrames,
+  tlb_entries: FewEntries,
+  has_manager: Bool,
+  steps: List<Step>,
+) {
+  _ = run_beside_plain_memory(Config { frames, tlb_entries, has_manager }, steps)
+}
+
+// Generated runs are short, so this one makes sure that everything happens many times over.
+test "it reads back through a long run of promotions, demotions and evictions" {
+  var rng = random.new(1), steps = List<Step>()
+  for _ in 0..600 {
+    steps.push(Step {
+      action: [Action.load, Action.load, Action.store, Action.store, Action.discard][rng.below(5)],
+      first: rng.below(used_pages),
+      more: rng.below(used_pages),
+      is_long: rng.chance(0.3),
+      word: u8(rng.below(2)),
+    })
+  }
+
+  config = Config { frames: each(100, 280), tlb_entries: 4, has_manager: true }
+  counts = run_beside_plain_memory(config, steps)
+  expect counts.promotions > 50 and counts.demotions > 50
+  expect counts.page_ins > 50 and counts.page_outs > 50
+
+  // The smaller machine thrashes, so a demoted extent seldom stays whole for long enough.
+  if config.frames == 280 { expect counts.repromotions > 50 }
+}
+
+test "without the manager, the misses are those of a plain LRU list" (pages: List<FewEntries>) {
+  var machine = machine_with(pages: 16, frames: 16), recent = List<Int>(), misses = 0
+  for number, page in pages {
+    address = page * words_per_page
+    if number % 3 == 2 { machine.store(address, 1) } else { _ = machine.load(address) }
+    if not recent.last_items(4).has(page) { misses += 1 }
+    recent.retain(other => other != page)
+    recent.push(page)
+  }
+
+  expect machine.counts.misses == misses
 }

@@ -111,6 +111,7 @@ pub fn Mmu.unmap(edit self, page: Page) -> Entry {
 // The cached copy is dropped too, or the next access would never reach the entry to set the bit.
 pub fn Mmu.set_referenced(edit self, page: Page, referenced: Bool) {
   claim every other: Page { @tables.frame_of(other) == (old @tables).frame_of(other) }
+  claim every other: Page { @tables.is_dirty(other) == (old @tables).is_dirty(other) }
 
   Mapping { extent, entry } = @mapping_of(page)
   @tlb.invalidate(extent)

@@ -1,0 +1,12 @@
+#!/bin/sh
+# Runs the built program, $PROGRAM, with very little memory and with a lot.
+set -eu
+
+# With one frame, nearly half of all accesses fault.
+timeout 120 "$PROGRAM" --memory 4K --moves 200000 > report
+grep -q 'read back what it wrote' report
+
+# Tens of thousands of evictions from 65,536 frames, and none scans more than 64 entries.
+timeout 120 "$PROGRAM" --memory 256M --chains 16384 --neighbor 64M > report
+sed -n '/^Paging/,/^$/p' report | tr -d , |
+  awk '/ (off|on) / && $(NF - 3) > 10000 && $NF == 64 { runs++ } END { exit runs != 2 }'
