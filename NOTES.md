@@ -12,3 +12,18 @@
 5. A reservation that fills is promoted, and no page is evicted while a frame is free or only reserved.
 6. A fault does a bounded amount of work, however large the memory is.
 7. The comparison is fair: every run makes the same accesses, and a seed always gives the same report.
+
+## Other rules that a user would notice
+- The machine has 4 GiB each of physical and virtual addresses. So `--memory` is at most 4G,
+  `--chains` at most 65,536 and `--neighbor` at most 1G. Sizes are multiples of 4K, and K is 1,024.
+- The default sizes of memory suit the default workload, and don't change with `--chains`.
+- The neighbor's size is rounded up to 32K. Its accesses, misses and faults are in the report's
+  counts, but it never changes the folds.
+- A page is never copied to make a superpage, so a machine that's always full seldom makes new ones.
+- Pages that happen to lie in order in aligned frames are promoted too, even with no reservation.
+- A 1 MiB reservation that fills counts as 17 promotions: its 16 parts, and then the whole.
+- A superpage has one dirty bit, so after a demotion all of its pages are written out if any changed.
+- Freeing a page demotes its superpage, and gives up its reservation. Only a reservation that's split
+  for lack of a free block counts as "broken up".
+- A store to a clean page that's in the cache sets its dirty bit without counting as a miss.
+- Fragmentation is sampled every 65,536 accesses, and at the end.
