@@ -1,6 +1,5 @@
 // The invented machine and its kernel: loads and stores, page faults, eviction, and the
 // superpage manager's promotions and demotions.
-import hint
 import ./address_space { AddressSpace }
 import ./allocator { Allocator }
 import ./memory { Memory }
@@ -84,7 +83,6 @@ pub Machine is Memory {
 
 // Returns the samples so far and one of this moment, so that even a short run has one.
 pub fn Machine.usage(self) -> Usage {
-  hint.no_inline()
   var total = @samples
   total.add_sample(@mmu.owners.size, @mmu.tables, @allocator)
   total
@@ -99,7 +97,6 @@ inline fn Machine.translate(edit self, address: Address, access: Access) -> Int 
 }
 
 fn Machine.handle_miss(edit self, page: Page, access: Access) -> Frame {
-  hint.no_inline()
   @counts.misses += 1
   match @mmu.tables.walk(page) {
     none => @handle_fault(page)
