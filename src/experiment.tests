@@ -1,3 +1,5 @@
+import ./plain/experiment as plain_experiment
+
 const plan = Plan { chains: 8, moves: 300, neighbor_pages: 16, seed: 1 }
 
 test "every machine sees the same accesses, down to one with a single frame" {
@@ -26,4 +28,31 @@ test "with memory to spare, the manager saves misses and costs no faults" {
 test "a run that reads anything else is refused" {
   config = Config { frames: 100, tlb_entries: 4, has_manager: true }
   expect run_on(config, Workload.new(plan), expected_checksum: 0) fails Corrupted { .. }
+}
+
+fn expect_plain_results(workload_plan: Plan, memories: [FrameCount], tlb_entries: Capacity) {
+  expected = plain_experiment.run(workload_plan, memories, tlb_entries)
+  expect run(workload_plan, memories, tlb_entries) == expected
+}
+
+type FewChains = Int where 1 <= it <= 20
+type FewMoves = Int where 0 <= it <= 1000
+type FewFrames = Int where 1 <= it <= 150
+type FewEntries = Int where 1 <= it <= 40
+
+test "a small experiment has the plain simulator's results" (
+  chains: FewChains,
+  moves: FewMoves,
+  neighbor_pages: u8,
+  seed: u64,
+  frames: FewFrames,
+  tlb_entries: FewEntries,
+) {
+  expect_plain_results(Plan { chains, moves, neighbor_pages, seed }, [frames], tlb_entries)
+}
+
+test "so does one with large superpages, from ample memory to far too little" {
+  set_time_limit(120s)
+  larger = Plan { chains: 130, moves: 12_000, neighbor_pages: 200, seed: 7 }
+  expect_plain_results(larger, [1500, 740, 640, 500, 90], tlb_entries: each(4, 16, 100))
 }
