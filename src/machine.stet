@@ -3,7 +3,7 @@
 import ./address_space { AddressSpace }
 import ./allocator { Allocator }
 import ./memory { Memory }
-import ./mmu { Access, Mmu }
+import ./mmu { Access, Mmu, Translation }
 import ./page_tables { Mapping }
 import ./pages { Address, Extent, Frame, Page, PageCount, PageSize, words_per_page }
 import ./tlb { Capacity }
@@ -47,6 +47,7 @@ pub type Machine {
   backing_store: List<List<u32>?>,  // each page's words when it was last written out
   hand: Frame = 0,                  // the next frame that the clock will look at
   demotion_credit: Size = 0,
+  pages_in_superpages: Size = 0,
   samples: Usage = Usage {},
   pub readonly counts: Counts = Counts {},
 }
@@ -84,7 +85,7 @@ pub Machine is Memory {
 // Returns the samples so far and one of this moment, so that even a short run has one.
 pub fn Machine.usage(self) -> Usage {
   var total = @samples
-  total.add_sample(@mmu.owners.size, @mmu.tables, @allocator)
+  total.add_sample(@mmu.owners.size, @pages_in_superpages, @allocator)
   total
 }
 
@@ -92,22 +93,20 @@ inline fn Machine.translate(edit self, address: Address, access: Access) -> Int 
   @counts.accesses += 1
   if @counts.accesses % accesses_per_sample == 0 { @samples = @usage() }
   page = address / words_per_page
-  frame = @mmu.lookup(page, access) else @handle_miss(page, access)
+  match @mmu.tables.walk(page) {
+    none => @handle_fault(page)
+    some(mapping) => if not mapping.entry.referenced { @reference(page) }
+  }
+
+  Translation { frame, is_hit } = @mmu.translate(page, access)
+  @counts.misses += Int(not is_hit)
   frame * words_per_page + address % words_per_page
 }
 
-fn Machine.handle_miss(edit self, page: Page, access: Access) -> Frame {
-  @counts.misses += 1
-  match @mmu.tables.walk(page) {
-    none => @handle_fault(page)
-    some(mapping) => if not mapping.entry.referenced {
-      // This may be the last page of a demoted superpage to show that it's still in use.
-      @mmu.set_referenced(page, true)
-      @counts.repromotions += @promote_around(page)
-    }
-  }
-
-  @mmu.refill(page, access)
+// This may be the last page of a demoted superpage to show that it's still in use.
+fn Machine.reference(edit self, page: Page) {
+  @mmu.set_referenced(page, true)
+  @counts.repromotions += @promote_around(page)
 }
 
 fn Machine.handle_fault(edit self, page: Page) {
@@ -143,7 +142,7 @@ fn Machine.promote_around(edit self, page: Page) -> Int {
   for size in [PageSize.medium, PageSize.large] {
     if size.pages <= @mmu.mapping_of(page).extent.size.pages { continue }
     if size.pages > @largest_size(page).pages { break }
-    if not @mmu.promote(Extent.around(page, size)) { break }
+    @pages_in_superpages += @mmu.promote(Extent.around(page, size)) else break
     promoted += 1
   }
 
@@ -152,8 +151,10 @@ fn Machine.promote_around(edit self, page: Page) -> Int {
 
 // Makes sure that a resident page has an entry of its own.
 fn Machine.demote_around(edit self, page: Page) {
-  if @mmu.mapping_of(page).extent.size is :small { return }
+  size = @mmu.mapping_of(page).extent.size
+  if size is :small { return }
   @mmu.demote(page)
+  @pages_in_superpages -= size.pages
   @counts.demotions += 1
 }
 

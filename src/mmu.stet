@@ -1,7 +1,7 @@
 // The page tables, their cache, and the owner of each frame. Only this module can change them, so
 // its claims hold whatever the memory manager does.
 import ./page_tables { Entry, Mapping, PageTables }
-import ./pages { Extent, Frame, Page, PageCount }
+import ./pages { Extent, Frame, Page, PageCount, PageSize }
 import ./tlb { Capacity, Tlb }
 
 pub type Access = load | store
@@ -11,74 +11,64 @@ pub type Mmu {
   pub readonly tlb: Tlb,
   pub readonly owners: List<Page?>,  // the page that's in each frame
 }
-  // A cached translation agrees with a fresh walk, down to its referenced and dirty bits.
-  claim every cached in @tlb.entries {
-    every page: Page {
-      if cached.extent.has(page) { @tables.walk(page) == cached }
+  // A cached extent is one that a fresh walk finds, and its referenced bit is set.
+  tested claim every page: Page, size: PageSize {
+    if page < @tables.pages() and @tlb.has(Extent.around(page, size)) {
+      @tables.walk(page) is some(found) and found.extent.size == size and found.entry.referenced
     }
   }
   // Every mapping is aligned in physical memory.
-  claim every page: Page {
+  tested claim every page: Page {
     if @tables.walk(page) is some(mapping) {
       mapping.entry.first_frame % mapping.extent.size.pages == 0
     }
   }
   // A page's frame exists, and that page is its owner.
-  claim every page: Page {
+  tested claim every page: Page {
     if @tables.frame_of(page) is some(frame) {
       0 <= frame < @owners.size and @owners[frame] == page
     }
   }
 
 pub proof fn no_frame_is_shared(mmu: Mmu, a: Page, b: Page) {
-  claim if a != b and mmu.tables.frame_of(a) is some(frame) { mmu.tables.frame_of(b) != frame }
+  tested claim if a != b and mmu.tables.frame_of(a) is some(frame) {
+    mmu.tables.frame_of(b) != frame
+  }
 }
 
 pub fn Mmu.new(pages: PageCount, frames: PageCount, tlb_entries: Capacity) -> Mmu {
   Mmu {
     tables: PageTables.new(pages),
-    tlb: Tlb.new(tlb_entries),
+    tlb: Tlb.new(pages, tlb_entries),
     owners: List.filled(frames, none),
   }
 }
 
-pub fn Mmu.mapping_of(self, page: Page) -> Mapping {
+pub inline fn Mmu.mapping_of(self, page: Page) -> Mapping {
   @tables.walk(page) else panic("the page is resident")
 }
 
-// Translates a page by the cache. Returns none for a miss.
-pub inline fn Mmu.lookup(edit self, page: Page, access: Access) -> Frame? {
-  claim if result is some(frame) { (old @tables).frame_of(page) == frame }
+pub data Translation { frame: Frame, is_hit: Bool }
 
-  cached = try @tlb.lookup(page)
-  if access is :store and not cached.entry.dirty { return @refill(page, access) }
-  cached.frame_of(page)
-}
-
-// Translates a page by a walk, records the access in its entry, and caches that.
-pub fn Mmu.refill(edit self, page: Page, access: Access) -> Frame {
-  claim (old @tables).frame_of(page) == result
-  claim every other: Page { @tables.frame_of(other) == (old @tables).frame_of(other) }
-  claim @tables.walk(page) is some(mapping)
+// Translates a resident page, records the access in its entry, and caches that.
+pub inline fn Mmu.translate(edit self, page: Page, access: Access) -> Translation {
+  tested claim (old @tables).frame_of(page) == result.frame
+  tested claim every other: Page { @tables.frame_of(other) == (old @tables).frame_of(other) }
+  tested claim @tables.walk(page) is some(mapping)
     and mapping.entry.referenced
     and (mapping.entry.dirty or access is :load)
 
-  Mapping { extent, entry } = @mapping_of(page)
+  mapping = @mapping_of(page)
+  Mapping { extent, entry } = mapping
   used = Entry { ..entry, referenced: true, dirty: entry.dirty or access is :store }
-  if used != entry {
-    @tlb.invalidate(extent)
-    @tables.set(extent, used)
-  }
-
-  mapping = Mapping { extent, entry: used }
-  @tlb.insert(mapping)
-  mapping.frame_of(page)
+  if used != entry { @tables.set(extent, used) }
+  Translation { frame: mapping.frame_of(page), is_hit: @tlb.touch(extent) }
 }
 
 // Maps a small page, which counts as referenced because it's about to be used.
 pub fn Mmu.map(edit self, page: Page, frame: Frame) {
   require @tables.walk(page) is none, @owners[frame] is none
-  claim every other: Page {
+  tested claim every other: Page {
     @tables.frame_of(other) == if other == page { frame } else { (old @tables).frame_of(other) }
   }
 
@@ -93,7 +83,7 @@ pub fn Mmu.map(edit self, page: Page, frame: Frame) {
 
 // Unmaps a small page, and returns its last entry.
 pub fn Mmu.unmap(edit self, page: Page) -> Entry {
-  claim every other: Page {
+  tested claim every other: Page {
     @tables.frame_of(other) == if other == page { none } else { (old @tables).frame_of(other) }
   }
 
@@ -110,8 +100,8 @@ pub fn Mmu.unmap(edit self, page: Page) -> Entry {
 
 // The cached copy is dropped too, or the next access would never reach the entry to set the bit.
 pub fn Mmu.set_referenced(edit self, page: Page, referenced: Bool) {
-  claim every other: Page { @tables.frame_of(other) == (old @tables).frame_of(other) }
-  claim every other: Page { @tables.is_dirty(other) == (old @tables).is_dirty(other) }
+  tested claim every other: Page { @tables.frame_of(other) == (old @tables).frame_of(other) }
+  tested claim every other: Page { @tables.is_dirty(other) == (old @tables).is_dirty(other) }
 
   Mapping { extent, entry } = @mapping_of(page)
   @tlb.invalidate(extent)
@@ -119,23 +109,30 @@ pub fn Mmu.set_referenced(edit self, page: Page, referenced: Bool) {
 }
 
 // Maps an extent by one entry, if its pages are all resident and referenced, and lie in order in an
-// aligned run of frames. Returns whether it did. Nothing is ever copied to make a superpage.
-pub fn Mmu.promote(edit self, extent: Extent) -> Bool {
+// aligned run of frames. If it did, returns how many of them were small pages. Nothing is ever
+// copied to make a superpage.
+pub fn Mmu.promote(edit self, extent: Extent) -> Size? {
   // No page moves, and none that was dirty becomes clean, which would lose its stores at an
   // eviction.
-  claim every page: Page { @tables.frame_of(page) == (old @tables).frame_of(page) }
-  claim every page: Page {
+  tested claim every page: Page { @tables.frame_of(page) == (old @tables).frame_of(page) }
+  tested claim every page: Page {
     if (old @tables).is_dirty(page) { @tables.is_dirty(page) }
   }
 
-  entry = @joined_entry(extent) else return false
-  @tlb.invalidate(extent)
+  entry = try @joined_entry(extent)
+  var small_pages: Size = 0
+  for page in extent.first()..extent.end() {
+    part = (@tables.walk(page) else panic("the page is resident")).extent
+    @tlb.invalidate(part)
+    small_pages += Int(part.size is :small)
+  }
+
   @tables.set(extent, entry)
-  true
+  small_pages
 }
 
 fn Mmu.joined_entry(self, extent: Extent) -> Entry? {
-  claim if result is some(entry) {
+  tested claim if result is some(entry) {
     entry.first_frame % extent.size.pages == 0 and every page in extent.first()..extent.end() {
       @tables.frame_of(page) == entry.first_frame + page - extent.first()
         and (entry.dirty or not @tables.is_dirty(page))
@@ -158,9 +155,9 @@ fn Mmu.joined_entry(self, extent: Extent) -> Entry? {
 
 // Splits the superpage that holds this page into small pages, which stay in their frames.
 pub fn Mmu.demote(edit self, page: Page) {
-  claim every other: Page { @tables.frame_of(other) == (old @tables).frame_of(other) }
-  claim every other: Page { @tables.is_dirty(other) == (old @tables).is_dirty(other) }
-  claim @tables.walk(page) is some(mapping) and mapping.extent.size is :small
+  tested claim every other: Page { @tables.frame_of(other) == (old @tables).frame_of(other) }
+  tested claim every other: Page { @tables.is_dirty(other) == (old @tables).is_dirty(other) }
+  tested claim @tables.walk(page) is some(mapping) and mapping.extent.size is :small
 
   mapping = @mapping_of(page)
   @tlb.invalidate(mapping.extent)

@@ -1,30 +1,36 @@
 fn Mmu.entry(self, page: Page) -> Entry { (@tables.walk(page) else panic("it's mapped")).entry }
 
+fn hit(frame: Frame) -> Translation { Translation { frame, is_hit: true } }
+fn miss(frame: Frame) -> Translation { Translation { frame, is_hit: false } }
+
 test "a page misses until it's walked, and again once it's unmapped" {
   var mmu = Mmu.new(pages: 8, frames: 8, tlb_entries: 2)
   mmu.map(3, 5)
-  expect mmu.lookup(3, :load) is none
-  expect mmu.refill(3, :load) == 5 and mmu.lookup(3, :load) == 5
+  expect mmu.translate(3, :load) == miss(5) and mmu.translate(3, :load) == hit(5)
   expect mmu.unmap(3).first_frame == 5
-  expect mmu.lookup(3, :load) is none and mmu.owners[5] is none
+  expect not mmu.tlb.has(Extent.around(3, :small)) and mmu.owners[5] is none
 }
 
 test "a store that hits still makes the page dirty" {
   var mmu = Mmu.new(pages: 8, frames: 8, tlb_entries: 2)
-  mmu.map(3, 5)
-  _ = mmu.refill(3, :load)
+  for page in [2, 3] {
+    mmu.map(page, page + 2)
+    _ = mmu.translate(page, :load)
+  }
+
   expect not mmu.entry(3).dirty
-  expect mmu.lookup(3, :store) == 5 and mmu.entry(3).dirty
-  expect mmu.tlb.entries.size == 1
+  expect mmu.translate(3, :store) == hit(5) and mmu.entry(3).dirty
+
+  // It didn't take a second entry.
+  expect mmu.translate(2, :load) == hit(4)
 }
 
 test "clearing the referenced bit makes the next access set it" {
   var mmu = Mmu.new(pages: 8, frames: 8, tlb_entries: 2)
   mmu.map(3, 5)
-  _ = mmu.refill(3, :store)
+  _ = mmu.translate(3, :store)
   mmu.set_referenced(3, false)
-  expect not mmu.entry(3).referenced and mmu.lookup(3, :load) is none
-  _ = mmu.refill(3, :load)
+  expect not mmu.entry(3).referenced and mmu.translate(3, :load) == miss(5)
   expect mmu.entry(3) == Entry { first_frame: 5, referenced: true, dirty: true }
 }
 
@@ -41,14 +47,13 @@ fn run_from(first: Int) -> List<Int> { List.filled_by(16, offset => first + offs
 
 test "a promoted extent needs one cache entry, and a demoted one needs its own again" {
   var mmu = mapped_to(run_from(32))
-  _ = mmu.refill(20, :store)
-  expect mmu.promote(second_extent)
-  expect mmu.lookup(20, :load) is none and mmu.refill(20, :load) == 36
-  for page in 16..32 { expect mmu.lookup(page, :load) == page + 16 }
+  _ = mmu.translate(20, :store)
+  expect mmu.promote(second_extent) == 16
+  expect mmu.translate(20, :load) == miss(36)
+  for page in 16..32 { expect mmu.translate(page, :load) == hit(page + 16) }
 
   mmu.demote(25)
-  expect mmu.lookup(20, :load) is none and mmu.refill(20, :load) == 36
-  expect mmu.lookup(21, :load) is none
+  expect mmu.translate(20, :load) == miss(36) and mmu.translate(21, :load) == miss(37)
   expect mmu.unmap(20).dirty and mmu.tables.frame_of(21) == 37
 }
 
@@ -59,5 +64,5 @@ test "a misaligned, shuffled, unfilled or partly cold extent isn't promoted" {
   partly_cold.set_referenced(31, false)
   var mmu =
     each(mapped_to(run_from(40)), mapped_to(shuffled), mapped_to(run_from(32)[..15]), partly_cold)
-  expect not mmu.promote(second_extent)
+  expect mmu.promote(second_extent) is none
 }

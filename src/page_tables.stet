@@ -1,6 +1,5 @@
-// Three levels of page tables. An entry at the top maps 1 MiB, or else leaves that to the 16
-// entries below it, which each map 64 KiB or leave it to 16 more. Each level is one array, so the
-// entries below a given one are at a fixed place, and need no pointer.
+// The page tables have a word for each page. A superpage's entry is repeated in the words of all
+// its pages, as on the Alpha, so a walk is a single load.
 import ./pages { Extent, Frame, Page, PageCount, PageSize }
 
 // A superpage has just one entry, and so one referenced bit and one dirty bit for all of its pages.
@@ -11,39 +10,38 @@ pub data Mapping { extent: Extent, entry: Entry }
 
 pub fn Mapping.frame_of(self, page: Page) -> Int { @entry.first_frame + page - @extent.first() }
 
-fn Mapping.piece(self, page: Page) -> Mapping {
+spec fn Mapping.piece(self, page: Page) -> Mapping {
   entry = Entry { ..@entry, first_frame: @frame_of(page) }
   Mapping { extent: Extent.around(page, :small), entry }
 }
 
-pub type PageTables { large: List<Entry?>, medium: List<Entry?>, small: List<Entry?> }
-  where medium.size == 16 * large.size and small.size == 16 * medium.size
+// From its lowest bit, a word has: dirty, referenced, two bits for the size, resident, and the
+// first frame. It's 0 for a page that isn't resident.
+type Word = u32 where it < 1 << 25
 
-// Makes empty tables for at least this many pages.
-pub fn PageTables.new(pages: PageCount) -> PageTables {
-  top = pages.ceil_div(256)
-  PageTables {
-    large: List.filled(top, none),
-    medium: List.filled(16 * top, none),
-    small: List.filled(256 * top, none),
-  }
+inline fn encode(size: PageSize, entry: Entry) -> Word {
+  u32(32 * entry.first_frame + 16 + size.order + 2 * Int(entry.referenced) + Int(entry.dirty))
 }
 
-pub fn PageTables.pages(self) -> Size { @small.size }
+inline fn decode(word: Word, page: Page) -> Mapping? {
+  if word == 0 { return none }
 
-// The walk stops at the first entry that maps the page, so a superpage hides the entries below it.
-pub fn PageTables.walk(self, page: Page) -> Mapping? {
-  if page >= @pages() { return none }
+  size: PageSize = if word % 16 >= 8 { :large } else if word % 16 >= 4 { :medium } else { :small }
+  entry = Entry { first_frame: Int(word / 32), referenced: word % 4 >= 2, dirty: word % 2 == 1 }
+  Mapping { extent: Extent.around(page, size), entry }
+}
 
-  if @large[page / 256] is some(entry) {
-    return Mapping { extent: Extent.around(page, :large), entry }
-  }
+pub type PageTables { words: List<Word> }
 
-  if @medium[page / 16] is some(entry) {
-    return Mapping { extent: Extent.around(page, :medium), entry }
-  }
+// Makes empty tables for this many pages.
+pub fn PageTables.new(pages: PageCount) -> PageTables {
+  PageTables { words: List.filled(pages, 0) }
+}
 
-  Mapping { extent: Extent.around(page, :small), entry: try @small[page] }
+pub fn PageTables.pages(self) -> Size { @words.size }
+
+pub inline fn PageTables.walk(self, page: Page) -> Mapping? {
+  if page < @pages() { decode(@words[page], page) } else { none }
 }
 
 pub fn PageTables.frame_of(self, page: Page) -> Int? { (try @walk(page)).frame_of(page) }
@@ -52,29 +50,20 @@ pub spec fn PageTables.is_dirty(self, page: Page) -> Bool {
   @walk(page) is some(mapping) and mapping.entry.dirty
 }
 
-pub fn PageTables.pages_in_superpages(self) -> Int {
-  var pages = 0
-  for index, entry in @large {
-    below = @medium[16 * index..16 * (index + 1)]
-    pages += if entry is none { 16 * below.count(part => part is not none) } else { 256 }
-  }
-
-  pages
-}
-
-// Writes or clears the extent's own entry.
-pub fn PageTables.set(edit self, extent: Extent, entry: Entry?) {
-  match extent.size {
-    :small => @small[extent.index] = entry
-    :medium => @medium[extent.index] = entry
-    :large => @large[extent.index] = entry
+// Maps or unmaps all of the extent's pages.
+pub inline fn PageTables.set(edit self, extent: Extent, entry: Entry?) {
+  word: Word = if entry is some(mapped) { encode(extent.size, mapped) } else { 0 }
+  if extent.size is :small {
+    @words[extent.index] = word
+  } else {
+    @words[extent.first()..extent.end()].fill(word)
   }
 }
 
 // Replaces the page's mapping with small ones, on the same frames. Nothing says which of its pages
 // were used or written, so each inherits both bits.
 pub fn PageTables.split(edit self, page: Page) {
-  claim every other: Page {
+  tested claim every other: Page {
     @walk(other)
       == if (old @walk(page)) is some(whole) and whole.extent.has(other) {
         whole.piece(other)
@@ -84,9 +73,7 @@ pub fn PageTables.split(edit self, page: Page) {
   }
 
   whole = @walk(page) else panic("the page is resident")
-  first = whole.extent.first()
-  end = whole.extent.end()
-  for part in first..end { @small[part] = whole.piece(part).entry }
-  @medium[first / 16..end.ceil_div(16)].fill(none)
-  @large[first / 256] = none
+  for part in whole.extent.first()..whole.extent.end() {
+    @words[part] = encode(:small, Entry { ..whole.entry, first_frame: whole.frame_of(part) })
+  }
 }

@@ -9,7 +9,7 @@ test "an entry maps just the pages of its extent" {
   }
 }
 
-test "a superpage hides the entries below it" {
+test "a superpage replaces the entries of its pages" {
   var tables = PageTables.new(256)
   tables.set(Extent.around(17, :small), clean(3))
   tables.set(Extent.around(17, :medium), clean(32))

@@ -26,7 +26,7 @@ pub data Extent { size: PageSize, index: Page }
 pub fn Extent.around(page: Page, size: PageSize) -> Extent {
   claim result.size == size and result.has(page)
 
-  Extent { size, index: page / size.pages }
+  Extent { size, index: page >> size.order }
 }
 
 pub fn Extent.first(self) -> Int { @index * @size.pages }

@@ -1,36 +1,43 @@
-import ./page_tables { Entry }
 import ./pages { PageSize }
-
-fn mapping_at(page: Page, size: PageSize) -> Mapping {
-  entry = Entry { first_frame: 0, referenced: true, dirty: false }
-  Mapping { extent: Extent.around(page, size), entry }
-}
 
 type FewPages = Int where 0 <= it < 6
 type FewEntries = Int where 1 <= it <= 4
 
 test "a page hits if it's among the last few used" (capacity: FewEntries, pages: List<FewPages>) {
-  var tlb = Tlb.new(capacity), last_use = Map<Int, Int>()
+  // The log is compacted often, and the clock is soon set back.
+  var tlb = Tlb.new(6, capacity, slack: 2), last_use = Map<Int, Int>()
+  tlb.start = latest_start - 10
   for now, page in pages {
     is_recent =
       last_use.get(page) is some(then) and last_use.count((_, other) => other > then) < capacity
-    expect tlb.lookup(page) == if is_recent { mapping_at(page, :small) } else { none }
-    if not is_recent { tlb.insert(mapping_at(page, :small)) }
+    expect tlb.touch(Extent.around(page, :small)) == is_recent
     last_use[page] = now
   }
 }
 
 test "one entry covers a whole superpage" {
-  var tlb = Tlb.new(1)
-  tlb.insert(mapping_at(256, :large))
-  for page in 0..600 { expect (tlb.lookup(page) is not none) == (256 <= page < 512) }
+  var tlb = Tlb.new(600, 1)
+  _ = tlb.touch(Extent.around(256, :large))
+  for page in 0..600 {
+    expect tlb.has(Extent.around(page, :large)) == (256 <= page < 512)
+  }
 }
 
-test "invalidating drops what's inside or around an extent, and nothing else" {
-  var tlb = Tlb.new(8)
-  for page in [15, 16, 31, 32] { tlb.insert(mapping_at(page, :small)) }
-  tlb.insert(mapping_at(256, :large))
-  tlb.invalidate(Extent.around(16, :medium))
-  tlb.invalidate(Extent.around(300, :small))
-  expect tlb.entries == [mapping_at(32, :small), mapping_at(15, :small)]
+test "invalidating drops one entry, and leaves room for another" {
+  var tlb = Tlb.new(8, 3)
+  for page in [0, 1, 2] { _ = tlb.touch(Extent.around(page, :small)) }
+  for page in [1, 5] { tlb.invalidate(Extent.around(page, :small)) }
+  for page in [3, 4] { _ = tlb.touch(Extent.around(page, :small)) }
+  for page in 0..8 {
+    expect tlb.has(Extent.around(page, :small)) == (2 <= page <= 4)
+  }
+}
+
+test "extents of different sizes never share a key" {
+  pages = each(1, 256, 3839, 3840, 3841, 50_000, 1 << 20)
+  tlb = Tlb.new(pages, 1)
+  sizes = [PageSize.large, PageSize.medium, PageSize.small]
+  firsts = sizes.map(size => tlb.key(Extent.around(0, size)))
+  lasts = sizes.map(size => tlb.key(Extent.around(pages - 1, size)))
+  expect no_key < firsts[0] and lasts[0] < firsts[1] and lasts[1] < firsts[2]
 }

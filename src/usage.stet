@@ -1,6 +1,5 @@
 // How the frames are used over a run. Each field counts frames, summed over all of the samples.
 import ./allocator { Allocator }
-import ./page_tables { PageTables }
 import ./pages { PageSize }
 
 pub data Usage {
@@ -13,10 +12,10 @@ pub data Usage {
 
 pub fn Usage.resident(self) -> Int { @frames - @idle - @free }
 
-pub fn Usage.add_sample(edit self, frames: Int, tables: PageTables, allocator: Allocator) {
+pub fn Usage.add_sample(edit self, frames: Int, in_superpages: Int, allocator: Allocator) {
   free = allocator.buddy.free_frames()
   @frames += frames
-  @in_superpages += tables.pages_in_superpages()
+  @in_superpages += in_superpages
   @idle += allocator.idle_frames
   @free += free
   @scattered += free - allocator.buddy.free_frames(at_least: PageSize.large.order)
