@@ -1,13 +1,16 @@
 // The invented machine and its kernel: loads and stores, page faults, eviction, and the
 // superpage manager's promotions and demotions.
+import bitset { BitSet }
 import ./address_space { AddressSpace }
 import ./allocator { Allocator }
-import ./memory { Memory }
-import ./mmu { Access, Mmu, Translation }
+import ./mmu { Mmu, Translation }
 import ./page_tables { Mapping }
-import ./pages { Address, Extent, Frame, Page, PageCount, PageSize, words_per_page }
+import ./pages { Extent, Frame, Page, PageCount, PageSize }
+import ./ram { Ram }
+import ./recording { Recording }
 import ./tlb { Capacity }
 import ./usage { Usage }
+import ./visit { Access }
 
 // After passing this many entries in one fault, the clock takes the next page even if it's in use.
 // Otherwise, a fault would sweep all of memory whenever every page had been referenced.
@@ -18,15 +21,12 @@ const scan_limit = 64
 // parts.
 const credit_per_eviction = 2
 
-const accesses_per_sample = 1 << 16
-
 pub type FrameCount = PageCount where it >= 1
 
 // Without the manager, every page is small and nothing is reserved.
 pub data Config { frames: FrameCount, tlb_entries: Capacity, has_manager: Bool }
 
 pub data Counts {
-  accesses: Int = 0,
   misses: Int = 0,
   faults: Int = 0,
   evictions: Int = 0,
@@ -43,9 +43,10 @@ pub type Machine {
   has_manager: Bool,
   mmu: Mmu,
   pub readonly allocator: Allocator,
-  ram: List<u32>,
-  backing_store: List<List<u32>?>,  // each page's words when it was last written out
-  hand: Frame = 0,                  // the next frame that the clock will look at
+  pub readonly ram: Ram,
+  backing_store: List<u32>,        // each page's word when it was last written out
+  written_out: BitSet = BitSet(),  // the pages that are in the backing store
+  hand: Frame = 0,                 // the next frame that the clock will look at
   demotion_credit: Size = 0,
   pages_in_superpages: Size = 0,
   samples: Usage = Usage {},
@@ -57,29 +58,31 @@ pub fn Machine.new(take space: AddressSpace, config: Config) -> Machine {
     mmu: Mmu.new(space.pages(), config.frames, config.tlb_entries),
     has_manager: config.has_manager,
     allocator: Allocator.new(space.pages(), config.frames),
-    ram: List.filled(config.frames * words_per_page, 0),
-    backing_store: List.filled(space.pages(), none),
+    ram: Ram.new(config.frames),
+    backing_store: List.filled(space.pages(), 0),
     space,
   }
 }
 
-pub Machine is Memory {
-  fn load(edit self, address: Address) -> u32 {
-    physical = @translate(address, :load)
-    @ram[physical]
+pub fn Machine.replay(edit self, recording: Recording) {
+  for event in recording.events {
+    match event {
+      :visit(visit) => {
+        frame = @translate(visit.page(), visit.access())
+        @ram.visit(frame, visit)
+      }
+      :discard(page) => @discard(page)
+      :sample => @samples = @usage()
+    }
   }
+}
 
-  fn store(edit self, address: Address, value: u32) {
-    physical = @translate(address, :store)
-    @ram[physical] = value
-  }
-
-  fn discard(edit self, page: Page) {
-    @backing_store[page] = none
-    if @mmu.tables.walk(page) is none { return }
-    @demote_around(page)
-    @allocator.release(page, @mmu.unmap(page).first_frame)
-  }
+// Gives a page back to the system. It's all zeros again.
+fn Machine.discard(edit self, page: Page) {
+  @written_out.remove(page)
+  if @mmu.tables.walk(page) is none { return }
+  @demote_around(page)
+  @allocator.release(page, @mmu.unmap(page).first_frame)
 }
 
 // Returns the samples so far and one of this moment, so that even a short run has one.
@@ -89,10 +92,7 @@ pub fn Machine.usage(self) -> Usage {
   total
 }
 
-inline fn Machine.translate(edit self, address: Address, access: Access) -> Int {
-  @counts.accesses += 1
-  if @counts.accesses % accesses_per_sample == 0 { @samples = @usage() }
-  page = address / words_per_page
+inline fn Machine.translate(edit self, page: Page, access: Access) -> Frame {
   match @mmu.tables.walk(page) {
     none => @handle_fault(page)
     some(mapping) => if not mapping.entry.referenced { @reference(page) }
@@ -100,7 +100,7 @@ inline fn Machine.translate(edit self, address: Address, access: Access) -> Int 
 
   Translation { frame, is_hit } = @mmu.translate(page, access)
   @counts.misses += Int(not is_hit)
-  frame * words_per_page + address % words_per_page
+  frame
 }
 
 // This may be the last page of a demoted superpage to show that it's still in use.
@@ -117,14 +117,9 @@ fn Machine.handle_fault(edit self, page: Page) {
     @allocator.allocate(page, largest) else panic("an eviction frees a frame")
   }
 
-  edit words = @ram[frame * words_per_page..(frame + 1) * words_per_page]
-  if @backing_store[page] is some(saved) {
-    words.copy_from(saved)
-    @counts.page_ins += 1
-  } else {
-    words.fill(0)
-  }
-
+  is_saved = @written_out.has(page)
+  @ram.words[frame] = if is_saved { @backing_store[page] } else { 0 }
+  @counts.page_ins += Int(is_saved)
   @mmu.map(page, frame)
   @counts.promotions += @promote_around(page)
 }
@@ -192,7 +187,8 @@ fn Machine.evict(edit self, page: Page) {
   entry = @mmu.unmap(page)
   frame = entry.first_frame
   if entry.dirty {
-    @backing_store[page] = copy @ram[frame * words_per_page..(frame + 1) * words_per_page]
+    @backing_store[page] = @ram.words[frame]
+    @written_out.add(page)
     @counts.page_outs += 1
   }
 

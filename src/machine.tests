@@ -1,5 +1,4 @@
 import random
-import ./memory { PlainMemory }
 
 // Makes a machine with one region, which starts at page 0.
 fn machine_with(pages: PageCount, frames: FrameCount, has_manager: Bool = false) -> Machine {
@@ -8,13 +7,23 @@ fn machine_with(pages: PageCount, frames: FrameCount, has_manager: Bool = false)
   Machine.new(space, Config { frames, tlb_entries: 4, has_manager })
 }
 
+fn Machine.load(edit self, page: Page) -> u32 {
+  frame = @translate(page, :load)
+  @ram.words[frame]
+}
+
+fn Machine.store(edit self, page: Page, word: u32) {
+  frame = @translate(page, :store)
+  @ram.words[frame] = word
+}
+
 // These write a number that's different for each page, and expect to read it back.
 fn Machine.write_pages(edit self, first: Page, end: PageCount) {
-  for page in first..end { @store(page * words_per_page, u32(page + 1)) }
+  for page in first..end { @store(page, u32(page + 1)) }
 }
 
 fn Machine.read_pages(edit self, first: Page, end: PageCount) {
-  for page in first..end { expect @load(page * words_per_page) == u32(page + 1) }
+  for page in first..end { expect @load(page) == u32(page + 1) }
 }
 
 fn Machine.is_resident(self, page: Page) -> Bool { @mmu.tables.walk(page) is not none }
@@ -24,14 +33,14 @@ test "a page faults once, and misses only when it has left the cache" {
   machine.write_pages(0, 5)
   machine.read_pages(1, 5)
   machine.read_pages(0, 1)
-  expect machine.counts == Counts { accesses: 10, misses: 6, faults: 5 }
+  expect machine.counts == Counts { misses: 6, faults: 5 }
 }
 
 test "only a page that has changed is written out" {
   var machine = machine_with(pages: 8, frames: 1)
   machine.write_pages(0, 2)
   machine.read_pages(0, 2)
-  expect machine.load(5 * words_per_page) == 0
+  expect machine.load(5) == 0
   machine.read_pages(0, 1)
   expect machine.counts
     == Counts { ..machine.counts, faults: 6, evictions: 5, page_ins: 3, page_outs: 2 }
@@ -64,7 +73,7 @@ test "a reservation is promoted as it fills, and then seldom misses" {
   machine.write_pages(0, 1)
   expect machine.size_at(15) == :large
   machine.read_pages(0, 256)
-  expect machine.counts == Counts { accesses: 512, misses: 256, faults: 256, promotions: 17 }
+  expect machine.counts == Counts { misses: 256, faults: 256, promotions: 17 }
 }
 
 test "usage tells superpages, idle frames and scattered free ones apart" {
@@ -75,7 +84,7 @@ test "usage tells superpages, idle frames and scattered free ones apart" {
     == Usage { frames: 1024, in_superpages: 272, idle: 239 + 15, free: 496, scattered: 240 }
   expect machine.usage().resident() == 274
 
-  for _ in 0..accesses_per_sample { _ = machine.load(0) }
+  machine.replay(Recording { events: [:sample] })
   expect machine.usage().resident() == 2 * 274
 }
 
@@ -155,7 +164,7 @@ type FewEntries = Int where 1 <= it <= 8
 type Action = load | store | discard
 
 // A step acts on a run of pages, since single ones would seldom fill a superpage.
-data Step { action: Action, first: UsedPage, more: UsedPage, is_long: Bool, word: u8 }
+data Step { action: Action, first: UsedPage, more: UsedPage, is_long: Bool, low_byte: u8 }
 
 fn Step.pages(self) -> List<Page> {
   count = 1 + if @is_long { @more } else { @more % 20 }
@@ -188,25 +197,24 @@ fn run_beside_plain_memory(config: Config, steps: [Step]) -> Counts {
   var space = AddressSpace()
   _ = space.add_region(first_region)
   _ = space.add_region(used_pages - first_region)
-  var plain = PlainMemory.new(space.pages()), machine = Machine.new(space, config)
-  var stored = Set<Address>()
+  var plain = List.filled(space.pages(), u32(0)), machine = Machine.new(space, config)
+  var stored = Set<Page>()
   for number, step in steps {
     for page in step.pages() {
-      address = page * words_per_page + Int(step.word) % 2 * (words_per_page - 1)
       unused = machine.unused_frames()
       evictions = machine.counts.evictions
       filled = [PageSize.large, PageSize.medium].first_where(size => machine.would_fill(page, size))
       match step.action {
-        :load => expect machine.load(address) == plain.load(address)
+        :load => expect machine.load(page) == plain[page]
         :store => {
-          value = u32(1000 * number + page + 1)
-          machine.store(address, value)
-          plain.store(address, value)
-          stored.add(address)
+          value = u32(256 * (1000 * number + page + 1) + step.low_byte)
+          machine.store(page, value)
+          plain[page] = value
+          stored.add(page)
         }
         :discard => {
           machine.discard(page)
-          plain.discard(page)
+          plain[page] = 0
           continue
         }
       }
@@ -218,7 +226,7 @@ fn run_beside_plain_memory(config: Config, steps: [Step]) -> Counts {
     expect machine.unused_frames() == machine.mmu.owners.count(owner => owner is none)
   }
 
-  for address in stored { expect machine.load(address) == plain.load(address) }
+  for page in stored { expect machine.load(page) == plain[page] }
   machine.counts
 }
 
@@ -242,7 +250,7 @@ test "it reads back through a long run of promotions, demotions and evictions" {
       first: rng.below(used_pages),
       more: rng.below(used_pages),
       is_long: rng.chance(0.3),
-      word: u8(rng.below(2)),
+      low_byte: u8(rng.below(2)),
     })
   }
 
@@ -258,8 +266,7 @@ test "it reads back through a long run of promotions, demotions and evictions" {
 test "without the manager, the misses are those of a plain LRU list" (pages: List<FewEntries>) {
   var machine = machine_with(pages: 16, frames: 16), recent = List<Int>(), misses = 0
   for number, page in pages {
-    address = page * words_per_page
-    if number % 3 == 2 { machine.store(address, 1) } else { _ = machine.load(address) }
+    if number % 3 == 2 { machine.store(page, 1) } else { _ = machine.load(page) }
     if not recent.last_items(4).has(page) { misses += 1 }
     recent.retain(other => other != page)
     recent.push(page)

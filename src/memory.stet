@@ -25,21 +25,3 @@ pub PlainMemory is Memory {
     @words[page * words_per_page..(page + 1) * words_per_page].fill(0)
   }
 }
-
-// Passes each call on, and keeps a checksum of all that the loads return.
-pub type Checksummed<M> { pub readonly memory: M, pub readonly checksum: u64 }
-
-pub fn Checksummed.new(take memory: M) -> Checksummed<M> { Checksummed { memory, checksum: 0 } }
-
-pub Checksummed<M: Memory> is Memory {
-  fn load(edit self, address: Address) -> u32 {
-    value = @memory.load(address)
-
-    // The factor is odd, so each step is reversible, and a single wrong load always shows.
-    @checksum = (@checksum.rotate_left(5) ^ u64(value)) *% 0x9e37_79b9_7f4a_7c15
-    value
-  }
-
-  fn store(edit self, address: Address, value: u32) { @memory.store(address, value) }
-  fn discard(edit self, page: Page) { @memory.discard(page) }
-}

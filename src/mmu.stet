@@ -3,8 +3,7 @@
 import ./page_tables { Entry, Mapping, PageTables }
 import ./pages { Extent, Frame, Page, PageCount, PageSize }
 import ./tlb { Capacity, Tlb }
-
-pub type Access = load | store
+import ./visit { Access }
 
 pub type Mmu {
   pub readonly tables: PageTables,

@@ -1,5 +1,6 @@
 import random
-import ./machine { Config, Machine }
+import ./machine { Config }
+import ./plain/machine as plain_machine { Machine }
 
 test "a neighbor keeps about half of its pages, and leaves the rest in small pieces" {
   var space = AddressSpace(), rng = random.new(1)

@@ -24,7 +24,7 @@ pub fn text(results: Results) -> Text {
 fn introduction(results: Results) -> Text {
   chains = results.plan.chains.with_noun("chain")
   moves = results.plan.moves.with_noun("move")
-  accesses = results.comparisons[0].managed.counts.accesses.with_commas()
+  accesses = results.accesses.with_commas()
   "Folded {chains} in {moves}, with seed {results.plan.seed}.\n"
     + "Each run made {accesses} accesses, and read back what it wrote.\n"
 }

@@ -11,21 +11,23 @@ pub fn run(plan: Plan, memories: [FrameCount], tlb_entries: Capacity) -> Results
   workload = Workload.new(plan)
   var plain = PlainMemory.new(workload.space.pages())
   outcome = workload.run(edit plain)
-  comparisons = memories.map(frames => Comparison {
-    unmanaged: run_on(Config { frames, tlb_entries, has_manager: false }, workload, outcome),
-    managed: run_on(Config { frames, tlb_entries, has_manager: true }, workload, outcome),
-  })
-
-  Results { plan, outcome, comparisons }
-}
-
-fn run_on(config: Config, workload: Workload, expected: Outcome) -> Run {
-  var machine = Machine.new(workload.space, config)
-  expect workload.run(edit machine) == expected
-  Run {
-    config,
-    counts: machine.counts,
-    allocator_counts: machine.allocator.counts,
-    usage: machine.usage(),
+  var runs = List<Run>(), accesses = Set<Int>()
+  for frames in memories {
+    for has_manager in [false, true] {
+      config = Config { frames, tlb_entries, has_manager }
+      var machine = Machine.new(workload.space, config)
+      expect workload.run(edit machine) == outcome
+      accesses.add(machine.accesses)
+      runs.push(Run {
+        config,
+        counts: machine.counts,
+        allocator_counts: machine.allocator.counts,
+        usage: machine.usage(),
+      })
+    }
   }
+
+  expect accesses.size == 1
+  comparisons = runs.chunks(2).map(pair => Comparison { unmanaged: pair[0], managed: pair[1] })
+  Results { plan, outcome, accesses: accesses.keys()[0], comparisons }
 }

@@ -30,6 +30,7 @@ pub type Machine {
   hand: Frame = 0,                  // the next frame that the clock will look at
   demotion_credit: Size = 0,
   samples: Usage = Usage {},
+  pub readonly accesses: Int = 0,
   pub readonly counts: Counts = Counts {},
 }
 
@@ -76,8 +77,8 @@ pub fn Machine.usage(self) -> Usage {
 }
 
 inline fn Machine.translate(edit self, address: Address, access: Access) -> Int {
-  @counts.accesses += 1
-  if @counts.accesses % accesses_per_sample == 0 { @samples = @usage() }
+  @accesses += 1
+  if @accesses % accesses_per_sample == 0 { @samples = @usage() }
   page = address / words_per_page
   frame = @mmu.lookup(page, access) else @handle_miss(page, access)
   frame * words_per_page + address % words_per_page
