@@ -1,9 +1,9 @@
 // Chooses a frame for each page that faults. The first touch of an empty extent reserves an aligned
 // run of frames for all of its pages, so that it can become a superpage without any copying.
 import ../allocator { Counts }
+import ../pages { Extent, Frame, Page, PageCount, PageSize }
 import ./buddy { Buddy }
 import ./index_queue { IndexQueue }
-import ../pages { Extent, Frame, Page, PageCount, PageSize }
 
 const superpage_sizes = [PageSize.large, PageSize.medium]
 

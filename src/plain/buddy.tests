@@ -1,6 +1,6 @@
 // A buddy allocator of frames. A block of order n has 2^n frames, and starts at a multiple of that.
-import ./index_queue { IndexQueue }
 import ../pages { Frame, PageCount }
+import ./index_queue { IndexQueue }
 
 pub const max_order = 8
 

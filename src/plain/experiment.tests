@@ -2,10 +2,11 @@
 // have to be. It runs the workload on each machine, an access at a time, with real words in memory.
 import ../experiment { Comparison, Results, Run }
 import ../machine { Config, FrameCount }
-import ../memory { PlainMemory }
-import ../workload { Outcome, Plan, Workload }
+import ../workload { Plan }
 import ./machine as plain_machine { Machine }
+import ./memory { PlainMemory }
 import ./tlb { Capacity }
+import ./workload as plain_workload { Workload }
 
 pub fn run(plan: Plan, memories: [FrameCount], tlb_entries: Capacity) -> Results {
   workload = Workload.new(plan)

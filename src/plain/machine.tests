@@ -1,13 +1,13 @@
 // The invented machine and its kernel: loads and stores, page faults, eviction, and the
 // superpage manager's promotions and demotions.
 import ../address_space { AddressSpace }
+import ../machine { Config, Counts }
+import ../pages { Address, Extent, Frame, Page, PageSize, words_per_page }
+import ../usage { Usage }
 import ./allocator { Allocator }
-import ../memory { Memory }
+import ./memory { Memory }
 import ./mmu { Access, Mmu }
 import ./page_tables { Mapping }
-import ../pages { Address, Extent, Frame, Page, PageSize, words_per_page }
-import ../machine { Config, Counts }
-import ../usage { Usage }
 
 // After passing this many entries in one fault, the clock takes the next page even if it's in use.
 // Otherwise, a fault would sweep all of memory whenever every page had been referenced.

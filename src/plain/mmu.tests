@@ -1,7 +1,7 @@
 // The page tables, their cache, and the owner of each frame. Only this module can change them, so
 // its claims hold whatever the memory manager does.
-import ./page_tables { Entry, Mapping, PageTables }
 import ../pages { Extent, Frame, Page, PageCount }
+import ./page_tables { Entry, Mapping, PageTables }
 import ./tlb { Capacity, Tlb }
 
 pub type Access = load | store

@@ -1,6 +1,6 @@
 // The translation cache. It's fully associative, and each entry holds a mapping of any size.
-import ./page_tables { Mapping }
 import ../pages { Extent, Page }
+import ./page_tables { Mapping }
 
 pub type Capacity = Int where it >= 1
 
