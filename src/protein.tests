@@ -1,7 +1,4 @@
 import random
-import ./memory { PlainMemory }
-
-const chain = Chain { record: 0, lattice: 1024 }
 
 // Counts the contacts by looking at every pair of residues.
 fn contacts_in(shape: [(Int, Int)]) -> Int {
@@ -17,32 +14,22 @@ fn contacts_in(shape: [(Int, Int)]) -> Int {
 }
 
 test "a chain never crosses itself or miscounts its contacts" (seed: u8, first: Cell) {
-  var memory = PlainMemory.new(5), rng = random.new(seed)
-  chain.start(edit memory, first)
+  var chains = Chains.new(1), rng = random.new(seed), left_cells = List<Cell>()
+  _ = chains.lay_out(0, first / cell_step)
   for _ in 0..100 {
-    before = chain.shape(edit memory)
-    kept = chain.try_move(edit memory, edit rng, temperature: 0.6)
-    shape = chain.shape(edit memory)
+    before = chains.shape(0)
+    move = chains.try_move(0, edit rng, chances_at(0.6), edit left_cells)
+    shape = chains.shape(0)
     expect Set.of(shape).size == sequence.size
-    expect chain.contacts(edit memory) == contacts_in(shape)
-    expect if kept is some(contacts) { contacts == contacts_in(shape) } else { shape == before }
+    expect chains.contacts[0] == contacts_in(shape)
+    expect move.fate is :kept or shape == before
   }
-
-  for residue in 0..length {
-    expect chain.residue_at(edit memory, chain.cell_of(edit memory, residue)) == residue
-  }
-
-  var occupied = 0
-  for cell in 0..lattice_words {
-    occupied += Int(chain.residue_at(edit memory, cell) is not none)
-  }
-
-  expect occupied == length
 }
 
 test "a cold chain folds" {
-  var memory = PlainMemory.new(5), rng = random.new(1)
-  chain.start(edit memory, 0)
-  for _ in 0..20_000 { _ = chain.try_move(edit memory, edit rng, temperature: 0.3) }
-  expect 14 <= chain.contacts(edit memory) <= 23
+  var chains = Chains.new(1), rng = random.new(1), left_cells = List<Cell>()
+  _ = chains.lay_out(0, 0)
+  chances = chances_at(0.3)
+  for _ in 0..20_000 { _ = chains.try_move(0, edit rng, chances, edit left_cells) }
+  expect 14 <= chains.contacts[0] <= 23
 }

@@ -5,17 +5,16 @@
 //   once it has dropped out. So their superpages have cold parts.
 // - The traces have room for a long history, which few chains need. So their reservations don't
 //   fill.
-import random
+import random { Rng }
+import ./activity { Activity }
 import ./address_space { AddressSpace }
-import ./memory { Memory }
+import ./moves { Layout, lattice_pages, record_words, trace_words }
 import ./neighbor { Neighbor }
-import ./pages { Address, words_per_page }
-import ./protein { Chain, lattice_words, record_words }
+import ./pages { Page, words_per_page }
+import ./protein { Chains, lattice_words }
 
 const temperatures = [0.5, 0.4, 0.33, 0.27]
-
-// A trace is a ring of a chain's contacts after each of its latest moves.
-const trace_words = 4096
+const chances = temperatures.map(temperature => protein.chances_at(temperature))
 
 const moves_per_neighbor_turn = 256
 
@@ -26,13 +25,37 @@ pub type NeighborPages = Int where 0 <= it <= max_neighbor_pages
 
 pub data Plan { chains: ChainCount, moves: Size, neighbor_pages: NeighborPages, seed: u64 }
 
+// A phase is cut into short steps, so that the workload can stop after any of them.
+type Phase =
+  | fill_buffers
+  | trim_buffers
+  | lay_out
+  | fold(stage: Int)
+  | rank
+  | read_traces
+  | read_best
+
+data Trace { contacts: List<u8> = [], next: u16 = 0 }
+
+// Returns which of the trace's pages that was stored in.
+inline fn Trace.add(edit self, contacts: u8) -> u8 {
+  at = @next
+  if at == @contacts.size { @contacts.push(contacts) } else { @contacts[at] = contacts }
+  @next = (at + 1) % trace_words
+  u8(at / words_per_page)
+}
+
 pub type Workload {
   plan: Plan,
   pub readonly space: AddressSpace,
-  records: Address,
-  lattices: Address,
-  traces: Address,
+  pub readonly layout: Layout,
   neighbor: Neighbor,
+  rng: Rng,
+  chains: Chains,
+  racing: List<u16>,  // the chains that are left, with the best first after each stage
+  traces: List<Trace>,
+  phases: Deque<Phase>,   // what's left to do
+  steps_taken: Size = 0,  // in the first of those
 }
 
 pub data Outcome {
@@ -47,67 +70,130 @@ pub fn Workload.new(plan: Plan) -> Workload {
   records = add_array(edit space, plan.chains * record_words)
   lattices = add_array(edit space, plan.chains * lattice_words)
   traces = add_array(edit space, plan.chains * trace_words)
-  neighbor = Neighbor.new(edit space, plan.neighbor_pages)
-  Workload { plan, space, records, lattices, traces, neighbor }
-}
 
-fn add_array(edit space: AddressSpace, words: Int) -> Address {
-  space.add_region(words.ceil_div(words_per_page)) * words_per_page
-}
-
-fn Workload.chain(self, number: Int) -> Chain {
-  Chain { record: @records + number * record_words, lattice: @lattices + number * lattice_words }
-}
-
-fn Workload.trace_entry(self, number: Int, move: Int) -> Address {
-  @traces + number * trace_words + move % trace_words
-}
-
-// The accesses depend only on the plan and on what the loads return.
-pub fn Workload.run<M: Memory>(self, edit memory: M) -> Outcome {
   // The neighbor has its own random numbers, so that its size doesn't change the folds.
-  var neighbor_rng = random.stream(@plan.seed, 1)
-  @neighbor.start(edit memory, edit neighbor_rng)
+  neighbor = Neighbor.new(edit space, plan.neighbor_pages, random.stream(plan.seed, 1))
 
-  var rng = random.new(@plan.seed), kept_moves = List.filled(@plan.chains, 0)
-  var racing = List.filled_by(@plan.chains, number => number)
-  for number in racing { @chain(number).start(edit memory, rng.below(lattice_words)) }
-
-  for stage, temperature in temperatures {
-    // The stages' shares add up to all of the moves.
-    for move in 0..(@plan.moves + stage) / temperatures.size {
-      if move % moves_per_neighbor_turn == 0 { @neighbor.take_turn(edit memory, edit neighbor_rng) }
-      number = racing[rng.below(racing.size)]
-      contacts = @chain(number).try_move(edit memory, edit rng, temperature) else continue
-      memory.store(@trace_entry(number, kept_moves[number]), u32(contacts))
-      kept_moves[number] += 1
-    }
-
-    racing = @better_half(edit memory, racing)
+  var phases = Deque<Phase>()
+  for phase in [Phase.fill_buffers, Phase.trim_buffers, Phase.lay_out] { phases.push_back(phase) }
+  for stage in 0..temperatures.size {
+    phases.push_back(:fold(stage))
+    phases.push_back(:rank)
   }
 
   // Reading the traces brings back pages that have long been cold.
-  var traced_moves = 0, traced_contacts = 0
-  for number, moves in kept_moves {
-    for move in 0..min(moves, trace_words) {
-      traced_moves += 1
-      traced_contacts += memory.load(@trace_entry(number, move))
-    }
-  }
+  phases.push_back(:read_traces)
+  phases.push_back(:read_best)
 
-  best = @chain(racing[0])
-  Outcome {
-    best_shape: best.shape(edit memory),
-    best_contacts: best.contacts(edit memory),
-    traced_moves,
-    traced_contacts,
+  Workload {
+    plan,
+    space,
+    layout: Layout { records, lattices, traces },
+    neighbor,
+    rng: random.new(plan.seed),
+    chains: Chains.new(plan.chains),
+    racing: List.filled_by(plan.chains, chain => u16(chain)),
+    traces: List.filled(plan.chains, Trace {}),
+    phases,
   }
 }
 
-// The best chain comes first.
-fn Workload.better_half<M: Memory>(self, edit memory: M, racing: [Int]) -> List<Int> {
-  var ranked = List<(Int, Int)>()
-  for number in racing { ranked.push((-@chain(number).contacts(edit memory), number)) }
-  ranked.sort()
-  ranked[..racing.size.ceil_div(2)].map(((_, number)) => number)
+fn add_array(edit space: AddressSpace, words: Int) -> Page {
+  space.add_region(words.ceil_div(words_per_page))
+}
+
+// Runs for about this many moves and other actions. Returns none once the workload has finished.
+pub fn Workload.advance(edit self, amount: Size) -> Activity? {
+  if @phases.is_empty() { return none }
+
+  var activity = Activity {}
+  while @phases.first() is some(phase)
+      and activity.actions.size + activity.log.moves.size < amount {
+    if @steps_taken < @steps_in(phase) {
+      @take_step(phase, @steps_taken, edit activity)
+      @steps_taken += 1
+    } else {
+      _ = @phases.pop_front()
+      @steps_taken = 0
+    }
+  }
+
+  activity
+}
+
+// The stages' shares add up to all of the moves.
+fn Workload.moves_in(self, stage: Int) -> Int { (@plan.moves + stage) / temperatures.size }
+
+fn Workload.steps_in(self, phase: Phase) -> Int {
+  match phase {
+    :fill_buffers | :trim_buffers => @neighbor.buffers.size
+    :lay_out | :read_traces => @plan.chains
+    :fold(stage) => @moves_in(stage).ceil_div(moves_per_neighbor_turn)
+    :rank | :read_best => 1
+  }
+}
+
+fn Workload.take_step(edit self, phase: Phase, step: Size, edit activity: Activity) {
+  match phase {
+    :fill_buffers => @neighbor.fill_buffer(step, edit activity)
+    :trim_buffers => @neighbor.trim_buffer(step, edit activity)
+    :lay_out => @lay_out(u16(step), edit activity)
+    :fold(stage) => {
+      @neighbor.take_turn(edit activity)
+      moves_left = @moves_in(stage) - step * moves_per_neighbor_turn
+      @try_moves(min(moves_left, moves_per_neighbor_turn), chances[stage], edit activity)
+    }
+    :rank => @drop_worse_half(edit activity)
+    :read_traces => {
+      for part, page in @traces[step].contacts.chunks(words_per_page).list() {
+        activity.add_run(@layout.trace_page(u16(step), part), :load, page.size)
+      }
+    }
+    // It loads both ends of each bond, and then the contacts.
+    :read_best => activity.add_run(@layout.record_page(@racing[0]), :load, 2 * protein.length - 1)
+  }
+}
+
+// Clears the chain's lattice, and starts it at a random cell.
+fn Workload.lay_out(edit self, chain: u16, edit activity: Activity) {
+  for part in 0..lattice_pages {
+    activity.add_run(@layout.lattice_page(chain, part), :store, words_per_page)
+  }
+
+  activity.log.moves.push(@chains.lay_out(chain, @rng.below(lattice_words)))
+  activity.end_moves()
+}
+
+simd fn Workload.try_moves(edit self, count: Int, stage_chances: [F64], edit activity: Activity) {
+  var rng = @rng
+  for _ in 0..count {
+    chain = @racing[rng.below(@racing.size)]
+    var move = @chains.try_move(chain, edit rng, stage_chances, edit activity.log.cells)
+    if move.fate is :kept {
+      move.trace_page = @traces[chain].add(@chains.contacts[chain])
+    }
+
+    activity.log.moves.push(move)
+  }
+
+  @rng = rng
+  activity.end_moves()
+}
+
+fn Workload.drop_worse_half(edit self, edit activity: Activity) {
+  for chain in @racing { activity.add_run(@layout.record_page(chain), :load) }
+  contacts = @chains.contacts
+  @racing.sort_by_int(chain => Int(chain) - contacts.size * Int(contacts[chain]))
+  @racing.truncate(@racing.size.ceil_div(2))
+}
+
+pub fn Workload.outcome(self) -> Outcome {
+  require @phases.is_empty()
+
+  Outcome {
+    best_shape: @chains.shape(@racing[0]),
+    best_contacts: @chains.contacts[@racing[0]],
+    traced_moves: @traces.sum(ring => ring.contacts.size),
+    traced_contacts: @traces.sum(ring => ring.contacts.sum(contacts => Int(contacts))),
+  }
 }

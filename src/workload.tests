@@ -1,12 +1,7 @@
-import ./memory { PlainMemory }
-
 fn run_plainly(plan: Plan) -> (Outcome, List<Int>) {
-  workload = Workload.new(plan)
-  var memory = PlainMemory.new(workload.space.pages())
-  outcome = workload.run(edit memory)
-  var contacts = List<Int>()
-  for number in 0..plan.chains { contacts.push(workload.chain(number).contacts(edit memory)) }
-  (outcome, contacts)
+  var workload = Workload.new(plan)
+  while workload.advance(1000) is not none {}
+  (workload.outcome(), workload.chains.contacts.map(contacts => Int(contacts)))
 }
 
 const small_plan = Plan { chains: 5, moves: 2000, neighbor_pages: 0, seed: 1 }

@@ -1,27 +1,0 @@
-// What a program sees of memory, and a plain version with no machine behind it.
-import ./pages { Address, Page, PageCount, words_per_page }
-
-// A word is 0 until it's stored to.
-pub trait Memory {
-  load(edit self, address: Address) -> u32
-  store(edit self, address: Address, value: u32)
-
-  // Gives a page back to the system. Its words are 0 again.
-  discard(edit self, page: Page)
-}
-
-// This says what the machine's loads have to return.
-pub type PlainMemory { words: List<u32> }
-
-pub fn PlainMemory.new(pages: PageCount) -> PlainMemory {
-  PlainMemory { words: List.filled(pages * words_per_page, 0) }
-}
-
-pub PlainMemory is Memory {
-  fn load(edit self, address: Address) -> u32 { @words[address] }
-  fn store(edit self, address: Address, value: u32) { @words[address] = value }
-
-  fn discard(edit self, page: Page) {
-    @words[page * words_per_page..(page + 1) * words_per_page].fill(0)
-  }
-}
