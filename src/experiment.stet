@@ -8,7 +8,7 @@ import ./tlb { Capacity }
 import ./usage { Usage }
 import ./workload { Outcome, Plan, Workload }
 
-const moves_per_recording = 4096
+const moves_per_recording = 16_384
 
 pub data Run { config: Config, counts: Counts, allocator_counts: allocator.Counts, usage: Usage }
 pub data Comparison { unmanaged: Run, managed: Run }

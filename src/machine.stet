@@ -4,13 +4,14 @@ import bitset { BitSet }
 import ./address_space { AddressSpace }
 import ./allocator { Allocator }
 import ./mmu { Mmu, Translation }
-import ./page_tables { Mapping }
+import ./moves
+import ./page_tables { Mapping, Walks }
 import ./pages { Extent, Frame, Page, PageCount, PageSize }
 import ./ram { Ram }
 import ./recording { Recording }
 import ./tlb { Capacity }
 import ./usage { Usage }
-import ./visit { Access }
+import ./visit { Access, Visit, first_burst }
 
 // After passing this many entries in one fault, the clock takes the next page even if it's in use.
 // Otherwise, a fault would sweep all of memory whenever every page had been referenced.
@@ -65,15 +66,108 @@ pub fn Machine.new(take space: AddressSpace, config: Config) -> Machine {
 }
 
 pub fn Machine.replay(edit self, recording: Recording) {
+  var walks = Walks {}
   for event in recording.events {
     match event {
-      :visit(visit) => {
-        frame = @translate(visit.page(), visit.access())
-        @ram.visit(frame, visit)
-      }
+      :visit(visit) => @visit(visit)
       :discard(page) => @discard(page)
+      :moves(first, end) => @replay_moves(recording, first, end, edit walks)
       :sample => @samples = @usage()
+      :sampled_move(number, accesses_before) => {
+        visits = recording.visits_of(number, Int(number) + 1)
+        if @prepare(visits) {
+          @replay_moves(recording, number, Int(number) + 1, edit walks)
+          @samples = @usage()
+        } else {
+          @replay_accesses(recording, number, sample_at: accesses_before)
+        }
+      }
     }
+  }
+}
+
+fn Machine.visit(edit self, visit: Visit) {
+  frame = @translate(visit.page(), visit.access())
+  @ram.visit(frame, visit)
+}
+
+fn Machine.replay_moves(edit self, recording: Recording, first: Int, end: Int, edit walks: Walks) {
+  starts = recording.first_visits
+  visits = recording.visits[..starts[end]]
+  var at = Int(starts[first]), number = first
+  while at < visits.size {
+    batch = @mmu.translate_batch(visits[at..], edit walks)
+    @counts.misses += batch.misses
+    @ram.visit_all(visits[at..at + batch.visits], walks.frames[..batch.visits])
+    at += batch.visits
+    if batch.visits > 0 { continue }
+
+    burst = first_burst(visits[at..])
+    if burst is [only] {
+      @visit(only)
+      at += 1
+    } else if not @prepare(burst) {
+      while starts[number] < at { number += 1 }
+      @replay_accesses(recording, number)
+      at = starts[number + 1]
+    }
+  }
+}
+
+// Sets the visits' referenced and dirty bits ahead of time, so that they can join a batch. Returns
+// false if the order of their accesses may matter. Bits that are set early then do no harm, since
+// none of the pages faults, and those up to the first promotion would have been referenced by then.
+fn Machine.prepare(edit self, visits: [Visit]) -> Bool {
+  if visits.size > @mmu.tlb.capacity { return false }
+  if visits.any(visit => @mmu.tables.walk(visit.page()) is none) { return false }
+  for visit in visits {
+    if @may_promote(visit.page()) { return false }
+    @mmu.mark_used(visit.page(), visit.access())
+  }
+
+  true
+}
+
+// Referencing a page can only lead to a promotion if it's the last of a larger extent to be used.
+fn Machine.may_promote(self, page: Page) -> Bool {
+  Mapping { extent, entry } = @mmu.mapping_of(page)
+  if entry.referenced or not @has_manager { return false }
+  if extent.size is not :small { return true }
+
+  around = Extent.around(page, :medium)
+  for other in around.first()..around.end() {
+    mapping = @mmu.tables.walk(other) else return false
+    if mapping.frame_of(other) - other != entry.first_frame - page { return false }
+    if other != page and not mapping.entry.referenced { return false }
+  }
+
+  true
+}
+
+// Makes a move's accesses one by one. Each of its visits reaches memory with the first that's like
+// it.
+fn Machine.replay_accesses(edit self, recording: Recording, number: Int, sample_at: Int? = none) {
+  move = recording.log.moves[number]
+  visits = recording.visits_of(number, number + 1)
+  var pending: [Visit?; moves.part_count] = [none; moves.part_count], accesses = 0
+  for part in 0..moves.part_count {
+    pending[part] =
+      visits.first_where(visit => visit.page() == recording.layout.page(move.chain, part))
+  }
+
+  moves.each_access(move, recording.log.cells, (part, access) => {
+    if accesses == sample_at { @samples = @usage() }
+    accesses += 1
+    frame = @translate(recording.layout.page(move.chain, part), access)
+    if pending[part] is some(visit) and visit.access() == access {
+      @ram.visit(frame, visit)
+      pending[part] = none
+    }
+  })
+
+  if move.fate is :kept {
+    if accesses == sample_at { @samples = @usage() }
+    @visit(visits[visits.size - 1])
   }
 }
 
@@ -92,7 +186,7 @@ pub fn Machine.usage(self) -> Usage {
   total
 }
 
-inline fn Machine.translate(edit self, page: Page, access: Access) -> Frame {
+fn Machine.translate(edit self, page: Page, access: Access) -> Frame {
   match @mmu.tables.walk(page) {
     none => @handle_fault(page)
     some(mapping) => if not mapping.entry.referenced { @reference(page) }

@@ -1,4 +1,6 @@
 import random
+import ./moves { Layout }
+import ./protein { MoveLog }
 
 // Makes a machine with one region, which starts at page 0.
 fn machine_with(pages: PageCount, frames: FrameCount, has_manager: Bool = false) -> Machine {
@@ -84,7 +86,8 @@ test "usage tells superpages, idle frames and scattered free ones apart" {
     == Usage { frames: 1024, in_superpages: 272, idle: 239 + 15, free: 496, scattered: 240 }
   expect machine.usage().resident() == 274
 
-  machine.replay(Recording { events: [:sample] })
+  layout = Layout { records: 0, lattices: 0, traces: 0 }
+  machine.replay(Recording { events: [:sample], log: MoveLog {}, layout })
   expect machine.usage().resident() == 2 * 274
 }
 

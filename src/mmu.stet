@@ -1,9 +1,9 @@
 // The page tables, their cache, and the owner of each frame. Only this module can change them, so
 // its claims hold whatever the memory manager does.
-import ./page_tables { Entry, Mapping, PageTables }
+import ./page_tables { Entry, Mapping, PageTables, Walks }
 import ./pages { Extent, Frame, Page, PageCount, PageSize }
 import ./tlb { Capacity, Tlb }
-import ./visit { Access }
+import ./visit { Access, Visit, batch_size, max_burst_size }
 
 pub type Mmu {
   pub readonly tables: PageTables,
@@ -57,11 +57,32 @@ pub inline fn Mmu.translate(edit self, page: Page, access: Access) -> Translatio
     and mapping.entry.referenced
     and (mapping.entry.dirty or access is :load)
 
-  mapping = @mapping_of(page)
-  Mapping { extent, entry } = mapping
-  used = Entry { ..entry, referenced: true, dirty: entry.dirty or access is :store }
+  mapping = @mark_used(page, access)
+  Translation { frame: mapping.frame_of(page), is_hit: @tlb.touch(mapping.extent) }
+}
+
+// Sets the bits that an access to a resident page sets, and returns its mapping.
+pub inline fn Mmu.mark_used(edit self, page: Page, access: Access) -> ignorable Mapping {
+  Mapping { extent, entry } = @mapping_of(page)
+  used = Entry { ..entry, referenced: true, dirty: entry.dirty | (access is :store) }
   if used != entry { @tables.set(extent, used) }
-  Translation { frame: mapping.frame_of(page), is_hit: @tlb.touch(extent) }
+  Mapping { extent, entry: used }
+}
+
+pub data Batch { visits: Size, misses: Int }
+
+// Translates up to a batch of whole bursts, and leaves their frames in `walks`. It stops at one
+// that would fault or set a bit in the tables, or that the cache can't hold.
+pub simd fn Mmu.translate_batch(edit self, visits: [Visit], edit walks: Walks) -> Batch {
+  var count = min(visits.size, batch_size)
+  if @tlb.capacity < max_burst_size {
+    count = visits[..count].find_where(visit => visit.first_turn() >= @tlb.capacity) else count
+  }
+
+  count = @tables.walk_batch(visits[..count], edit walks)
+  if count < visits.size { count -= visits[count].first_turn() }
+  if count == 0 { return Batch { visits: 0, misses: 0 } }
+  Batch { visits: count, misses: @tlb.touch_batch(visits[..count], walks.orders) }
 }
 
 // Maps a small page, which counts as referenced because it's about to be used.

@@ -28,7 +28,8 @@ pub inline fn Layout.trace_page(self, chain: u16, part: Int) -> Page {
 
 // A move uses parts of its chain. The lattice's pages are the first parts, and the record is last.
 pub const record_part = lattice_pages
-pub type Part = Int where 0 <= it <= record_part
+pub const part_count = record_part + 1
+pub type Part = Int where 0 <= it < part_count
 
 pub const page_step = words_per_page * cell_step
 

@@ -1,6 +1,7 @@
 // The page tables have a word for each page. A superpage's entry is repeated in the words of all
 // its pages, as on the Alpha, so a walk is a single load.
 import ./pages { Extent, Frame, Page, PageCount, PageSize }
+import ./visit { Visit, batch_size }
 
 // A superpage has just one entry, and so one referenced bit and one dirty bit for all of its pages.
 pub data Entry { first_frame: Frame, referenced: Bool, dirty: Bool }
@@ -48,6 +49,37 @@ pub fn PageTables.frame_of(self, page: Page) -> Int? { (try @walk(page)).frame_o
 
 pub spec fn PageTables.is_dirty(self, page: Page) -> Bool {
   @walk(page) is some(mapping) and mapping.entry.dirty
+}
+
+// What the walks for a batch of visits found: each page's frame, and the order of its extent.
+pub data Walks {
+  frames: [u32; batch_size] = [0; batch_size],
+  orders: [u32; batch_size] = [0; batch_size],
+}
+
+// Walks for each visit, until one would fault or set a bit. Returns how many came before that.
+pub inline fn PageTables.walk_batch(self, visits: [Visit], edit walks: Walks) -> Size {
+  require visits.size <= batch_size
+
+  var count = visits.size
+  for at, visit in visits {
+    word = @words[visit.page()]
+    if (~word & (2 | (visit.bits & 1))) != 0 {
+      count = at
+      break
+    }
+
+    walks.frames[at] = word
+  }
+
+  for at, visit in visits[..count] {
+    word = walks.frames[at]
+    order = word & 12
+    walks.orders[at] = order
+    walks.frames[at] = (word / 32) | (u32(visit.page()) & ((u32(1) << Int(order)) - 1))
+  }
+
+  count
 }
 
 // Maps or unmaps all of the extent's pages.

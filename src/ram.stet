@@ -7,10 +7,25 @@ pub data Ram { words: List<u32>, checksum: u64 = 0 }
 
 pub fn Ram.new(pages: Size) -> Ram { Ram { words: List.filled(pages, 0) } }
 
-// A store adds to the word, so no later store can hide the loss of an earlier one. Every visit then
-// reads it.
 pub inline fn Ram.visit(edit self, at: Int, visit: Visit) {
-  word = @words[at] +% if visit.access() is :store { visit.bits } else { 0 }
-  @words[at] = word
-  @checksum = @checksum +% u64(word ^ visit.bits)
+  @checksum = @checksum +% visit_word(edit @words[at], visit)
+}
+
+pub fn Ram.visit_all(edit self, visits: [Visit], places: [u32]) {
+  require places.size == visits.size
+
+  var checksum = @checksum
+  edit words = @words[..]
+  for at, visit in visits {
+    checksum = checksum +% visit_word(edit words[places[at]], visit)
+  }
+
+  @checksum = checksum
+}
+
+// A store adds to the word, so no later store can hide the loss of an earlier one. Every visit then
+// reads it, and this returns what that adds to the checksum.
+inline fn visit_word(edit word: u32, visit: Visit) -> u64 {
+  word = word +% visit.bits * u32(visit.access() is :store)
+  u64(word ^ visit.bits)
 }

@@ -1,3 +1,4 @@
+import random
 import ./pages { PageSize }
 
 type FewPages = Int where 0 <= it < 6
@@ -40,4 +41,38 @@ test "extents of different sizes never share a key" {
   firsts = sizes.map(size => tlb.key(Extent.around(0, size)))
   lasts = sizes.map(size => tlb.key(Extent.around(pages - 1, size)))
   expect no_key < firsts[0] and lasts[0] < firsts[1] and lasts[1] < firsts[2]
+}
+
+// Pages 0 and 1 are in one superpage, and the others are small.
+const mixed_pages = [0, 1, 16, 17, 18, 19, 20, 21, 22, 23]
+
+fn extent_of(page: Int) -> Extent {
+  Extent.around(page, if page < 16 { :medium } else { :small })
+}
+
+test "a batch of bursts has the misses of its accesses" (seed: u64, extra: FewPages) {
+  var rng = random.new(seed), capacity = 3 + extra
+  var batched = Tlb.new(24, capacity, slack: 50), single = Tlb.new(24, capacity)
+  for _ in 0..10 {
+    var visits = List<Visit>(), orders = [u32(0); batch_size], misses = 0
+    for _ in 0..rng.below(60) {
+      firsts = rng.sample(mixed_pages, 1 + rng.below(3))
+      var lasts = copy firsts
+      rng.shuffle(edit lasts)
+      for page in firsts + lasts { misses += Int(not single.touch(extent_of(page))) }
+      for first, page in firsts {
+        orders[visits.size] = u32(extent_of(page).size.order)
+        visits.push(Visit(page, :load, first, lasts.find(page) else panic("it was shuffled")))
+      }
+    }
+
+    expect batched.touch_batch(visits, orders) == misses
+    for page in mixed_pages {
+      expect batched.has(extent_of(page)) == single.has(extent_of(page))
+    }
+
+    dropped = extent_of(mixed_pages[rng.below(10)])
+    batched.invalidate(dropped)
+    single.invalidate(dropped)
+  }
 }
