@@ -98,7 +98,7 @@ fn Machine.replay_moves(edit self, recording: Recording, first: Int, end: Int, e
   while at < visits.size {
     batch = @mmu.translate_batch(visits[at..], edit walks)
     @counts.misses += batch.misses
-    @ram.visit_all(visits[at..at + batch.visits], walks.frames[..batch.visits])
+    @ram.visit_all(visits[at..at + batch.visits], (place, _) => walks.frames[place])
     at += batch.visits
     if batch.visits > 0 { continue }
 

@@ -11,13 +11,11 @@ pub inline fn Ram.visit(edit self, at: Int, visit: Visit) {
   @checksum = @checksum +% visit_word(edit @words[at], visit)
 }
 
-pub fn Ram.visit_all(edit self, visits: [Visit], places: [u32]) {
-  require places.size == visits.size
-
+pub inline fn Ram.visit_all(edit self, visits: [Visit], place: fn(Size, Visit) -> Int) {
   var checksum = @checksum
   edit words = @words[..]
   for at, visit in visits {
-    checksum = checksum +% visit_word(edit words[places[at]], visit)
+    checksum = checksum +% visit_word(edit words[place(at, visit)], visit)
   }
 
   @checksum = checksum

@@ -1,7 +1,7 @@
 // What a machine sees of a part of the workload. That's the same on every machine, so the workload
 // only runs once, and each machine replays its recordings.
 import ./activity { Activity }
-import ./bursts
+import ./bursts { max_visits_per_move }
 import ./moves { Layout }
 import ./pages { Page, PageCount }
 import ./protein { MoveLog }
@@ -41,6 +41,7 @@ pub fn Recorder.new(layout: Layout, pages: PageCount) -> Recorder {
 pub fn Recorder.record(edit self, take activity: Activity) -> Recording {
   Activity { actions, log } = take activity
   var recording = Recording { log, layout: @layout }, next_move = 0
+  recording.log.cells.grow_by(bursts.cells_per_read, 0)
   for action in actions {
     match action {
       :run(visit, accesses) => @add_run(edit recording, visit, accesses)
@@ -59,15 +60,15 @@ pub fn Recorder.record(edit self, take activity: Activity) -> Recording {
 }
 
 // A sample is taken just before each access whose number is a multiple of accesses_per_sample.
-fn Recorder.accesses_before_sample(self) -> Int {
-  accesses_per_sample - 1 - @accesses % accesses_per_sample
+fn accesses_before_sample(accesses: Size) -> Int {
+  accesses_per_sample - 1 - accesses % accesses_per_sample
 }
 
 // Only the first of a run of like accesses to a page can miss or change anything.
 fn Recorder.add_run(edit self, edit recording: Recording, visit: Visit, accesses: Int) {
   require 1 <= accesses <= accesses_per_sample
 
-  before_sample = @accesses_before_sample()
+  before_sample = accesses_before_sample(@accesses)
   if before_sample == 0 { recording.events.push(:sample) }
   recording.events.push(:visit(visit))
   if 0 < before_sample < accesses { recording.events.push(:sample) }
@@ -75,23 +76,32 @@ fn Recorder.add_run(edit self, edit recording: Recording, visit: Visit, accesses
   @accesses += accesses
 }
 
-fn Recorder.add_moves(edit self, edit recording: Recording, first: Int, end: Int) {
-  var unlisted = first
-  for number in first..end {
-    move = recording.log.moves[number]
-    accesses = bursts.add_move(move, recording.log.cells, @layout, edit recording.visits)
-    recording.first_visits.push(u32(recording.visits.size))
-    if @accesses_before_sample() < accesses {
-      recording.events.push(:moves(u32(unlisted), u32(number)))
-      recording.events.push(:sampled_move(u32(number), u32(@accesses_before_sample())))
-      unlisted = number + 1
+simd fn Recorder.add_moves(edit self, edit recording: Recording, first: Size, end: Size) {
+  first_visit = recording.visits.size
+  recording.visits.grow_by(max_visits_per_move * (end - first), Visit(0, :load))
+  recording.first_visits.grow_by(end - first, 0)
+
+  edit visits = recording.visits[..]
+  edit ends = recording.first_visits[first + 1..]
+  (cells, layout) = (recording.log.cells[..], copy @layout)
+  var visit_count = first_visit, accesses = @accesses, unlisted = first
+  for at, move in recording.log.moves[first..end] {
+    edit out = visits[visit_count..visit_count + max_visits_per_move]
+    totals = bursts.summarize(move, cells, layout, edit out)
+    visit_count += totals.visits
+    ends[at] = u32(visit_count)
+    if accesses_before_sample(accesses) < totals.accesses {
+      number = u32(first + at)
+      recording.events.push(:moves(u32(unlisted), number))
+      recording.events.push(:sampled_move(number, u32(accesses_before_sample(accesses))))
+      unlisted = Int(number) + 1
     }
 
-    @accesses += accesses
+    accesses += totals.accesses
   }
 
+  @accesses = accesses
+  recording.visits.truncate(visit_count)
   recording.events.push(:moves(u32(unlisted), u32(end)))
-  for visit in recording.visits[recording.first_visits[first]..] {
-    @plain.visit(visit.page(), visit)
-  }
+  @plain.visit_all(recording.visits[first_visit..], (_, visit) => visit.page())
 }
