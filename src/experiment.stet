@@ -3,12 +3,13 @@
 import parallel
 import ./allocator
 import ./machine { Config, Counts, FrameCount, Machine }
-import ./recording { Recorder }
+import ./pipeline { Finished }
 import ./tlb { Capacity }
 import ./usage { Usage }
 import ./workload { Outcome, Plan, Workload }
 
-const moves_per_recording = 16_384
+// The workload runs in parts of about this many moves.
+const part_size = 16_384
 
 pub data Run { config: Config, counts: Counts, allocator_counts: allocator.Counts, usage: Usage }
 pub data Comparison { unmanaged: Run, managed: Run }
@@ -23,13 +24,9 @@ pub fn run(plan: Plan, memories: [FrameCount], tlb_entries: Capacity) -> Results
     for has_manager in [false, true] { configs.push(Config { frames, tlb_entries, has_manager }) }
   }
 
-  var workload = Workload.new(plan)
-  var recorder = Recorder.new(workload.layout, workload.space.pages())
-  var machines = parallel.map(configs, config => Machine.new(workload.space, config))
-  while workload.advance(moves_per_recording) is some(activity) {
-    recording = recorder.record(activity)
-    machines.parallel_each((_, edit machine) => machine.replay(recording))
-  }
+  unstarted = Workload.new(plan)
+  new_machines = parallel.map(configs, config => Machine.new(unstarted.space, config))
+  Finished { workload, recorder, machines } = pipeline.run(unstarted, new_machines, part_size)
 
   checksum = recorder.plain.checksum
   runs = List.filled_by(configs.size, at => checked_run(configs[at], machines[at], checksum))

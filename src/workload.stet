@@ -102,10 +102,10 @@ fn add_array(edit space: AddressSpace, words: Int) -> Page {
   space.add_region(words.ceil_div(words_per_page))
 }
 
-// Runs for about this many moves and other actions. Returns none once the workload has finished.
-pub fn Workload.advance(edit self, amount: Size) -> Activity? {
-  if @phases.is_empty() { return none }
+pub fn Workload.is_finished(self) -> Bool { @phases.is_empty() }
 
+// Runs for about this many moves and other actions, or to the end.
+pub fn Workload.advance(edit self, amount: Size) -> Activity {
   var activity = Activity {}
   while @phases.first() is some(phase)
       and activity.actions.size + activity.log.moves.size < amount {
@@ -188,7 +188,7 @@ fn Workload.drop_worse_half(edit self, edit activity: Activity) {
 }
 
 pub fn Workload.outcome(self) -> Outcome {
-  require @phases.is_empty()
+  require @is_finished()
 
   Outcome {
     best_shape: @chains.shape(@racing[0]),

@@ -1,6 +1,6 @@
 fn run_plainly(plan: Plan) -> (Outcome, List<Int>) {
   var workload = Workload.new(plan)
-  while workload.advance(1000) is not none {}
+  while not workload.is_finished() { _ = workload.advance(1000) }
   (workload.outcome(), workload.chains.contacts.map(contacts => Int(contacts)))
 }
 
