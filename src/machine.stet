@@ -3,9 +3,9 @@
 import bitset { BitSet }
 import ./address_space { AddressSpace }
 import ./allocator { Allocator }
-import ./mmu { Mmu, Translation }
+import ./mmu { Mmu, Scratch, Translation }
 import ./moves
-import ./page_tables { Mapping, Walks }
+import ./page_tables { Mapping }
 import ./pages { Extent, Frame, Page, PageCount, PageSize }
 import ./ram { Ram }
 import ./recording { Recording }
@@ -66,17 +66,17 @@ pub fn Machine.new(take space: AddressSpace, config: Config) -> Machine {
 }
 
 pub fn Machine.replay(edit self, recording: Recording) {
-  var walks = Walks {}
+  var scratch = Scratch {}
   for event in recording.events {
     match event {
       :visit(visit) => @visit(visit)
       :discard(page) => @discard(page)
-      :moves(first, end) => @replay_moves(recording, first, end, edit walks)
+      :moves(first, end) => @replay_moves(recording, first, end, edit scratch)
       :sample => @samples = @usage()
       :sampled_move(number, accesses_before) => {
         visits = recording.visits_of(number, Int(number) + 1)
         if @prepare(visits) {
-          @replay_moves(recording, number, Int(number) + 1, edit walks)
+          @replay_moves(recording, number, Int(number) + 1, edit scratch)
           @samples = @usage()
         } else {
           @replay_accesses(recording, number, sample_at: accesses_before)
@@ -91,14 +91,20 @@ fn Machine.visit(edit self, visit: Visit) {
   @ram.visit(frame, visit)
 }
 
-fn Machine.replay_moves(edit self, recording: Recording, first: Int, end: Int, edit walks: Walks) {
+fn Machine.replay_moves(
+  edit self,
+  recording: Recording,
+  first: Int,
+  end: Int,
+  edit scratch: Scratch,
+) {
   starts = recording.first_visits
-  visits = recording.visits[..starts[end]]
+  visits = recording.visits[..]
   var at = Int(starts[first]), number = first
-  while at < visits.size {
-    batch = @mmu.translate_batch(visits[at..], edit walks)
+  while at < starts[end] {
+    batch = @mmu.translate_batch(visits[at..], Int(starts[end]) - at, edit scratch)
     @counts.misses += batch.misses
-    @ram.visit_all(visits[at..at + batch.visits], (place, _) => walks.frames[place])
+    @ram.visit_batch(visits[at..at + batch.visits], scratch.walks.frames)
     at += batch.visits
     if batch.visits > 0 { continue }
 

@@ -2,8 +2,8 @@
 // its claims hold whatever the memory manager does.
 import ./page_tables { Entry, Mapping, PageTables, Walks }
 import ./pages { Extent, Frame, Page, PageCount, PageSize }
-import ./tlb { Capacity, Tlb }
-import ./visit { Access, Visit, batch_size, max_burst_size }
+import ./tlb { Capacity, Tlb, Touches }
+import ./visit { Access, BatchSize, Visit, batch_size, max_burst_size }
 
 pub type Mmu {
   pub readonly tables: PageTables,
@@ -69,20 +69,30 @@ pub inline fn Mmu.mark_used(edit self, page: Page, access: Access) -> ignorable 
   Mapping { extent, entry: used }
 }
 
-pub data Batch { visits: Size, misses: Int }
+// Room for a batch's work, which is kept so that it needn't be cleared each time.
+pub data Scratch { walks: Walks = Walks {}, touches: Touches = Touches {} }
 
-// Translates up to a batch of whole bursts, and leaves their frames in `walks`. It stops at one
-// that would fault or set a bit in the tables, or that the cache can't hold.
-pub simd fn Mmu.translate_batch(edit self, visits: [Visit], edit walks: Walks) -> Batch {
-  var count = min(visits.size, batch_size)
+pub data Batch { visits: BatchSize, misses: Int }
+
+// Translates whole bursts among the first `available` visits, and leaves their frames in `scratch`.
+// It stops at one that would fault or set a bit in the tables, or that the cache can't hold. There
+// has to be a row of visits to spare.
+pub simd fn Mmu.translate_batch(
+  edit self,
+  visits: [Visit],
+  available: Size,
+  edit scratch: Scratch,
+) -> Batch {
+  var count: BatchSize = min(available, batch_size)
   if @tlb.capacity < max_burst_size {
     count = visits[..count].find_where(visit => visit.first_turn() >= @tlb.capacity) else count
   }
 
-  count = @tables.walk_batch(visits[..count], edit walks)
-  if count < visits.size { count -= visits[count].first_turn() }
+  count = @tables.walk_batch(visits, count, edit scratch.walks)
+  if count < available { count -= visits[count].first_turn() }
   if count == 0 { return Batch { visits: 0, misses: 0 } }
-  Batch { visits: count, misses: @tlb.touch_batch(visits[..count], walks.orders) }
+  misses = @tlb.touch_batch(visits, count, scratch.walks.orders, edit scratch.touches)
+  Batch { visits: count, misses }
 }
 
 // Maps a small page, which counts as referenced because it's about to be used.

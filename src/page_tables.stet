@@ -1,7 +1,9 @@
 // The page tables have a word for each page. A superpage's entry is repeated in the words of all
 // its pages, as on the Alpha, so a walk is a single load.
+import masks
+import cpu/simd
 import ./pages { Extent, Frame, Page, PageCount, PageSize }
-import ./visit { Visit, batch_size }
+import ./visit { BatchSize, Visit, batch_size, row_size }
 
 // A superpage has just one entry, and so one referenced bit and one dirty bit for all of its pages.
 pub data Entry { first_frame: Frame, referenced: Bool, dirty: Bool }
@@ -57,26 +59,30 @@ pub data Walks {
   orders: [u32; batch_size] = [0; batch_size],
 }
 
-// Walks for each visit, until one would fault or set a bit. Returns how many came before that.
-pub inline fn PageTables.walk_batch(self, visits: [Visit], edit walks: Walks) -> Size {
-  require visits.size <= batch_size
+// Walks for the first `count` visits, until one would fault or set a bit, and returns how many came
+// before that. The visits have to go on to the end of a row.
+pub inline fn PageTables.walk_batch(
+  self,
+  visits: [Visit],
+  count: BatchSize,
+  edit walks: Walks,
+) -> BatchSize {
+  simd.enable_gathers()
+  for at in 0..count by row_size {
+    row = visits[at..at + row_size]
+    var pages = [u32(0); row_size], words = [u32(0); row_size]
+    for k in 0..row_size { pages[k] = u32(row[k].page()) }
+    for k in 0..row_size { words[k] = @words[Int(pages[k])] }
 
-  var count = visits.size
-  for at, visit in visits {
-    word = @words[visit.page()]
-    if (~word & (2 | (visit.bits & 1))) != 0 {
-      count = at
-      break
+    edit frames = walks.frames[at..at + row_size]
+    edit orders = walks.orders[at..at + row_size]
+    unready = masks.bitmask_x16(k => (~words[k] & (2 | (row[k].bits & 1))) != 0)
+    for k in 0..row_size { orders[k] = words[k] & 12 }
+    for k in 0..row_size {
+      frames[k] = (words[k] / 32) | (pages[k] & ~(u32.max_value() <<% Int(words[k] & 12)))
     }
 
-    walks.frames[at] = word
-  }
-
-  for at, visit in visits[..count] {
-    word = walks.frames[at]
-    order = word & 12
-    walks.orders[at] = order
-    walks.frames[at] = (word / 32) | (u32(visit.page()) & ((u32(1) << Int(order)) - 1))
+    if unready != 0 { return min(at + unready.trailing_zeros(), count) }
   }
 
   count

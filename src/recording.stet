@@ -6,7 +6,7 @@ import ./moves { Layout }
 import ./pages { Page, PageCount }
 import ./protein { MoveLog }
 import ./ram { Ram }
-import ./visit { Visit }
+import ./visit { Visit, row_size }
 
 pub const accesses_per_sample = 1 << 16
 
@@ -56,6 +56,7 @@ pub fn Recorder.record(edit self, take activity: Activity) -> Recording {
     }
   }
 
+  recording.visits.grow_by(row_size, Visit(0, :load))
   recording
 }
 

@@ -2,8 +2,9 @@
 // least recently used entry makes room for a new one. A cached translation is the same as the one
 // in the tables, so this only records which extents are cached, and when each was last used.
 import masks
+import cpu/simd
 import ./pages { Extent, PageCount }
-import ./visit { Visit, batch_size }
+import ./visit { BatchSize, Visit, batch_size, row_size }
 
 pub type Capacity = Int where it >= 1
 
@@ -14,13 +15,16 @@ const no_key: u32 = 0
 const latest_start = 1 << 31
 
 // A batch looks at this many of the log's oldest places at a time, as the bits of a u64.
-const window_places = 63
+const window_places = 64
+
+// A batch fetches the last use of the key that's this many visits ahead.
+const lookahead = 8
 
 // The log keeps room at its end for a batch, and for a window to be read.
 const reserved_places = batch_size + 64
 
 // Each use adds a key to the log, and erases that key's earlier place. So the keys that are left in
-// log[oldest..now] are the cache's entries, in their order of use.
+// log[oldest..now] are the cache's entries, in their order of use. Place 0 is never read.
 pub type Tlb {
   pub readonly capacity: Capacity,
   first_small_key: Size,
@@ -73,65 +77,108 @@ pub inline fn Tlb.touch(edit self, extent: Extent) -> Bool {
   is_hit
 }
 
-// Touches the extents of whole bursts, and returns how many missed. No burst may be larger than the
-// cache. `orders` has the size of each visit's extent.
-pub inline fn Tlb.touch_batch(edit self, visits: [Visit], orders: [u32; batch_size]) -> Int {
-  require visits.size <= batch_size
+// The key of each visit in a batch, and the time of its last access.
+pub data Touches {
+  keys: [u32; batch_size + lookahead] = [no_key; batch_size + lookahead],
+  times: [u32; batch_size] = [0; batch_size],
+}
 
+// Touches the extents of the first `count` visits, and returns how many missed. Those have to be
+// whole bursts, none larger than the cache. `orders` has the size of each visit's extent.
+pub inline fn Tlb.touch_batch(
+  edit self,
+  visits: [Visit],
+  count: BatchSize,
+  orders: [u32; batch_size],
+  edit touches: Touches,
+) -> Int {
   if @now + reserved_places > @log.size { @compact() }
+  @log_batch(visits, count, orders, edit touches)
 
-  var keys = [u32(0); batch_size], times = [u32(0); batch_size]
-  (first_key, start, now) = (u32(@first_small_key), u32(@start), u32(@start + @now))
-  for at, visit in visits {
-    keys[at] = (first_key +% u32(visit.page())) >> Int(orders[at] & 31)
-    times[at] = now +% u32(at) +% u32(visit.last_turn()) -% u32(visit.first_turn())
-  }
-
-  // Two of a burst's pages may be in one superpage, which then keeps the later time.
-  var places = [u32(0); batch_size]
   edit last_uses = @last_uses[..]
-  for at in 0..visits.size {
-    last_use = last_uses[keys[at]]
-    times[at] = max(times[at], last_use)
-    last_uses[keys[at]] = times[at]
-    places[at] = last_use
-  }
-
-  for at in 0..visits.size { places[at] = max(places[at], start) - start }
-
   edit log = @log[..]
+  (start, unused_entries) = (@start, @unused_entries)
   var at: Size = 0, misses = 0, oldest = @oldest
-  unused_entries = @unused_entries
-  while at < visits.size and misses < unused_entries {
-    misses += Int(places[at] < oldest)
-    log[places[at]] = no_key
-    log[times[at] -% start] = keys[at]
+  while at < count and misses < unused_entries {
+    misses += Int(supersede(touches, at, start, edit last_uses, edit log) < oldest)
     at += 1
   }
 
   @unused_entries -= misses
 
-  // The cache is full from here on. The window ends before any place that's still to be filled.
-  while at < visits.size {
-    width = min(window_places, @now + at - visits[at].first_turn() - oldest)
-    window = log[oldest..oldest + 64]
-    var live = masks.bitmask_x64(k => window[k] != no_key) & ((u64(1) << width) - 1)
-    while live != 0 and at < visits.size {
-      // This clears the first entry from that place on: its own for a hit, and else the oldest.
-      offset = Int(places[at]) - oldest
-      misses += Int(offset < live.trailing_zeros())
-      live &= live -% (u64(1) << offset.clamp(0, window_places))
-      log[places[at]] = no_key
-      log[times[at] -% start] = keys[at]
+  // The cache is full from here on. `live` has a bit for each entry in a window at the log's old
+  // end, and each bit that's cleared is a miss, unless that entry itself was used.
+  while at < count {
+    window = log[oldest..oldest + window_places]
+    var live = masks.bitmask_x64(k => window[k] != no_key)
+    misses += live.count_ones()
+    while live != 0 and at < count {
+      offset = u64.wrap(supersede(touches, at, start, edit last_uses, edit log) - oldest)
       at += 1
+      if offset < window_places {
+        // This clears the first entry from that place on: its own for a hit, and else the oldest.
+        bit = u64(1) << Int(offset)
+        misses -= Int((live & bit) != 0)
+        live &= live -% bit
+      } else {
+        live &= live -% (offset >> 63)
+      }
     }
 
-    oldest += min(live.trailing_zeros(), width)
+    misses -= live.count_ones()
+    oldest += live.trailing_zeros()
   }
 
   @oldest = oldest
-  @now += visits.size
   misses
+}
+
+// Adds the visits' keys to the log, each burst's in the order of their last accesses.
+inline fn Tlb.log_batch(
+  edit self,
+  visits: [Visit],
+  count: BatchSize,
+  orders: [u32; batch_size],
+  edit touches: Touches,
+) {
+  simd.enable_gathers()
+  (first_key, start, now) = (u32(@first_small_key), u32(@start), u32(@now))
+  edit log = @log[..]
+  for at in 0..count by row_size {
+    (row, row_orders) = (visits[at..at + row_size], orders[at..at + row_size])
+    var keys = [no_key; row_size], places = [u32(0); row_size]
+    for k in 0..row_size {
+      keys[k] = (first_key +% u32(row[k].page())) >> Int(row_orders[k] & 31)
+      place = now +% u32(at + k) +% u32(row[k].last_turn()) -% u32(row[k].first_turn())
+      places[k] = if u32(k) < u32(count - at) { place } else { 0 }
+    }
+
+    for k in 0..row_size { log[Int(places[k])] = keys[k] }
+    edit row_keys = touches.keys[at..at + row_size]
+    edit row_times = touches.times[at..at + row_size]
+    for k in 0..row_size { row_keys[k] = keys[k] }
+    for k in 0..row_size { row_times[k] = start +% places[k] }
+  }
+
+  @now += count
+}
+
+// A key that has been logged again is at two places. This erases and returns the earlier, which is
+// the new one if another of the burst's pages is in the same superpage and is accessed later.
+inline fn supersede(
+  touches: Touches,
+  at: Size,
+  start: Size,
+  edit last_uses: [u32],
+  edit log: [u32],
+) -> Int {
+  (key, time) = (touches.keys[at], touches.times[at])
+  last_uses.prefetch(touches.keys[at + lookahead])
+  last_use = last_uses[key]
+  last_uses[key] = max(last_use, time)
+  place = max(Int(min(last_use, time)) - start, 0)
+  log[place] = no_key
+  place
 }
 
 // Forgets the extent's own entry, if it has one.
@@ -154,7 +201,7 @@ fn Tlb.compact(edit self) {
     end += Int(key != no_key)
   }
 
-  @log[end..@now].fill(no_key)  // A batch may leave some of its places empty.
+  @log[end..@now].fill(no_key)  // A window may reach past the newest entry.
   @start += @now
   if @start > latest_start {
     @last_uses.fill(0)

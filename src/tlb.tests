@@ -51,7 +51,7 @@ fn extent_of(page: Int) -> Extent {
 }
 
 test "a batch of bursts has the misses of its accesses" (seed: u64, extra: FewPages) {
-  var rng = random.new(seed), capacity = 3 + extra
+  var rng = random.new(seed), capacity = 3 + extra, touches = Touches {}
   var batched = Tlb.new(24, capacity, slack: 50), single = Tlb.new(24, capacity)
   for _ in 0..10 {
     var visits = List<Visit>(), orders = [u32(0); batch_size], misses = 0
@@ -66,7 +66,9 @@ test "a batch of bursts has the misses of its accesses" (seed: u64, extra: FewPa
       }
     }
 
-    expect batched.touch_batch(visits, orders) == misses
+    count = visits.size
+    visits.grow_by(row_size, Visit(0, :load))
+    expect batched.touch_batch(visits, count, orders, edit touches) == misses
     for page in mixed_pages {
       expect batched.has(extent_of(page)) == single.has(extent_of(page))
     }

@@ -30,8 +30,12 @@ pub inline fn Visit.access(self) -> Access {
 pub inline fn Visit.first_turn(self) -> Turn { Int(@bits / 2 % 8) }
 pub inline fn Visit.last_turn(self) -> Turn { Int(@bits / 16 % 8) }
 
-// Bursts are translated in batches of up to this many visits.
-pub const batch_size = 256
+// Bursts are translated in batches of up to this many visits, and vector code takes a row at a
+// time.
+pub const batch_size = 768
+pub const row_size = 16
+
+pub type BatchSize = Int where 0 <= it <= batch_size
 
 // Returns the burst that the visits begin with.
 pub fn first_burst(visits: [Visit]) -> [Visit] {
