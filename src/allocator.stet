@@ -15,6 +15,12 @@ fn Reservations.new(extents: Size) -> Reservations {
   Reservations { queue: IndexQueue.new(extents), first_frames: List.filled(extents, 0) }
 }
 
+const group_pages = PageSize.medium.pages
+
+// For one medium extent, this has a bit for each page that has a frame, and the size of the
+// reservation that it's in.
+data Group { filled: u16 = 0, reserved: PageSize? = none }
+
 pub data Counts { reservations: Int = 0, breakups: Int = 0 }
 
 // Every frame is free, or holds a page, or is idle in one reservation.
@@ -22,7 +28,7 @@ pub type Allocator {
   pub readonly buddy: Buddy,
   large: Reservations,
   medium: Reservations,
-  has_frame: List<Bool>,  // for each page
+  groups: List<Group>,
   pub readonly idle_frames: Size = 0,
   pub readonly counts: Counts = Counts {},
 }
@@ -32,28 +38,28 @@ pub fn Allocator.new(pages: PageCount, frames: PageCount) -> Allocator {
     buddy: Buddy.new(frames),
     large: Reservations.new(pages / PageSize.large.pages),
     medium: Reservations.new(pages / PageSize.medium.pages),
-    has_frame: List.filled(pages, false),
+    groups: List.filled(pages.ceil_div(group_pages), Group {}),
   }
 }
 
 // `largest` is the largest reservation to try. Returns none only if every frame holds a page.
 pub fn Allocator.allocate(edit self, page: Page, largest: PageSize) -> Frame? {
-  require not @has_frame[page]
+  require not @has_frame(page)
 
-  if @reservation_of(page) is none { @reserve(page, largest) }
+  if largest is not :small and @reservation_of(page) is none { @reserve(page, largest) }
   if @reservation_of(page) is some(extent) { return @fill(extent, page) }
 
   frame = try @allocate_block(:small)
-  @has_frame[page] = true
+  @toggle_frame(page)
   frame
 }
 
 // An extent that's losing pages isn't about to fill, so its reservation is given up.
 pub fn Allocator.release(edit self, page: Page, frame: Frame) {
-  require @has_frame[page]
+  require @has_frame(page)
 
   while @reservation_of(page) is some(extent) { @break_up(extent) }
-  @has_frame[page] = false
+  @toggle_frame(page)
   @buddy.release(frame, 0)
 }
 
@@ -65,17 +71,25 @@ fn Allocator.of_size(self, size: PageSize) -> edit Reservations {
   }
 }
 
-fn Allocator.reservation_of(self, page: Page) -> Extent? {
-  for size in superpage_sizes {
-    extent = Extent.around(page, size)
-    if @of_size(size).queue.has(extent.index) { return extent }
-  }
+inline fn Allocator.has_frame(self, page: Page) -> Bool {
+  (@groups[page / group_pages].filled >> (page % group_pages)) % 2 == 1
+}
 
-  none
+inline fn Allocator.toggle_frame(edit self, page: Page) {
+  @groups[page / group_pages].filled ^= u16(1) << (page % group_pages)
+}
+
+inline fn Allocator.reservation_of(self, page: Page) -> Extent? {
+  Extent.around(page, try @groups[page / group_pages].reserved)
+}
+
+fn Allocator.groups_in(self, superpage: Extent) -> edit [Group] {
+  @groups[superpage.first() / group_pages..superpage.end() / group_pages]
 }
 
 fn Allocator.unfilled_pages(self, extent: Extent) -> Size {
-  @has_frame[extent.first()..extent.end()].count(is_filled => not is_filled)
+  if extent.size is :small { return Int(not @has_frame(extent.index)) }
+  extent.size.pages - @groups_in(extent).sum(group => group.filled.count_ones())
 }
 
 // Reserves the largest empty extent around the page that there's a block for, if there is one.
@@ -92,6 +106,7 @@ fn Allocator.reserve(edit self, page: Page, largest: PageSize) {
 
 fn Allocator.add(edit self, extent: Extent, first_frame: Frame) {
   @idle_frames += @unfilled_pages(extent)
+  for edit group in @groups_in(extent) { group.reserved = extent.size }
   edit reservations = @of_size(extent.size)
   reservations.queue.push(extent.index)
   reservations.first_frames[extent.index] = first_frame
@@ -100,6 +115,7 @@ fn Allocator.add(edit self, extent: Extent, first_frame: Frame) {
 // Returns the reservation's first frame.
 fn Allocator.remove(edit self, extent: Extent) -> Frame {
   @idle_frames -= @unfilled_pages(extent)
+  for edit group in @groups_in(extent) { group.reserved = none }
   edit reservations = @of_size(extent.size)
   reservations.queue.remove(extent.index)
   reservations.first_frames[extent.index]
@@ -107,9 +123,14 @@ fn Allocator.remove(edit self, extent: Extent) -> Frame {
 
 // Gives the page its place in the reservation, which then becomes the newest, or ends if it's full.
 fn Allocator.fill(edit self, extent: Extent, page: Page) -> Frame {
-  first_frame = @remove(extent)
-  @has_frame[page] = true
-  if @unfilled_pages(extent) > 0 { @add(extent, first_frame) }
+  @toggle_frame(page)
+  @idle_frames -= 1
+  edit reservations = @of_size(extent.size)
+  reservations.queue.remove(extent.index)
+  reservations.queue.push(extent.index)
+  first_frame = reservations.first_frames[extent.index]
+  is_group_full = @groups[page / group_pages].filled == u16.max_value()
+  if is_group_full and @unfilled_pages(extent) == 0 { _ = @remove(extent) }
   first_frame + page - extent.first()
 }
 
@@ -124,7 +145,7 @@ fn Allocator.allocate_block(edit self, size: PageSize) -> Frame? {
     :medium => @break_up_oldest(:large)
     :small => {
       if @medium.queue.size == 0 { @break_up_oldest(:large) }
-      if @buddy.free_frames() == 0 { @break_up_oldest(:medium) }
+      if @buddy.is_empty() { @break_up_oldest(:medium) }
     }
   }
 

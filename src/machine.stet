@@ -188,7 +188,7 @@ fn Machine.discard(edit self, page: Page) {
 // Returns the samples so far and one of this moment, so that even a short run has one.
 pub fn Machine.usage(self) -> Usage {
   var total = @samples
-  total.add_sample(@mmu.owners.size, @pages_in_superpages, @allocator)
+  total.add_sample(@mmu.frames(), @pages_in_superpages, @allocator)
   total
 }
 
@@ -221,7 +221,7 @@ fn Machine.handle_fault(edit self, page: Page) {
   @ram.words[frame] = if is_saved { @backing_store[page] } else { 0 }
   @counts.page_ins += Int(is_saved)
   @mmu.map(page, frame)
-  @counts.promotions += @promote_around(page)
+  if largest is not :small { @counts.promotions += @promote_around(page) }
 }
 
 fn Machine.largest_size(self, page: Page) -> PageSize {
@@ -258,7 +258,7 @@ fn Machine.demote_around(edit self, page: Page) {
 fn Machine.choose_victim(edit self) -> Page {
   var scanned = 0
   loop {
-    page = @mmu.owners[@hand] else panic("a page is only evicted when every frame has one")
+    page = @mmu.owner_of(@hand) else panic("a page is only evicted when every frame has one")
     Mapping { extent, entry } = @mmu.mapping_of(page)
     is_victim = not entry.referenced or scanned == scan_limit
 
@@ -269,7 +269,8 @@ fn Machine.choose_victim(edit self) -> Page {
       continue
     }
 
-    @hand = (entry.first_frame + extent.size.pages) % @mmu.owners.size
+    next = entry.first_frame + extent.size.pages
+    @hand = if next == @mmu.frames() { 0 } else { next }
     if is_victim {
       @counts.longest_scan = max(@counts.longest_scan, scanned)
       return page

@@ -226,7 +226,8 @@ fn run_beside_plain_memory(config: Config, steps: [Step]) -> Counts {
       if filled is some(size) { expect machine.size_at(page).pages >= size.pages }
     }
 
-    expect machine.unused_frames() == machine.mmu.owners.count(owner => owner is none)
+    owners = List.filled_by(config.frames, frame => machine.mmu.owner_of(frame))
+    expect machine.unused_frames() == owners.count(owner => owner is none)
   }
 
   for page in stored { expect machine.load(page) == plain[page] }

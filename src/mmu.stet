@@ -8,7 +8,7 @@ import ./visit { Access, BatchSize, Visit, batch_size, max_burst_size }
 pub type Mmu {
   pub readonly tables: PageTables,
   pub readonly tlb: Tlb,
-  pub readonly owners: List<Page?>,  // the page that's in each frame
+  owners: List<u32>,  // 1 more than the page that's in each frame, or 0
 }
   // A cached extent is one that a fresh walk finds, and its referenced bit is set.
   tested claim every page: Page, size: PageSize {
@@ -25,7 +25,7 @@ pub type Mmu {
   // A page's frame exists, and that page is its owner.
   tested claim every page: Page {
     if @tables.frame_of(page) is some(frame) {
-      0 <= frame < @owners.size and @owners[frame] == page
+      0 <= frame < @owners.size and @owner_of(frame) == page
     }
   }
 
@@ -39,8 +39,14 @@ pub fn Mmu.new(pages: PageCount, frames: PageCount, tlb_entries: Capacity) -> Mm
   Mmu {
     tables: PageTables.new(pages),
     tlb: Tlb.new(pages, tlb_entries),
-    owners: List.filled(frames, none),
+    owners: List.filled(frames, 0),
   }
+}
+
+pub fn Mmu.frames(self) -> Size { @owners.size }
+
+pub inline fn Mmu.owner_of(self, frame: Int) -> Int? {
+  if @owners[frame] == 0 { none } else { Int(@owners[frame]) - 1 }
 }
 
 pub inline fn Mmu.mapping_of(self, page: Page) -> Mapping {
@@ -97,7 +103,7 @@ pub simd fn Mmu.translate_batch(
 
 // Maps a small page, which counts as referenced because it's about to be used.
 pub fn Mmu.map(edit self, page: Page, frame: Frame) {
-  require @tables.walk(page) is none, @owners[frame] is none
+  require @tables.walk(page) is none, @owner_of(frame) is none
   tested claim every other: Page {
     @tables.frame_of(other) == if other == page { frame } else { (old @tables).frame_of(other) }
   }
@@ -108,11 +114,11 @@ pub fn Mmu.map(edit self, page: Page, frame: Frame) {
     dirty: false,
   })
 
-  @owners[frame] = page
+  @owners[frame] = u32(page + 1)
 }
 
 // Unmaps a small page, and returns its last entry.
-pub fn Mmu.unmap(edit self, page: Page) -> Entry {
+pub inline fn Mmu.unmap(edit self, page: Page) -> Entry {
   tested claim every other: Page {
     @tables.frame_of(other) == if other == page { none } else { (old @tables).frame_of(other) }
   }
@@ -124,7 +130,7 @@ pub fn Mmu.unmap(edit self, page: Page) -> Entry {
 
   @tlb.invalidate(extent)
   @tables.set(extent, none)
-  @owners[entry.first_frame] = none
+  @owners[entry.first_frame] = 0
   entry
 }
 

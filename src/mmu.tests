@@ -8,7 +8,7 @@ test "a page misses until it's walked, and again once it's unmapped" {
   mmu.map(3, 5)
   expect mmu.translate(3, :load) == miss(5) and mmu.translate(3, :load) == hit(5)
   expect mmu.unmap(3).first_frame == 5
-  expect not mmu.tlb.has(Extent.around(3, :small)) and mmu.owners[5] is none
+  expect not mmu.tlb.has(Extent.around(3, :small)) and mmu.owner_of(5) is none
 }
 
 test "a store that hits still makes the page dirty" {
