@@ -155,7 +155,7 @@ fn Machine.may_promote(self, page: Page) -> Bool {
 fn Machine.replay_accesses(edit self, recording: Recording, number: Int, sample_at: Int? = none) {
   move = recording.log.moves[number]
   visits = recording.visits_of(number, number + 1)
-  var pending: [Visit?; moves.part_count] = [none; moves.part_count], accesses = 0
+  var pending: [Visit?; moves.part_count] = [none; moves.part_count], accesses = 0, last_part = -1
   for part in 0..moves.part_count {
     pending[part] =
       visits.first_where(visit => visit.page() == recording.layout.page(move.chain, part))
@@ -164,6 +164,10 @@ fn Machine.replay_accesses(edit self, recording: Recording, number: Int, sample_
   moves.each_access(move, recording.log.cells, (part, access) => {
     if accesses == sample_at { @samples = @usage() }
     accesses += 1
+
+    // The page of the last access is already the cache's newest entry.
+    if part == last_part and access is :load { return }
+    last_part = part
     frame = @translate(recording.layout.page(move.chain, part), access)
     if pending[part] is some(visit) and visit.access() == access {
       @ram.visit(frame, visit)

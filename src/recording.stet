@@ -42,6 +42,8 @@ pub fn Recorder.record(edit self, take activity: Activity) -> Recording {
   Activity { actions, log } = take activity
   var recording = Recording { log, layout: @layout }, next_move = 0
   recording.log.cells.grow_by(bursts.cells_per_read, 0)
+  recording.first_visits.grow_by(recording.log.moves.size, 0)
+  recording.visits.reserve(3 * recording.log.moves.size)
   for action in actions {
     match action {
       :run(visit, accesses) => @add_run(edit recording, visit, accesses)
@@ -80,7 +82,6 @@ fn Recorder.add_run(edit self, edit recording: Recording, visit: Visit, accesses
 simd fn Recorder.add_moves(edit self, edit recording: Recording, first: Size, end: Size) {
   first_visit = recording.visits.size
   recording.visits.grow_by(max_visits_per_move * (end - first), Visit(0, :load))
-  recording.first_visits.grow_by(end - first, 0)
 
   edit visits = recording.visits[..]
   edit ends = recording.first_visits[first + 1..]

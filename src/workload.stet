@@ -107,6 +107,7 @@ pub fn Workload.is_finished(self) -> Bool { @phases.is_empty() }
 // Runs for about this many moves and other actions, or to the end.
 pub fn Workload.advance(edit self, amount: Size) -> Activity {
   var activity = Activity {}
+  activity.log.moves.reserve(amount + moves_per_neighbor_turn)
   while @phases.first() is some(phase)
       and activity.actions.size + activity.log.moves.size < amount {
     if @steps_taken < @steps_in(phase) {
