@@ -1,5 +1,6 @@
 // Runs the workload, records it and replays it on the machines, all at once and on all cores. Each
 // of those takes the workload's parts in order, so the results don't depend on the timing.
+import cores
 import parallel
 import ./activity { Activity }
 import ./machine { Machine }
@@ -38,7 +39,9 @@ pub fn run(take workload: Workload, take machines: List<Machine>, part_size: Siz
   for machine in take machines { players.push(Player { machine }) }
 
   recorder = Recorder.new(workload.layout, workload.space.pages())
-  at_once = players.size + 2
+
+  // With more jobs out than cores, the workload's would have to queue behind the machines'.
+  at_once = cores.count()
   parallel
     .work_through(
       Agenda { part_size, workload, recorder, players },
