@@ -12,6 +12,7 @@ import ./moves { Layout, lattice_pages, record_words, trace_words }
 import ./neighbor { Neighbor }
 import ./pages { Page, words_per_page }
 import ./protein { Chains, lattice_words }
+import ./traces { Traces }
 
 const temperatures = [0.5, 0.4, 0.33, 0.27]
 const chances = temperatures.map(temperature => protein.chances_at(temperature))
@@ -35,16 +36,6 @@ type Phase =
   | read_traces
   | read_best
 
-data Trace { contacts: List<u8> = [], next: u16 = 0 }
-
-// Returns which of the trace's pages that was stored in.
-inline fn Trace.add(edit self, contacts: u8) -> u8 {
-  at = @next
-  if at == @contacts.size { @contacts.push(contacts) } else { @contacts[at] = contacts }
-  @next = (at + 1) % trace_words
-  u8(at / words_per_page)
-}
-
 pub type Workload {
   plan: Plan,
   pub readonly space: AddressSpace,
@@ -53,7 +44,7 @@ pub type Workload {
   rng: Rng,
   chains: Chains,
   racing: List<u16>,  // the chains that are left, with the best first after each stage
-  traces: List<Trace>,
+  traces: Traces,
   phases: Deque<Phase>,   // what's left to do
   steps_taken: Size = 0,  // in the first of those
 }
@@ -93,7 +84,7 @@ pub fn Workload.new(plan: Plan) -> Workload {
     rng: random.new(plan.seed),
     chains: Chains.new(plan.chains),
     racing: List.filled_by(plan.chains, chain => u16(chain)),
-    traces: List.filled(plan.chains, Trace {}),
+    traces: Traces.new(plan.chains),
     phases,
   }
 }
@@ -145,11 +136,7 @@ fn Workload.take_step(edit self, phase: Phase, step: Size, edit activity: Activi
       @try_moves(min(moves_left, moves_per_neighbor_turn), chances[stage], edit activity)
     }
     :rank => @drop_worse_half(edit activity)
-    :read_traces => {
-      for part, page in @traces[step].contacts.chunks(words_per_page).list() {
-        activity.add_run(@layout.trace_page(u16(step), part), :load, page.size)
-      }
-    }
+    :read_traces => @read_trace(u16(step), edit activity)
     // It loads both ends of each bond, and then the contacts.
     :read_best => activity.add_run(@layout.record_page(@racing[0]), :load, 2 * protein.length - 1)
   }
@@ -171,7 +158,7 @@ simd fn Workload.try_moves(edit self, count: Int, stage_chances: [F64], edit act
     chain = @racing[rng.below(@racing.size)]
     var move = @chains.try_move(chain, edit rng, stage_chances, edit activity.log.cells)
     if move.fate is :kept {
-      move.trace_page = @traces[chain].add(@chains.contacts[chain])
+      move.trace_page = u8(@traces.add(chain, @chains.contacts[chain]) / words_per_page)
     }
 
     activity.log.moves.push(move)
@@ -188,13 +175,21 @@ fn Workload.drop_worse_half(edit self, edit activity: Activity) {
   @racing.truncate(@racing.size.ceil_div(2))
 }
 
+fn Workload.read_trace(self, chain: u16, edit activity: Activity) {
+  words = @traces.size_of(chain)
+  for first in 0..words by words_per_page {
+    page = @layout.trace_page(chain, first / words_per_page)
+    activity.add_run(page, :load, min(words - first, words_per_page))
+  }
+}
+
 pub fn Workload.outcome(self) -> Outcome {
   require @is_finished()
 
   Outcome {
     best_shape: @chains.shape(@racing[0]),
     best_contacts: @chains.contacts[@racing[0]],
-    traced_moves: @traces.sum(ring => ring.contacts.size),
-    traced_contacts: @traces.sum(ring => ring.contacts.sum(contacts => Int(contacts))),
+    traced_moves: @traces.total_size(),
+    traced_contacts: @traces.total_contacts(),
   }
 }
