@@ -10,6 +10,12 @@ pub type Action =
 
 pub data Activity { actions: List<Action> = [], log: MoveLog = MoveLog {} }
 
+pub fn Activity.clear(edit self) {
+  @actions.clear()
+  @log.moves.clear()
+  @log.cells.clear()
+}
+
 pub fn Activity.add_run(edit self, page: Page, access: Access, accesses: Int = 1) {
   @actions.push(:run(Visit(page, access), u16(accesses)))
 }

@@ -9,7 +9,7 @@ import ./usage { Usage }
 import ./workload { Outcome, Plan, Workload }
 
 // The workload runs in parts of about this many moves.
-const part_size = 16_384
+const part_size = 8192
 
 pub data Run { config: Config, counts: Counts, allocator_counts: allocator.Counts, usage: Usage }
 pub data Comparison { unmanaged: Run, managed: Run }

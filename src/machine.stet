@@ -45,9 +45,9 @@ pub type Machine {
   mmu: Mmu,
   pub readonly allocator: Allocator,
   pub readonly ram: Ram,
-  backing_store: List<u32>,        // each page's word when it was last written out
-  written_out: BitSet = BitSet(),  // the pages that are in the backing store
-  hand: Frame = 0,                 // the next frame that the clock will look at
+  backing_store: List<u32>,  // each page's word when it was last written out
+  written_out: BitSet,       // the pages that are in the backing store
+  hand: Frame = 0,           // the next frame that the clock will look at
   demotion_credit: Size = 0,
   pages_in_superpages: Size = 0,
   samples: Usage = Usage {},
@@ -61,6 +61,7 @@ pub fn Machine.new(take space: AddressSpace, config: Config) -> Machine {
     allocator: Allocator.new(space.pages(), config.frames),
     ram: Ram.new(config.frames),
     backing_store: List.filled(space.pages(), 0),
+    written_out: BitSet.of_words(List.filled(space.pages().ceil_div(64), 0)),
     space,
   }
 }
@@ -153,7 +154,7 @@ fn Machine.may_promote(self, page: Page) -> Bool {
 // Makes a move's accesses one by one. Each of its visits reaches memory with the first that's like
 // it.
 fn Machine.replay_accesses(edit self, recording: Recording, number: Int, sample_at: Int? = none) {
-  move = recording.log.moves[number]
+  move = recording.activity.log.moves[number]
   visits = recording.visits_of(number, number + 1)
   var pending: [Visit?; moves.part_count] = [none; moves.part_count], accesses = 0, last_part = -1
   for part in 0..moves.part_count {
@@ -161,7 +162,7 @@ fn Machine.replay_accesses(edit self, recording: Recording, number: Int, sample_
       visits.first_where(visit => visit.page() == recording.layout.page(move.chain, part))
   }
 
-  moves.each_access(move, recording.log.cells, (part, access) => {
+  moves.each_access(move, recording.activity.log.cells, (part, access) => {
     if accesses == sample_at { @samples = @usage() }
     accesses += 1
 

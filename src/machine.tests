@@ -1,6 +1,5 @@
 import random
 import ./moves { Layout }
-import ./protein { MoveLog }
 
 // Makes a machine with one region, which starts at page 0.
 fn machine_with(pages: PageCount, frames: FrameCount, has_manager: Bool = false) -> Machine {
@@ -87,7 +86,7 @@ test "usage tells superpages, idle frames and scattered free ones apart" {
   expect machine.usage().resident() == 274
 
   layout = Layout { records: 0, lattices: 0, traces: 0 }
-  machine.replay(Recording { events: [:sample], log: MoveLog {}, layout })
+  machine.replay(Recording { events: [:sample], layout })
   expect machine.usage().resident() == 2 * 274
 }
 

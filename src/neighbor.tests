@@ -1,7 +1,7 @@
 import random
 import ./machine { Config, Machine }
 import ./moves { Layout }
-import ./recording { Recorder }
+import ./recording { Recorder, Recording }
 
 test "a neighbor keeps about half of its pages, and leaves the rest in small pieces" {
   var space = AddressSpace(), activity = Activity {}
@@ -10,8 +10,10 @@ test "a neighbor keeps about half of its pages, and leaves the rest in small pie
   for number in 0..64 { neighbor.fill_buffer(number, edit activity) }
   for number in 0..64 { neighbor.trim_buffer(number, edit activity) }
   for _ in 0..each(0, 100) { neighbor.take_turn(edit activity) }
-  var recorder = Recorder.new(Layout { records: 0, lattices: 0, traces: 0 }, 512)
-  machine.replay(recorder.record(activity))
+  var recording = Recording { activity, layout: Layout { records: 0, lattices: 0, traces: 0 } }
+  var recorder = Recorder.new(512)
+  recorder.record(edit recording)
+  machine.replay(recording)
   expect 200 < machine.allocator.buddy.free_frames() < 312
   expect machine.allocator.buddy.free_frames(at_least: 8) == 0
   expect machine.allocator.counts.reservations == 0 and machine.counts.evictions == 0

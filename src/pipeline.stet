@@ -2,49 +2,47 @@
 // of those takes the workload's parts in order, so the results don't depend on the timing.
 import cores
 import parallel
-import ./activity { Activity }
 import ./machine { Machine }
 import ./recording { Recorder, Recording }
 import ./workload { Workload }
 
-// The workload waits if it's this many parts ahead of the slowest machine, which limits memory.
-const max_lead = 6
+// This many recordings are used over and over, so the workload can be that far ahead of a machine.
+const recording_count = 8
 
 pub data Finished { workload: Workload, recorder: Recorder, machines: List<Machine> }
 
 // A job takes what it works on from the agenda, which has none in its place until the job ends.
-data Player { machine: Machine?, unplayed: List<Frozen<Recording>> = [], parts_played: Size = 0 }
+data Player { machine: Machine?, played: Size = 0 }
 
 data Agenda {
   part_size: Size,
   workload: Workload?,
-  parts_made: Size = 0,
-  unrecorded: Deque<Activity> = Deque(),
   recorder: Recorder?,
   players: List<Player>,
+
+  // A recording goes through these in turn. A player counts those in `playing` that it has
+  // finished.
+  spare: List<Recording>,
+  unrecorded: Deque<Recording> = Deque(),
+  playing: List<Frozen<Recording>> = [],
 }
 
 type Job =
-  | advance(Workload, part_size: Size)
-  | record(Recorder, Activity)
+  | advance(Workload, Recording, part_size: Size)
+  | record(Recorder, Recording)
   | replay(player: Size, Machine, List<Frozen<Recording>>)
 
 type Done =
-  | advanced(Workload, Activity)
+  | advanced(Workload, Recording)
   | recorded(Recorder, Frozen<Recording>)
   | replayed(player: Size, Machine, parts: Size)
 
 pub fn run(take workload: Workload, take machines: List<Machine>, part_size: Size) -> Finished {
-  var players = List<Player>()
-  for machine in take machines { players.push(Player { machine }) }
-
-  recorder = Recorder.new(workload.layout, workload.space.pages())
-
   // With more jobs out than cores, the workload's would have to queue behind the machines'.
   at_once = cores.count()
   parallel
     .work_through(
-      Agenda { part_size, workload, recorder, players },
+      Agenda.new(workload, machines, part_size),
       at_once,
       next: (edit agenda) => agenda.next_job(),
       run: (take job) => job.run(),
@@ -53,38 +51,57 @@ pub fn run(take workload: Workload, take machines: List<Machine>, part_size: Siz
     .into_finished()
 }
 
+fn Agenda.new(take workload: Workload, take machines: List<Machine>, part_size: Size) -> Agenda {
+  var players = List<Player>()
+  for machine in take machines { players.push(Player { machine }) }
+  Agenda {
+    part_size,
+    recorder: Recorder.new(workload.space.pages()),
+    spare: List.filled(recording_count, Recording { layout: workload.layout }),
+    workload,
+    players,
+  }
+}
+
 // The workload goes first, since it's the longest job that can't be shared.
 fn Agenda.next_job(edit self) -> Job? {
-  has_room = @players.all(player => @parts_made - player.parts_played < max_lead)
-  if has_room and @workload is some(idle) and not idle.is_finished() {
-    return :advance(try @workload.take(), @part_size)
+  @reclaim_recordings()
+  if @workload is some(idle) and not idle.is_finished() and @spare.pop() is some(recording) {
+    return :advance(try @workload.take(), recording, @part_size)
   }
 
-  if @recorder is not none and @unrecorded.pop_front() is some(activity) {
-    return :record(try @recorder.take(), activity)
+  if @recorder is not none and @unrecorded.pop_front() is some(recording) {
+    return :record(try @recorder.take(), recording)
   }
 
-  at = try @players.find_max_by(player => if player.machine is none {
-    0
-  } else {
-    player.unplayed.size
-  })
-
+  // Of the machines that are idle, this is the furthest behind.
+  at = try @players.find_min_by(player => (player.machine is none, player.played))
   edit chosen = @players[at]
-  if chosen.unplayed.is_empty() { return none }
-  :replay(at, try chosen.machine.take(), replace(edit chosen.unplayed, []))
+  if chosen.played == @playing.size { return none }
+  :replay(at, try chosen.machine.take(), copy @playing[chosen.played..])
+}
+
+fn Agenda.reclaim_recordings(edit self) {
+  while not @playing.is_empty() and @players.all(player => player.played > 0) {
+    for edit player in @players { player.played -= 1 }
+    var played = @playing.remove(0)
+    played.edit_value((edit recording) => {
+      empty = Recording { layout: recording.layout }
+      @spare.push(replace(edit recording, empty))
+    })
+  }
 }
 
 fn Job.run(take self) -> Done {
   match take self {
-    :advance(idle, part_size) => {
-      var workload = idle
-      activity = workload.advance(part_size)
-      :advanced(workload, activity)
+    :advance(idle, spare, part_size) => {
+      var workload = idle, recording = spare
+      workload.advance(part_size, edit recording.activity)
+      :advanced(workload, recording)
     }
-    :record(idle, activity) => {
-      var recorder = idle
-      recording = recorder.record(activity)
+    :record(idle, unrecorded) => {
+      var recorder = idle, recording = unrecorded
+      recorder.record(edit recording)
       :recorded(recorder, Frozen.of(recording))
     }
     :replay(player, idle, recordings) => {
@@ -97,18 +114,17 @@ fn Job.run(take self) -> Done {
 
 fn Agenda.add(edit self, take done: Done) {
   match take done {
-    :advanced(workload, activity) => {
+    :advanced(workload, recording) => {
       @workload = workload
-      @parts_made += 1
-      @unrecorded.push_back(activity)
+      @unrecorded.push_back(recording)
     }
     :recorded(recorder, recording) => {
       @recorder = recorder
-      for edit player in @players { player.unplayed.push(recording) }
+      @playing.push(recording)
     }
     :replayed(player, machine, parts) => {
       @players[player].machine = machine
-      @players[player].parts_played += parts
+      @players[player].played += parts
     }
   }
 }

@@ -14,14 +14,7 @@ fn new_machines() -> List<Machine> {
 
 // A test's work_through runs one job at a time, so this one overlaps them by hand.
 test "jobs that overlap and end in any order give the same results" (seed: u64) {
-  workload = new_workload()
-  var agenda = Agenda {
-    part_size: 10,
-    recorder: Recorder.new(workload.layout, workload.space.pages()),
-    workload,
-    players: new_machines().map(machine => Player { machine }),
-  }
-
+  var agenda = Agenda.new(new_workload(), new_machines(), part_size: 10)
   var rng = random.new(seed), running = List<Job>()
   loop {
     while agenda.next_job() is some(job) {
@@ -31,10 +24,9 @@ test "jobs that overlap and end in any order give the same results" (seed: u64) 
 
     if running.is_empty() { break }
     agenda.add(running.swap_remove(rng.below(running.size)).run())
-    expect agenda.players.all(player => agenda.unrecorded.size + player.unplayed.size <= max_lead)
   }
 
-  expect agenda.parts_made > max_lead
+  expect agenda.spare.size == recording_count
   overlapped = agenda.into_finished()
   in_one_part = run(new_workload(), new_machines(), part_size: 1_000_000)
   expect overlapped.recorder.accesses == in_one_part.recorder.accesses

@@ -4,7 +4,6 @@ import ./activity { Activity }
 import ./bursts { max_visits_per_move }
 import ./moves { Layout }
 import ./pages { Page, PageCount }
-import ./protein { MoveLog }
 import ./ram { Ram }
 import ./visit { Visit, row_size }
 
@@ -19,11 +18,11 @@ pub type Event =
 
 pub data Recording {
   events: List<Event> = [],
-  visits: List<Visit> = [],       // those of the log's moves
-  first_visits: List<u32> = [0],  // where each move's visits start, and where the last one's end
+  visits: List<Visit> = [],      // those of the log's moves
+  first_visits: List<u32> = [],  // where each move's visits start, and where the last one's end
 
   // These give a move's accesses, for a machine that has to make them one by one.
-  log: MoveLog,
+  activity: Activity = Activity {},
   layout: Layout,
 }
 
@@ -32,20 +31,22 @@ pub fn Recording.visits_of(self, first_move: Int, end_move: Int) -> [Visit] {
 }
 
 // `plain` has no machine behind it, and says what each machine has to read.
-pub type Recorder { layout: Layout, pub readonly accesses: Size = 0, pub readonly plain: Ram }
+pub type Recorder { pub readonly accesses: Size = 0, pub readonly plain: Ram }
 
-pub fn Recorder.new(layout: Layout, pages: PageCount) -> Recorder {
-  Recorder { layout, plain: Ram.new(pages) }
-}
+pub fn Recorder.new(pages: PageCount) -> Recorder { Recorder { plain: Ram.new(pages) } }
 
-pub fn Recorder.record(edit self, take activity: Activity) -> Recording {
-  Activity { actions, log } = take activity
-  var recording = Recording { log, layout: @layout }, next_move = 0
-  recording.log.cells.grow_by(bursts.cells_per_read, 0)
-  recording.first_visits.grow_by(recording.log.moves.size, 0)
-  recording.visits.reserve(3 * recording.log.moves.size)
-  for action in actions {
-    match action {
+// Fills in a recording from its activity.
+pub fn Recorder.record(edit self, edit recording: Recording) {
+  recording.events.clear()
+  recording.visits.clear()
+  recording.first_visits.clear()
+  recording.activity.log.cells.grow_by(bursts.cells_per_read, 0)
+  recording.first_visits.grow_by(recording.activity.log.moves.size + 1, 0)
+  recording.visits.reserve(3 * recording.activity.log.moves.size)
+
+  var next_move = 0
+  for at in 0..recording.activity.actions.size {
+    match recording.activity.actions[at] {
       :run(visit, accesses) => @add_run(edit recording, visit, accesses)
       :discard(page) => {
         recording.events.push(:discard(page))
@@ -59,7 +60,6 @@ pub fn Recorder.record(edit self, take activity: Activity) -> Recording {
   }
 
   recording.visits.grow_by(row_size, Visit(0, :load))
-  recording
 }
 
 // A sample is taken just before each access whose number is a multiple of accesses_per_sample.
@@ -85,9 +85,9 @@ simd fn Recorder.add_moves(edit self, edit recording: Recording, first: Size, en
 
   edit visits = recording.visits[..]
   edit ends = recording.first_visits[first + 1..]
-  (cells, layout) = (recording.log.cells[..], copy @layout)
+  (cells, layout) = (recording.activity.log.cells[..], copy recording.layout)
   var visit_count = first_visit, accesses = @accesses, unlisted = first
-  for at, move in recording.log.moves[first..end] {
+  for at, move in recording.activity.log.moves[first..end] {
     edit out = visits[visit_count..visit_count + max_visits_per_move]
     totals = bursts.summarize(move, cells, layout, edit out)
     visit_count += totals.visits

@@ -95,9 +95,9 @@ fn add_array(edit space: AddressSpace, words: Int) -> Page {
 
 pub fn Workload.is_finished(self) -> Bool { @phases.is_empty() }
 
-// Runs for about this many moves and other actions, or to the end.
-pub fn Workload.advance(edit self, amount: Size) -> Activity {
-  var activity = Activity {}
+// Runs for about this many moves and other actions, or to the end, and puts those in `activity`.
+pub fn Workload.advance(edit self, amount: Size, edit activity: Activity) {
+  activity.clear()
   activity.log.moves.reserve(amount + moves_per_neighbor_turn)
   while @phases.first() is some(phase)
       and activity.actions.size + activity.log.moves.size < amount {
@@ -109,8 +109,6 @@ pub fn Workload.advance(edit self, amount: Size) -> Activity {
       @steps_taken = 0
     }
   }
-
-  activity
 }
 
 // The stages' shares add up to all of the moves.

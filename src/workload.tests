@@ -1,6 +1,6 @@
 fn run_plainly(plan: Plan) -> (Outcome, List<Int>) {
-  var workload = Workload.new(plan)
-  while not workload.is_finished() { _ = workload.advance(1000) }
+  var workload = Workload.new(plan), activity = Activity {}
+  while not workload.is_finished() { workload.advance(1000, edit activity) }
   (workload.outcome(), workload.chains.contacts.map(contacts => Int(contacts)))
 }
 
