@@ -54,3 +54,7 @@ test "so does one with large superpages, from ample memory to far too little" {
   larger = Plan { chains: 130, moves: 12_000, neighbor_pages: 200, seed: 7 }
   expect_plain_results(larger, [1500, 740, 640, 500, 90], tlb_entries: each(4, 16, 100))
 }
+
+test "so does one with the smallest cache or the largest" {
+  expect_plain_results(plan, [3, 30, 100], tlb_entries: each(1, 2, 3, Int.max_value()))
+}

@@ -33,7 +33,7 @@ pub type Tlb {
   start: Size = 0,
   oldest: Size = 1,
   now: Size = 1,
-  unused_entries: Size,
+  unused_entries: Int,
 }
 
 // The log is compacted at most once in `slack` uses.

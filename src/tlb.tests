@@ -53,6 +53,7 @@ fn extent_of(page: Int) -> Extent {
 test "a batch of bursts has the misses of its accesses" (seed: u64, extra: FewPages) {
   var rng = random.new(seed), capacity = 3 + extra, touches = Touches {}
   var batched = Tlb.new(24, capacity, slack: 50), single = Tlb.new(24, capacity)
+  batched.start = latest_start - 200
   for _ in 0..10 {
     var visits = List<Visit>(), orders = [u32(0); batch_size], misses = 0
     for _ in 0..rng.below(60) {
