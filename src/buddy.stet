@@ -60,7 +60,7 @@ inline fn Buddy.remove(edit self, first: Frame, order: Order) {
 
 // Returns a block's first frame. A larger block is split only if no smaller one will do.
 pub fn Buddy.allocate(edit self, order: Order) -> Frame? {
-  tested claim if result is some(first) { first % (1 << order) == 0 }
+  claim if result is some(first) { first % (1 << order) == 0 }
 
   large_enough = @stocked_orders >> order
   if large_enough == 0 { return none }

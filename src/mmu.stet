@@ -16,23 +16,27 @@ pub type Mmu {
       @tables.walk(page) is some(found) and found.extent.size == size and found.entry.referenced
     }
   }
+  // All of a superpage's pages have the same entry, so it's contiguous.
+  claim every page: Page, other: Page {
+    if @tables.walk(page) is some(mapping) and mapping.extent.has(other) {
+      @tables.walk(other) == mapping
+    }
+  }
   // Every mapping is aligned in physical memory.
-  tested claim every page: Page {
+  claim every page: Page {
     if @tables.walk(page) is some(mapping) {
       mapping.entry.first_frame % mapping.extent.size.pages == 0
     }
   }
   // A page's frame exists, and that page is its owner.
-  tested claim every page: Page {
+  claim every page: Page {
     if @tables.frame_of(page) is some(frame) {
       0 <= frame < @owners.size and @owner_of(frame) == page
     }
   }
 
 pub proof fn no_frame_is_shared(mmu: Mmu, a: Page, b: Page) {
-  tested claim if a != b and mmu.tables.frame_of(a) is some(frame) {
-    mmu.tables.frame_of(b) != frame
-  }
+  claim if a != b and mmu.tables.frame_of(a) is some(frame) { mmu.tables.frame_of(b) != frame }
 }
 
 pub fn Mmu.new(pages: PageCount, frames: PageCount, tlb_entries: Capacity) -> Mmu {
@@ -57,9 +61,9 @@ pub data Translation { frame: Frame, is_hit: Bool }
 
 // Translates a resident page, records the access in its entry, and caches that.
 pub inline fn Mmu.translate(edit self, page: Page, access: Access) -> Translation {
-  tested claim (old @tables).frame_of(page) == result.frame
-  tested claim every other: Page { @tables.frame_of(other) == (old @tables).frame_of(other) }
-  tested claim @tables.walk(page) is some(mapping)
+  claim (old @tables).frame_of(page) == result.frame
+  claim every other: Page { @tables.frame_of(other) == (old @tables).frame_of(other) }
+  claim @tables.walk(page) is some(mapping)
     and mapping.entry.referenced
     and (mapping.entry.dirty or access is :load)
 
@@ -89,6 +93,11 @@ pub simd fn Mmu.translate_batch(
   available: Size,
   edit scratch: Scratch,
 ) -> Batch {
+  claim every at in 0..result.visits {
+    @tables.frame_of(visits[at].page()) == Int(scratch.walks.frames[at])
+      and @tables.is_marked_for(visits[at])
+  }
+
   var count: BatchSize = min(available, batch_size)
   if @tlb.capacity < max_burst_size {
     count = visits[..count].find_where(visit => visit.first_turn() >= @tlb.capacity) else count
@@ -104,7 +113,7 @@ pub simd fn Mmu.translate_batch(
 // Maps a small page, which counts as referenced because it's about to be used.
 pub fn Mmu.map(edit self, page: Page, frame: Frame) {
   require @tables.walk(page) is none, @owner_of(frame) is none
-  tested claim every other: Page {
+  claim every other: Page {
     @tables.frame_of(other) == if other == page { frame } else { (old @tables).frame_of(other) }
   }
 
@@ -119,7 +128,7 @@ pub fn Mmu.map(edit self, page: Page, frame: Frame) {
 
 // Unmaps a small page, and returns its last entry.
 pub inline fn Mmu.unmap(edit self, page: Page) -> Entry {
-  tested claim every other: Page {
+  claim every other: Page {
     @tables.frame_of(other) == if other == page { none } else { (old @tables).frame_of(other) }
   }
 
@@ -134,10 +143,10 @@ pub inline fn Mmu.unmap(edit self, page: Page) -> Entry {
   entry
 }
 
-// The cached copy is dropped too, or the next access would never reach the entry to set the bit.
+// It's dropped from the cache too, or the next access would never reach the entry to set the bit.
 pub fn Mmu.set_referenced(edit self, page: Page, referenced: Bool) {
-  tested claim every other: Page { @tables.frame_of(other) == (old @tables).frame_of(other) }
-  tested claim every other: Page { @tables.is_dirty(other) == (old @tables).is_dirty(other) }
+  claim every other: Page { @tables.frame_of(other) == (old @tables).frame_of(other) }
+  claim every other: Page { @tables.is_dirty(other) == (old @tables).is_dirty(other) }
 
   Mapping { extent, entry } = @mapping_of(page)
   @tlb.invalidate(extent)
@@ -150,10 +159,13 @@ pub fn Mmu.set_referenced(edit self, page: Page, referenced: Bool) {
 pub fn Mmu.promote(edit self, extent: Extent) -> Size? {
   // No page moves, and none that was dirty becomes clean, which would lose its stores at an
   // eviction.
-  tested claim every page: Page { @tables.frame_of(page) == (old @tables).frame_of(page) }
-  tested claim every page: Page {
+  claim every page: Page { @tables.frame_of(page) == (old @tables).frame_of(page) }
+  claim every page: Page {
     if (old @tables).is_dirty(page) { @tables.is_dirty(page) }
   }
+
+  // Part of a larger superpage can't have an entry of its own.
+  if (try @tables.walk(extent.first())).extent.size.pages > extent.size.pages { return none }
 
   entry = try @joined_entry(extent)
   var small_pages: Size = 0
@@ -168,7 +180,7 @@ pub fn Mmu.promote(edit self, extent: Extent) -> Size? {
 }
 
 fn Mmu.joined_entry(self, extent: Extent) -> Entry? {
-  tested claim if result is some(entry) {
+  claim if result is some(entry) {
     entry.first_frame % extent.size.pages == 0 and every page in extent.first()..extent.end() {
       @tables.frame_of(page) == entry.first_frame + page - extent.first()
         and (entry.dirty or not @tables.is_dirty(page))
@@ -191,9 +203,9 @@ fn Mmu.joined_entry(self, extent: Extent) -> Entry? {
 
 // Splits the superpage that holds this page into small pages, which stay in their frames.
 pub fn Mmu.demote(edit self, page: Page) {
-  tested claim every other: Page { @tables.frame_of(other) == (old @tables).frame_of(other) }
-  tested claim every other: Page { @tables.is_dirty(other) == (old @tables).is_dirty(other) }
-  tested claim @tables.walk(page) is some(mapping) and mapping.extent.size is :small
+  claim every other: Page { @tables.frame_of(other) == (old @tables).frame_of(other) }
+  claim every other: Page { @tables.is_dirty(other) == (old @tables).is_dirty(other) }
+  claim @tables.walk(page) is some(mapping) and mapping.extent.size is :small
 
   mapping = @mapping_of(page)
   @tlb.invalidate(mapping.extent)

@@ -66,3 +66,10 @@ test "a misaligned, shuffled, unfilled or partly cold extent isn't promoted" {
     each(mapped_to(run_from(40)), mapped_to(shuffled), mapped_to(run_from(32)[..15]), partly_cold)
   expect mmu.promote(second_extent) is none
 }
+
+test "a part of a large superpage isn't promoted by itself" {
+  var mmu = Mmu.new(pages: 256, frames: 256, tlb_entries: 4)
+  for page in 0..256 { mmu.map(page, page) }
+  expect mmu.promote(Extent.around(0, :large)) == 256
+  expect mmu.promote(second_extent) is none and mmu.mapping_of(20).extent.size == :large
+}

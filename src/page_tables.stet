@@ -53,6 +53,29 @@ pub spec fn PageTables.is_dirty(self, page: Page) -> Bool {
   @walk(page) is some(mapping) and mapping.entry.dirty
 }
 
+// Says whether the visit's page already has the bits that the visit would set.
+pub spec fn PageTables.is_marked_for(self, visit: Visit) -> Bool {
+  @walk(visit.page()) is some(mapping)
+    and mapping.entry.referenced
+    and (mapping.entry.dirty or visit.access() is :load)
+}
+
+// These read a word as decode does, but in ways that suit vector code.
+inline fn lacks_marks(word: u32, visit: Visit) -> Bool {
+  claim result == (word % 4 < 2 or (word % 2 == 0 and visit.bits % 2 == 1))
+
+  (~word & (2 | (visit.bits & 1))) != 0
+}
+
+inline fn order_in(word: u32) -> u32 { min(word & 12, 8) }
+
+inline fn frame_in(word: u32, page: u32) -> u32 {
+  claim result
+    == word / 32 + if word % 16 >= 8 { page % 256 } else if word % 16 >= 4 { page % 16 } else { 0 }
+
+  word / 32 + (page & 255 & ~(u32.max_value() <<% Int(order_in(word))))
+}
+
 // What the walks for a batch of visits found: each page's frame, and the order of its extent.
 pub data Walks {
   frames: [u32; batch_size] = [0; batch_size],
@@ -67,8 +90,19 @@ pub inline fn PageTables.walk_batch(
   count: BatchSize,
   edit walks: Walks,
 ) -> BatchSize {
+  claim result <= count and result <= visits.size
+  claim every at in 0..result {
+    @frame_of(visits[at].page()) == Int(walks.frames[at]) and @is_marked_for(visits[at])
+  }
+
   simd.enable_gathers()
-  for at in 0..count by row_size {
+  var at: Size = 0
+  while at < count {
+    invariant at <= visits.size and at <= batch_size
+    invariant every done in 0..at {
+      @frame_of(visits[done].page()) == Int(walks.frames[done]) and @is_marked_for(visits[done])
+    }
+
     row = visits[at..at + row_size]
     var pages = [u32(0); row_size], words = [u32(0); row_size]
     for k in 0..row_size { pages[k] = u32(row[k].page()) }
@@ -76,13 +110,12 @@ pub inline fn PageTables.walk_batch(
 
     edit frames = walks.frames[at..at + row_size]
     edit orders = walks.orders[at..at + row_size]
-    unready = masks.bitmask_x16(k => (~words[k] & (2 | (row[k].bits & 1))) != 0)
-    for k in 0..row_size { orders[k] = words[k] & 12 }
-    for k in 0..row_size {
-      frames[k] = (words[k] / 32) | (pages[k] & ~(u32.max_value() <<% Int(words[k] & 12)))
-    }
+    unready = masks.bitmask_x16(k => lacks_marks(words[k], row[k]))
+    for k in 0..row_size { orders[k] = order_in(words[k]) }
+    for k in 0..row_size { frames[k] = frame_in(words[k], pages[k]) }
 
     if unready != 0 { return min(at + unready.trailing_zeros(), count) }
+    at += row_size
   }
 
   count
@@ -101,7 +134,7 @@ pub inline fn PageTables.set(edit self, extent: Extent, entry: Entry?) {
 // Replaces the page's mapping with small ones, on the same frames. Nothing says which of its pages
 // were used or written, so each inherits both bits.
 pub fn PageTables.split(edit self, page: Page) {
-  tested claim every other: Page {
+  claim every other: Page {
     @walk(other)
       == if (old @walk(page)) is some(whole) and whole.extent.has(other) {
         whole.piece(other)

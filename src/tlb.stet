@@ -23,6 +23,8 @@ const lookahead = 8
 // The log keeps room at its end for a batch, and for a window to be read.
 const reserved_places = batch_size + 64
 
+type Place = Size where it >= 1
+
 // Each use adds a key to the log, and erases that key's earlier place. So the keys that are left in
 // log[oldest..now] are the cache's entries, in their order of use. Place 0 is never read.
 pub type Tlb {
@@ -31,7 +33,7 @@ pub type Tlb {
   last_uses: List<u32>,  // for each key, `start` plus its place in the log, or 0 once it's invalid
   log: List<u32>,
   start: Size = 0,
-  oldest: Size = 1,
+  oldest: Place = 1,
   now: Size = 1,
   unused_entries: Int,
 }
@@ -183,6 +185,8 @@ inline fn supersede(
 
 // Forgets the extent's own entry, if it has one.
 pub fn Tlb.invalidate(edit self, extent: Extent) {
+  claim not @has(extent)
+
   key = @key(extent)
   place = Int(@last_uses[key]) - @start
   @last_uses[key] = 0

@@ -11,7 +11,9 @@ test "a page hits if it's among the last few used" (capacity: FewEntries, pages:
   for now, page in pages {
     is_recent =
       last_use.get(page) is some(then) and last_use.count((_, other) => other > then) < capacity
-    expect tlb.touch(Extent.around(page, :small)) == is_recent
+    extent = Extent.around(page, :small)
+    expect tlb.has(extent) == is_recent
+    expect tlb.touch(extent) == is_recent and tlb.has(extent)
     last_use[page] = now
   }
 }
