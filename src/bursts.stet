@@ -1,5 +1,4 @@
 // Sums up a move's accesses as a burst of visits, and then a visit to the trace if it was kept.
-import hint
 import masks
 import ./moves { Layout, Part, page_step, part_count, part_of }
 import ./protein { Cell, Move, is_hydrophobic, is_residue, row_step }
@@ -26,7 +25,6 @@ pub inline fn summarize(move: Move, cells: [Cell], layout: Layout, edit out: [Vi
 
 // This goes through every access, and the quicker ways below have to agree with it.
 fn summarize_any(move: Move, cells: [Cell], layout: Layout, edit out: [Visit]) -> Totals {
-  hint.no_inline()
   var used = [Part(0); part_count], visits: Size = 0, accesses: Size = 0
   var last_accesses = [0; part_count], is_stored = [false; part_count]
   moves.each_access(move, cells, (part, access) => {

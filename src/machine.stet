@@ -105,7 +105,8 @@ fn Machine.replay_moves(
   while at < starts[end] {
     batch = @mmu.translate_batch(visits[at..], Int(starts[end]) - at, edit scratch)
     @counts.misses += batch.misses
-    @ram.visit_batch(visits[at..at + batch.visits], scratch.walks.frames)
+    frames = scratch.walks.frames[..batch.visits]
+    @ram.visit_all(visits[at..at + batch.visits], (place, _) => frames[place])
     at += batch.visits
     if batch.visits > 0 { continue }
 

@@ -4,7 +4,6 @@
 // The simulated program looks cells up in a lattice. This module reaches the same folds by
 // comparing all of a chain's cells at once, and logs each move, from which moves.stet works out the
 // accesses.
-import arrays
 import masks
 import random { Rng }
 
@@ -178,20 +177,27 @@ inline fn pulled_count(cells: [Cell], move: Move, places: [u16; length]) -> u8 {
   u8(count)
 }
 
-fn hydrophobic_residues(parity: Int) -> List<Int> {
-  List.filled_by(length / 2, pair => 2 * pair + parity).filter(residue => is_hydrophobic(residue))
+// Only an even residue and an odd one can touch, so one of the other kind fills any spare lanes.
+fn hydrophobic_residues<n>(parity: Int) -> [Int; n] {
+  var lanes = [1 - parity; n], count = 0
+  for residue in parity..length by 2 {
+    if not is_hydrophobic(residue) { continue }
+    lanes[count] = residue
+    count += 1
+  }
+
+  lanes
 }
 
-// Only an even residue and an odd one can touch, so an odd one fills the even ones' spare lanes.
-const even_lanes: [Int; 16] = arrays.filled_by(k => hydrophobic_residues(0).get(k) else 1)
-const odd_residues: [Int; 12] = arrays.filled_by(k => hydrophobic_residues(1)[k])
+const even_residues = hydrophobic_residues<16>(0)
+const odd_residues = hydrophobic_residues<12>(1)
 
 const hydrophobic_bonds =
   List.filled_by(length - 1, k => Int(is_hydrophobic(k) and is_hydrophobic(k + 1))).sum()
 
 inline fn count_contacts(cells: [Cell; length]) -> Int {
   var evens = [Cell(0); 16], touching = [u16(0); 16], total: u16 = 0
-  for k in 0..16 { evens[k] = cells[even_lanes[k]] }
+  for k in 0..16 { evens[k] = cells[even_residues[k]] }
   for at in 0..12 {
     odd = cells[odd_residues[at]]
     for k in 0..16 {

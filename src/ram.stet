@@ -1,6 +1,5 @@
 // Memory in which one word stands for all that a page holds. Pages are only ever moved whole, so
 // that's enough to show one that was lost, stale or mixed up with another.
-import hint
 import ./visit { Visit }
 
 // The checksum covers all that the visits have read.
@@ -20,13 +19,6 @@ pub inline fn Ram.visit_all(edit self, visits: [Visit], place: fn(Size, Visit) -
   }
 
   @checksum = checksum
-}
-
-// This loop is faster with the registers to itself.
-pub fn Ram.visit_batch(edit self, visits: [Visit], frames: [u32]) {
-  hint.no_inline()
-  places = frames[..visits.size]
-  @visit_all(visits, (at, _) => places[at])
 }
 
 // A store adds to the word, so no later store can hide the loss of an earlier one. Every visit then

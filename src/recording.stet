@@ -3,7 +3,7 @@
 import ./activity { Activity }
 import ./bursts { max_visits_per_move }
 import ./moves { Layout }
-import ./pages { Page, PageCount }
+import ./pages { PageCount }
 import ./ram { Ram }
 import ./visit { Visit, row_size }
 
