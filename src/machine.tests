@@ -1,5 +1,7 @@
 import random
 import ./moves { Layout }
+import ./recording { Recorder }
+import ./workload { Plan, Workload }
 
 // Makes a machine with one region, which starts at page 0.
 fn machine_with(pages: PageCount, frames: FrameCount, has_manager: Bool = false) -> Machine {
@@ -276,4 +278,23 @@ test "without the manager, the misses are those of a plain LRU list" (pages: Lis
   }
 
   expect machine.counts.misses == misses
+}
+
+test "a stale page in the backing store changes the checksum" {
+  var workload = Workload.new(Plan { chains: 8, moves: 2000, neighbor_pages: 0, seed: 1 })
+  var machine = Machine.new(workload.space, Config { frames: 8, tlb_entries: 8, has_manager: true })
+  var recorder = Recorder.new(workload.space.pages())
+  var recording = Recording { layout: workload.layout }
+  var part = 0
+  loses_writes = each(false, true)
+  while not workload.is_finished() {
+    workload.advance(200, edit recording.activity)
+    recorder.record(edit recording)
+    earlier = copy machine.backing_store
+    machine.replay(recording)
+    if loses_writes and part == 1 { machine.backing_store = earlier }
+    part += 1
+  }
+
+  expect (machine.ram.checksum != recorder.plain.checksum) == loses_writes
 }
