@@ -3,6 +3,9 @@
 ## Open questions
 - SPEC.md doesn't say whether a demoted superpage may come back. Here it does, once all of its pages
   have been used again. Otherwise one brief shortage would cost the superpages for the rest of a run.
+- SPEC.md says that the workload reads back what it wrote, but not how finely that's simulated. For
+  speed, one word stands for each page's contents, so the check finds a page that's lost, stale or
+  mixed up, and a machine doesn't hold the protein's own data. Only the tests' plain simulator does.
 
 ## Rules that must always hold
 1. The workload reads back what it wrote, through every promotion, demotion and eviction.
