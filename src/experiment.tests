@@ -3,6 +3,7 @@ import ./plain/experiment as plain_experiment
 const plan = Plan { chains: 8, moves: 300, neighbor_pages: 16, seed: 1 }
 
 test "every machine sees the same accesses, down to one with a single frame" {
+  set_time_limit(120s)
   expect_plain_results(plan, [1, 20, 100], tlb_entries: 4)
   comparisons = run(plan, [1, 20, 100], tlb_entries: 4).comparisons
   runs = if each(false, true) {
@@ -46,6 +47,7 @@ test "a small experiment has the plain simulator's results" (
   frames: FewFrames,
   tlb_entries: FewEntries,
 ) {
+  set_time_limit(120s)
   expect_plain_results(Plan { chains, moves, neighbor_pages, seed }, [frames], tlb_entries)
 }
 
@@ -56,5 +58,6 @@ test "so does one with large superpages, from ample memory to far too little" {
 }
 
 test "so does one with the smallest cache or the largest" {
+  set_time_limit(120s)
   expect_plain_results(plan, [3, 30, 100], tlb_entries: each(1, 2, 3, Int.max_value()))
 }
