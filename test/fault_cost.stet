@@ -1,0 +1,90 @@
+// Checks that a fault costs about the same however large the memory is. It goes by CPU time, since
+// the machine's own counts wouldn't show a loop that nobody counted.
+import unix { Process }
+import /src/address_space { AddressSpace }
+import /src/machine { Config, FrameCount, Machine }
+import /src/moves { Layout }
+import /src/recording { Event, Recording }
+import /src/visit { Visit }
+
+const small_frames = 1 << 10
+const large_frames = 1 << 19
+
+// The host's caches make the large machine a little slower, and a sweep makes it hundreds of times
+// slower.
+const allowed_ratio = 8
+
+// The large machine is timed this often, so that a sweep is reported long before it would finish.
+const events_per_check = 1024
+
+// These are taken in order, on twice as many pages as there are frames. Each has an event for each
+// frame.
+type Phase = fill | evict | read_back | discard | scatter
+
+fn Phase.event(self, number: Int, frames: FrameCount) -> Event {
+  match self {
+    :fill => :visit(Visit(number, :store))
+    :evict => :visit(Visit(frames + number, :store))
+    :read_back => :visit(Visit(number, :load))
+    :discard => :discard(u32(number))
+
+    // A stride of 17 starts reservations that never fill, so they have to be broken up.
+    :scatter => :visit(Visit(17 * number % (2 * frames), :store))
+  }
+}
+
+fn new_machine(frames: FrameCount, has_manager: Bool) -> Machine {
+  var space = AddressSpace()
+  _ = space.add_region(2 * frames)
+  Machine.new(space, Config { frames, tlb_entries: 32, has_manager })
+}
+
+// Returns the nanoseconds that the phase took, or stops early once they're over the limit.
+fn time_phase(edit machine: Machine, frames: FrameCount, phase: Phase, limit: Int) -> Int {
+  var spent = 0
+  for first in 0..frames by events_per_check {
+    events = List.filled_by(events_per_check, offset => phase.event(first + offset, frames))
+    recording = Recording { events, layout: Layout { records: 0, lattices: 0, traces: 0 } }
+    started = Process.read_clock(:thread)
+    machine.replay(recording)
+    spent += Process.read_clock(:thread) - started
+    if spent > limit { break }
+  }
+
+  spent
+}
+
+// Returns the time of each phase on enough small machines to have as many events as a large one.
+fn small_times(has_manager: Bool) -> List<Int> {
+  var times = List.filled(Phase.all.size, 0)
+  for _ in 0..large_frames / small_frames {
+    var machine = new_machine(small_frames, has_manager)
+    for at, phase in Phase.all {
+      times[at] += time_phase(edit machine, small_frames, phase, limit: Int.max_value())
+    }
+  }
+
+  times
+}
+
+fn main() -> u8 {
+  for has_manager in [false, true] {
+    var machine = new_machine(large_frames, has_manager)
+    for at, small in small_times(has_manager) {
+      phase = Phase.all[at]
+      large = time_phase(edit machine, large_frames, phase, limit: allowed_ratio * small)
+      Console.print("{phase.name}: {small} ns on the small machines, and {large} on the large one")
+      if large > allowed_ratio * small { return 1 }
+    }
+
+    // The times would say little if these hadn't happened.
+    counts = machine.counts
+    manager_counts = [counts.promotions, counts.demotions, machine.allocator.counts.breakups]
+    if counts.page_ins < large_frames / 2 or (has_manager and manager_counts.any(n => n < 1000)) {
+      Console.print("too little happened: {counts} and {machine.allocator.counts}")
+      return 1
+    }
+  }
+
+  0
+}
