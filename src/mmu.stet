@@ -66,6 +66,7 @@ pub inline fn Mmu.translate(edit self, page: Page, access: Access) -> Translatio
   claim @tables.walk(page) is some(mapping)
     and mapping.entry.referenced
     and (mapping.entry.dirty or access is :load)
+  claim @tables.is_dirty_after(old @tables, page, access)
 
   mapping = @mark_used(page, access)
   Translation { frame: mapping.frame_of(page), is_hit: @tlb.touch(mapping.extent) }
@@ -73,6 +74,10 @@ pub inline fn Mmu.translate(edit self, page: Page, access: Access) -> Translatio
 
 // Sets the bits that an access to a resident page sets, and returns its mapping.
 pub inline fn Mmu.mark_used(edit self, page: Page, access: Access) -> ignorable Mapping {
+  claim @tables.walk(page) == result and result.entry.referenced
+  claim every other: Page { @tables.frame_of(other) == (old @tables).frame_of(other) }
+  claim @tables.is_dirty_after(old @tables, page, access)
+
   Mapping { extent, entry } = @mapping_of(page)
   used = Entry { ..entry, referenced: true, dirty: entry.dirty | (access is :store) }
   if used != entry { @tables.set(extent, used) }
@@ -93,6 +98,7 @@ pub simd fn Mmu.translate_batch(
   available: Size,
   edit scratch: Scratch,
 ) -> Batch {
+  claim @tables == old @tables
   claim every at in 0..result.visits {
     @tables.frame_of(visits[at].page()) == Int(scratch.walks.frames[at])
       and @tables.is_marked_for(visits[at])
@@ -113,8 +119,9 @@ pub simd fn Mmu.translate_batch(
 // Maps a small page, which counts as referenced because it's about to be used.
 pub fn Mmu.map(edit self, page: Page, frame: Frame) {
   require @tables.walk(page) is none, @owner_of(frame) is none
+  claim @tables.frame_of(page) == frame and not @tables.is_dirty(page)
   claim every other: Page {
-    @tables.frame_of(other) == if other == page { frame } else { (old @tables).frame_of(other) }
+    other == page or @tables.walk(other) == (old @tables).walk(other)
   }
 
   @tables.set(Extent.around(page, :small), Entry {
@@ -128,8 +135,10 @@ pub fn Mmu.map(edit self, page: Page, frame: Frame) {
 
 // Unmaps a small page, and returns its last entry.
 pub inline fn Mmu.unmap(edit self, page: Page) -> Entry {
+  claim (old @tables).frame_of(page) == result.first_frame
+  claim (old @tables).is_dirty(page) == result.dirty
   claim every other: Page {
-    @tables.frame_of(other) == if other == page { none } else { (old @tables).frame_of(other) }
+    @tables.walk(other) == if other == page { none } else { (old @tables).walk(other) }
   }
 
   Mapping { extent, entry } = @mapping_of(page)

@@ -3,7 +3,7 @@
 import masks
 import cpu/simd
 import ./pages { Extent, Frame, Page, PageCount, PageSize }
-import ./visit { BatchSize, Visit, batch_size, row_size }
+import ./visit { Access, BatchSize, Visit, batch_size, row_size }
 
 // A superpage has just one entry, and so one referenced bit and one dirty bit for all of its pages.
 pub data Entry { first_frame: Frame, referenced: Bool, dirty: Bool }
@@ -51,6 +51,20 @@ pub fn PageTables.frame_of(self, page: Page) -> Int? { (try @walk(page)).frame_o
 
 pub spec fn PageTables.is_dirty(self, page: Page) -> Bool {
   @walk(page) is some(mapping) and mapping.entry.dirty
+}
+
+// A store dirties the pages that share the page's entry. An access changes no other dirty bit.
+pub spec fn PageTables.is_dirty_after(
+  self,
+  before: PageTables,
+  page: Page,
+  access: Access,
+) -> Bool {
+  every other: Page {
+    is_stored =
+      access is :store and before.walk(page) is some(mapping) and mapping.extent.has(other)
+    @is_dirty(other) == (before.is_dirty(other) or is_stored)
+  }
 }
 
 // Says whether the visit's page already has the bits that the visit would set.
