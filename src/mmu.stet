@@ -10,9 +10,10 @@ pub type Mmu {
   pub readonly tlb: Tlb,
   owners: List<u32>,  // 1 more than the page that's in each frame, or 0
 }
+  claim @tlb.pages() == @tables.pages()
   // A cached extent is one that a fresh walk finds, and its referenced bit is set.
-  tested claim every page: Page, size: PageSize {
-    if page < @tables.pages() and @tlb.has(Extent.around(page, size)) {
+  claim every page: Page, size: PageSize {
+    if @tlb.caches(Extent.around(page, size)) {
       @tables.walk(page) is some(found) and found.extent.size == size and found.entry.referenced
     }
   }
@@ -68,13 +69,18 @@ pub inline fn Mmu.translate(edit self, page: Page, access: Access) -> Translatio
     and (mapping.entry.dirty or access is :load)
   claim @tables.is_dirty_after(old @tables, page, access)
 
+  // It hits if the cache had the page's entry, and either way the cache now has it.
+  claim @tables.walk(page) is some(mapping)
+    and result.is_hit == (old @tlb).caches(mapping.extent)
+    and @tlb.caches(mapping.extent)
+
   mapping = @mark_used(page, access)
   Translation { frame: mapping.frame_of(page), is_hit: @tlb.touch(mapping.extent) }
 }
 
 // Sets the bits that an access to a resident page sets, and returns its mapping.
 pub inline fn Mmu.mark_used(edit self, page: Page, access: Access) -> ignorable Mapping {
-  claim @tables.walk(page) == result and result.entry.referenced
+  claim @tables.walk(page) == result and result.entry.referenced and @tlb == old @tlb
   claim every other: Page { @tables.frame_of(other) == (old @tables).frame_of(other) }
   claim @tables.is_dirty_after(old @tables, page, access)
 
@@ -179,6 +185,11 @@ pub fn Mmu.promote(edit self, extent: Extent) -> Size? {
   entry = try @joined_entry(extent)
   var small_pages: Size = 0
   for page in extent.first()..extent.end() {
+    invariant @tables == old @tables
+    invariant every done in extent.first()..page {
+      every size: PageSize { not @tlb.caches(Extent.around(done, size)) }
+    }
+
     part = (@tables.walk(page) else panic("the page is resident")).extent
     @tlb.invalidate(part)
     small_pages += Int(part.size is :small)

@@ -49,6 +49,8 @@ pub inline fn PageTables.walk(self, page: Page) -> Mapping? {
 
 pub fn PageTables.frame_of(self, page: Page) -> Int? { (try @walk(page)).frame_of(page) }
 
+pub spec fn PageTables.order_of(self, page: Page) -> Int? { (try @walk(page)).extent.size.order }
+
 pub spec fn PageTables.is_dirty(self, page: Page) -> Bool {
   @walk(page) is some(mapping) and mapping.entry.dirty
 }
@@ -81,7 +83,11 @@ inline fn lacks_marks(word: u32, visit: Visit) -> Bool {
   (~word & (2 | (visit.bits & 1))) != 0
 }
 
-inline fn order_in(word: u32) -> u32 { min(word & 12, 8) }
+inline fn order_in(word: u32) -> u32 {
+  claim result == if word % 16 >= 8 { 8 } else if word % 16 >= 4 { 4 } else { 0 }
+
+  min(word & 12, 8)
+}
 
 inline fn frame_in(word: u32, page: u32) -> u32 {
   claim result
@@ -109,6 +115,8 @@ pub inline fn PageTables.walk_batch(
     @frame_of(visits[at].page()) == Int(walks.frames[at]) and @is_marked_for(visits[at])
   }
 
+  claim every at in 0..result { @order_of(visits[at].page()) == Int(walks.orders[at]) }
+
   simd.enable_gathers()
   var at: Size = 0
   while at < count {
@@ -116,6 +124,8 @@ pub inline fn PageTables.walk_batch(
     invariant every done in 0..at {
       @frame_of(visits[done].page()) == Int(walks.frames[done]) and @is_marked_for(visits[done])
     }
+
+    invariant every done in 0..at { @order_of(visits[done].page()) == Int(walks.orders[done]) }
 
     row = visits[at..at + row_size]
     var pages = [u32(0); row_size], words = [u32(0); row_size]

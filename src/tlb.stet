@@ -1,6 +1,8 @@
 // The translation cache. It's fully associative, each entry holds a mapping of any size, and the
 // least recently used entry makes room for a new one. A cached translation is the same as the one
 // in the tables, so this only records which extents are cached, and when each was last used.
+part proofs/tlb
+
 import masks
 import cpu/simd
 import ./pages { Extent, PageCount }
@@ -37,9 +39,35 @@ pub type Tlb {
   now: Size = 1,
   unused_entries: Int,
 }
+  // There are enough keys below the small extents' for all of the larger ones.
+  claim @first_small_key % 256 == 0 and 0 <= @pages() <= 15 * @first_small_key - 256
+  claim @last_uses.size <= 1 << 21 and @start <= latest_start
+  claim @oldest <= @now <= @log.size <= 1 << 22
+  // The log and the last uses agree about which keys are cached, and where.
+  claim every place in @oldest..@log.size {
+    @log[place] == no_key or (place < @now and is_last_use(@last_uses, @log[place], @start + place))
+  }
+  claim every key in 1..@last_uses.size {
+    if @holds(key) { is_logged(@log[..@now], key, @last_uses[key] - @start) }
+  }
+
+pub spec fn Tlb.pages(self) -> Int { @last_uses.size - @first_small_key }
+pub spec fn Tlb.covers(self, extent: Extent) -> Bool { extent.first() < @pages() }
+
+// Says whether the cache has an entry for the extent, as `has` does, but never panics.
+pub spec fn Tlb.caches(self, extent: Extent) -> Bool { @covers(extent) and @holds(@key(extent)) }
+
+spec fn Tlb.holds(self, key: Int) -> Bool { @last_uses[key] >= @start + @oldest }
+
+// Says whether both extents are cached, and the first has gone longer without a use.
+pub spec fn Tlb.is_older(self, first: Extent, second: Extent) -> Bool {
+  @caches(first) and @caches(second) and @last_uses[@key(first)] < @last_uses[@key(second)]
+}
 
 // The log is compacted at most once in `slack` uses.
-pub fn Tlb.new(pages: PageCount, capacity: Capacity, slack: Size = 8192) -> Tlb {
+pub fn Tlb.new(pages: PageCount, capacity: Capacity, slack: PageCount = 8192) -> Tlb {
+  claim result.pages() == pages and every extent: Extent { not result.caches(extent) }
+
   first_small_key = (pages / 15 + 256).round_up(256)
   Tlb {
     capacity,
@@ -55,10 +83,28 @@ inline fn Tlb.key(self, extent: Extent) -> Int {
   (@first_small_key >> extent.size.order) + extent.index
 }
 
-pub fn Tlb.has(self, extent: Extent) -> Bool { @last_uses[@key(extent)] >= @start + @oldest }
+pub fn Tlb.has(self, extent: Extent) -> Bool {
+  claim if @covers(extent) { result == @caches(extent) }
+
+  @last_uses[@key(extent)] >= @start + @oldest
+}
 
 // Makes the extent the most recently used entry, and returns whether it was already cached.
 pub inline fn Tlb.touch(edit self, extent: Extent) -> Bool {
+  proved require @covers(extent)
+  claim result == (old self).caches(extent) and @caches(extent)
+
+  // Nothing else is added. Only a miss in a full cache drops an entry, and that's the oldest.
+  claim every other: Extent {
+    if other != extent and @caches(other) { (old self).caches(other) and @is_older(other, extent) }
+  }
+
+  claim every dropped: Extent, other: Extent {
+    if (old self).caches(dropped) and not @caches(dropped) {
+      not result and old @unused_entries <= 0 and not (old self).is_older(other, dropped)
+    }
+  }
+
   if @now + reserved_places > @log.size { @compact() }
 
   key = @key(extent)
@@ -94,14 +140,40 @@ pub inline fn Tlb.touch_batch(
   orders: [u32; batch_size],
   edit touches: Touches,
 ) -> Int {
-  if @now + reserved_places > @log.size { @compact() }
-  @log_batch(visits, count, orders, edit touches)
+  proved require count <= visits.size
+    and every at in 0..count { visits[at].page() < @pages() and orders[at] is 0 | 4 | 8 }
 
+  // Only the visits' extents are added.
+  claim every extent: Extent {
+    if @caches(extent) and not (old self).caches(extent) {
+      any at in 0..count {
+        extent.has(visits[at].page()) and orders[at] == extent.size.order
+      }
+    }
+  }
+
+  if @now + reserved_places > @log.size { @compact() }
+  log_batch(
+    edit @log,
+    u32(@first_small_key),
+    u32(@start),
+    u32(@now),
+    visits,
+    count,
+    orders,
+    edit touches,
+  )
+  @now += count
+
+  spec before = @last_uses
+  spec span = Span { start: @start, oldest: @oldest, now: @now }
   edit last_uses = @last_uses[..]
   edit log = @log[..]
   (start, unused_entries) = (@start, @unused_entries)
   var at: Size = 0, misses = 0, oldest = @oldest
   while at < count and misses < unused_entries {
+    invariant is_superseded_to(at, count, touches, span, before, last_uses, log)
+
     misses += Int(supersede(touches, at, start, edit last_uses, edit log) < oldest)
     at += 1
   }
@@ -111,10 +183,15 @@ pub inline fn Tlb.touch_batch(
   // The cache is full from here on. `live` has a bit for each entry in a window at the log's old
   // end, and each bit that's cleared is a miss, unless that entry itself was used.
   while at < count {
+    invariant is_superseded_to(at, count, touches, span, before, last_uses, log)
+    invariant oldest >= span.oldest
+
     window = log[oldest..oldest + window_places]
     var live = masks.bitmask_x64(k => window[k] != no_key)
     misses += live.count_ones()
     while live != 0 and at < count {
+      invariant is_superseded_to(at, count, touches, span, before, last_uses, log)
+
       offset = u64.wrap(supersede(touches, at, start, edit last_uses, edit log) - oldest)
       at += 1
       if offset < window_places {
@@ -131,22 +208,39 @@ pub inline fn Tlb.touch_batch(
     oldest += live.trailing_zeros()
   }
 
+  if oldest > @now { panic("the cache can hold each burst") }
   @oldest = oldest
   misses
 }
 
 // Adds the visits' keys to the log, each burst's in the order of their last accesses.
-inline fn Tlb.log_batch(
-  edit self,
+inline fn log_batch(
+  edit log: [u32],
+  first_key: u32,
+  start: u32,
+  now: u32,
   visits: [Visit],
   count: BatchSize,
   orders: [u32; batch_size],
   edit touches: Touches,
 ) {
+  require now + count <= log.size
+  proved require 1 <= now <= log.size <= 1 << 22 and start <= latest_start
+  proved require 256 <= first_key <= 1 << 21 and count <= visits.size
+  proved require every place in now..log.size { log[place] == no_key }
+  proved require every at in 0..count { orders[at] is 0 | 4 | 8 }
+  claim is_logged_to(count, count, touches, start, now, old log, log)
+  claim every at in 0..count {
+    touches.keys[at] == key_of(first_key, visits[at], orders[at])
+  }
+
   simd.enable_gathers()
-  (first_key, start, now) = (u32(@first_small_key), u32(@start), u32(@now))
-  edit log = @log[..]
   for at in 0..count by row_size {
+    invariant may_be_logged_to(at, count, touches, start, now, old log, log)
+    invariant every done in 0..at {
+      touches.keys[done] == key_of(first_key, visits[done], orders[done])
+    }
+
     (row, row_orders) = (visits[at..at + row_size], orders[at..at + row_size])
     var keys = [no_key; row_size], places = [u32(0); row_size]
     for k in 0..row_size {
@@ -155,14 +249,20 @@ inline fn Tlb.log_batch(
       places[k] = if u32(k) < u32(count - at) { place } else { 0 }
     }
 
-    for k in 0..row_size { log[Int(places[k])] = keys[k] }
     edit row_keys = touches.keys[at..at + row_size]
     edit row_times = touches.times[at..at + row_size]
     for k in 0..row_size { row_keys[k] = keys[k] }
     for k in 0..row_size { row_times[k] = start +% places[k] }
+    for k in 0..row_size {
+      invariant may_be_logged_to(min(at + k, count), count, touches, start, now, old log, log)
+
+      log[Int(places[k])] = keys[k]
+    }
   }
 
-  @now += count
+  // Turns that clash, or that point outside the batch, would leave a gap.
+  filled = log[now..now + count].count(key => key != no_key)
+  if filled != count { panic("the visits are whole bursts") }
 }
 
 // A key that has been logged again is at two places. This erases and returns the earlier, which is
@@ -185,7 +285,10 @@ inline fn supersede(
 
 // Forgets the extent's own entry, if it has one.
 pub fn Tlb.invalidate(edit self, extent: Extent) {
-  claim not @has(extent)
+  proved require @covers(extent)
+  claim every other: Extent {
+    @caches(other) == (other != extent and (old self).caches(other))
+  }
 
   key = @key(extent)
   place = Int(@last_uses[key]) - @start
@@ -198,8 +301,25 @@ pub fn Tlb.invalidate(edit self, extent: Extent) {
 
 // Moves the entries to the front of the log, with new times that are later than any other key's.
 fn Tlb.compact(edit self) {
+  claim every key in 1..@last_uses.size { @holds(key) == (old self).holds(key) }
+  claim every a in 1..@last_uses.size {
+    every b in 1..@last_uses.size {
+      if @holds(a) and @holds(b) and (old @last_uses)[a] < (old @last_uses)[b] {
+        @last_uses[a] < @last_uses[b]
+      }
+    }
+  }
+
   var end = 1
   for place in @oldest..@now {
+    invariant 1 <= end <= place and @log[place..] == (old @log)[place..]
+    invariant are_in_order(@log, end, @last_uses, @start + @oldest, @start + place)
+    invariant every key in 1..@last_uses.size {
+      if @holds(key) and @last_uses[key] < @start + place {
+        any at in 1..end { @log[at] == key }
+      }
+    }
+
     key = @log[place]
     @log[end] = key
     end += Int(key != no_key)
@@ -212,6 +332,14 @@ fn Tlb.compact(edit self) {
     @start = 0
   }
 
-  for place in 1..end { @last_uses[@log[place]] = u32(@start + place) }
+  for place in 1..end {
+    invariant every at in 1..place { @last_uses[@log[at]] == @start + at }
+    invariant every key in 1..@last_uses.size {
+      if @last_uses[key] > @start { is_logged(@log[..place], key, @last_uses[key] - @start) }
+    }
+
+    @last_uses[@log[place]] = u32(@start + place)
+  }
+
   (@oldest, @now) = (1, end)
 }
