@@ -1,11 +1,13 @@
 // The invented machine and its kernel: loads and stores, page faults, eviction, and the
 // superpage manager's promotions and demotions.
+part proofs/machine
+
 import bitset { BitSet }
 import ./address_space { AddressSpace }
 import ./allocator { Allocator }
 import ./mmu { Mmu, Scratch, Translation }
 import ./moves
-import ./page_tables { Mapping }
+import ./page_tables { Mapping, PageTables }
 import ./pages { Extent, Frame, Page, PageCount, PageSize }
 import ./ram { Ram }
 import ./recording { Recording }
@@ -52,6 +54,27 @@ pub type Machine {
   pages_in_superpages: Size = 0,
   samples: Usage = Usage {},
   pub readonly counts: Counts = Counts {},
+
+  // This has had the same visits and discards, but has a word for each page and never moves one.
+  plain: ProofOnly<Ram>,
+}
+  claim @ram.words.size == @mmu.frames()
+  claim @backing_store.size == @plain.words.size == @mmu.tables.pages()
+  // The visits have read what they would have in plain memory.
+  claim @ram.checksum == @plain.checksum
+  // A resident page's frame has what was last written to it.
+  claim every page: Page {
+    if @mmu.tables.frame_of(page) is some(frame) { @ram.words[frame] == @plain.words[page] }
+  }
+  // Any page that isn't dirty, resident or not, can be read in again.
+  claim every page: Page {
+    if page < @plain.words.size and not @mmu.tables.is_dirty(page) {
+      @saved_word(page) == @plain.words[page]
+    }
+  }
+
+spec fn Machine.saved_word(self, page: Int) -> u32 {
+  if @written_out.has(page) { @backing_store[page] } else { 0 }
 }
 
 pub fn Machine.new(take space: AddressSpace, config: Config) -> Machine {
@@ -62,6 +85,7 @@ pub fn Machine.new(take space: AddressSpace, config: Config) -> Machine {
     ram: Ram.new(config.frames),
     backing_store: List.filled(space.pages(), 0),
     written_out: BitSet.of_words(List.filled(space.pages().ceil_div(64), 0)),
+    plain: proof_only(Ram.new(space.pages())),
     space,
   }
 }
@@ -88,8 +112,30 @@ pub fn Machine.replay(edit self, recording: Recording) {
 }
 
 fn Machine.visit(edit self, visit: Visit) {
+  claim @plain == (old @plain).after(visit.page(), visit)
+
   frame = @translate(visit.page(), visit.access())
+  @visit_frame(frame, visit)
+}
+
+// These two are the only ways for a visit to reach memory.
+inline fn Machine.visit_frame(edit self, frame: Frame, visit: Visit) {
+  proved require @mmu.tables.frame_of(visit.page()) == frame and @mmu.tables.is_marked_for(visit)
+  claim @plain == (old @plain).after(visit.page(), visit)
+
   @ram.visit(frame, visit)
+  @plain = proof_only(@plain.after(visit.page(), visit))
+}
+
+inline fn Machine.visit_frames(edit self, frames: [u32], visits: [Visit]) {
+  spec pages = visits.map(visit => Int(visit.page()))
+  proved require are_translated(@mmu.tables, visits, frames)
+  claim @plain == (old @plain).after_all(pages, visits, visits.size)
+
+  spec places = range_list(0, visits.size).map(at => Int(frames[at]))
+  proof batch_matches_plain(self, places, pages, visits, visits.size)
+  @ram.visit_all(visits, (place, _) => frames[place])
+  @plain = proof_only(@plain.after_all(pages, visits, visits.size))
 }
 
 fn Machine.replay_moves(
@@ -105,8 +151,7 @@ fn Machine.replay_moves(
   while at < starts[end] {
     batch = @mmu.translate_batch(visits[at..], Int(starts[end]) - at, edit scratch)
     @counts.misses += batch.misses
-    frames = scratch.walks.frames[..batch.visits]
-    @ram.visit_all(visits[at..at + batch.visits], (place, _) => frames[place])
+    @visit_frames(scratch.walks.frames[..batch.visits], visits[at..at + batch.visits])
     at += batch.visits
     if batch.visits > 0 { continue }
 
@@ -170,9 +215,11 @@ fn Machine.replay_accesses(edit self, recording: Recording, number: Int, sample_
     // The page of the last access is already the cache's newest entry.
     if part == last_part and access is :load { return }
     last_part = part
-    frame = @translate(recording.layout.page(move.chain, part), access)
+    page = recording.layout.page(move.chain, part)
+    frame = @translate(page, access)
     if pending[part] is some(visit) and visit.access() == access {
-      @ram.visit(frame, visit)
+      if visit.page() != page { panic("a part's visit is to its page") }
+      @visit_frame(frame, visit)
       pending[part] = none
     }
   })
@@ -185,10 +232,15 @@ fn Machine.replay_accesses(edit self, recording: Recording, number: Int, sample_
 
 // Gives a page back to the system. It's all zeros again.
 fn Machine.discard(edit self, page: Page) {
+  claim @plain == (old @plain).cleared(page)
+
+  if @mmu.tables.walk(page) is not none {
+    @demote_around(page)
+    @allocator.release(page, @mmu.unmap(page).first_frame)
+  }
+
   @written_out.remove(page)
-  if @mmu.tables.walk(page) is none { return }
-  @demote_around(page)
-  @allocator.release(page, @mmu.unmap(page).first_frame)
+  @plain = proof_only(@plain.cleared(page))
 }
 
 // Returns the samples so far and one of this moment, so that even a short run has one.
@@ -199,6 +251,11 @@ pub fn Machine.usage(self) -> Usage {
 }
 
 fn Machine.translate(edit self, page: Page, access: Access) -> Frame {
+  claim @mmu.tables.frame_of(page) == result and @mmu.tables.is_marked_for(Visit(page, access))
+
+  // Faults, evictions, promotions and demotions don't change what any page holds.
+  claim @plain == old @plain
+
   match @mmu.tables.walk(page) {
     none => @handle_fault(page)
     some(mapping) => if not mapping.entry.referenced { @reference(page) }

@@ -7,14 +7,43 @@ pub data Ram { words: List<u32>, checksum: u64 = 0 }
 
 pub fn Ram.new(pages: Size) -> Ram { Ram { words: List.filled(pages, 0) } }
 
+// This is memory after a visit to one of its words. A load changes only the checksum.
+pub spec fn Ram.after(self, at: Int, visit: Visit) -> Ram {
+  if not (0 <= at < @words.size) { return self }
+
+  word = if visit.access() is :store { @words[at] +% visit.bits } else { @words[at] }
+  Ram { words: @words.with_item_at(at, word), checksum: @checksum +% u64(word ^ visit.bits) }
+}
+
+// The same after the first `count` visits, each to the word that `places` has for it.
+pub spec fn Ram.after_all(self, places: [Int], visits: [Visit], count: Int) -> Ram {
+  require count <= places.size and count <= visits.size
+  claim result.words.size == @words.size
+
+  if count <= 0 { return self }
+  @after_all(places, visits, count - 1).after(places[count - 1], visits[count - 1])
+}
+
+pub spec fn Ram.cleared(self, at: Int) -> Ram {
+  if 0 <= at < @words.size { Ram { ..self, words: @words.with_item_at(at, 0) } } else { self }
+}
+
 pub inline fn Ram.visit(edit self, at: Int, visit: Visit) {
+  claim self == (old self).after(at, visit)
+
   @checksum = @checksum +% visit_word(edit @words[at], visit)
 }
 
 pub inline fn Ram.visit_all(edit self, visits: [Visit], place: fn(Size, Visit) -> Int) {
+  spec places = range_list(0, visits.size).map(at => place(at, visits[at]))
+  claim self == (old self).after_all(places, visits, visits.size)
+
   var checksum = @checksum
   edit words = @words[..]
   for at, visit in visits {
+    invariant words == (old self).after_all(places, visits, at).words
+    invariant checksum == (old self).after_all(places, visits, at).checksum
+
     checksum = checksum +% visit_word(edit words[place(at, visit)], visit)
   }
 
