@@ -1,96 +1,147 @@
 // A buddy allocator of frames. A block of order n has 2^n frames, and starts at a multiple of that.
+import ./free_lists { Block, FreeLists, Order, max_order, pair_of }
 import ./pages { Frame, PageCount }
 
-pub const max_order = 8
+pub type Buddy { blocks: FreeLists }
+  // The free blocks are aligned, and no two overlap.
+  claim every first: Frame, order: Order {
+    if @blocks.has(first, order) { first % (1 << order) == 0 }
+  }
+  claim every a: Frame, order: Order, b: Frame, other: Order {
+    if a < b and @blocks.has(a, order) and @blocks.has(b, other) { a + (1 << order) <= b }
+  }
 
-pub type Order = Int where 0 <= it <= max_order
+pub spec fn is_within(frame: Int, first: Int, order: Order) -> Bool {
+  first <= frame < first + (1 << order)
+}
 
-// The free blocks of one order are in a list, linked by their first frames.
-data Links { older: u32, newer: u32 }
-data FreeList { newest: u32, size: Size = 0 }
+pub spec fn Buddy.is_free(self, frame: Int) -> Bool {
+  any first: Frame, order: Order { @blocks.has(first, order) and is_within(frame, first, order) }
+}
 
-pub type Buddy {
-  lists: [FreeList; max_order + 1],
-  stocked_orders: u32 = 0,  // a bit for each list that isn't empty
-  marks: List<u8>,  // for a free block's first frame, 1 more than its order, and otherwise 0
+pub spec fn Buddy.has_nothing(self) -> Bool {
+  every frame: Frame { not @is_free(frame) }
+}
 
-  // A pair of frames shares its links, since two free blocks there would merge. The last item takes
-  // the writes that fall off either end of a list.
-  links: List<Links>,
+pub spec fn Buddy.has_none_of(self, first: Int, order: Order) -> Bool {
+  every frame: Frame { not (is_within(frame, first, order) and @is_free(frame)) }
+}
+
+// Says whether the free frames are just those of `other` and those of the block.
+pub spec fn Buddy.is_with_block(self, other: Buddy, first: Int, order: Order) -> Bool {
+  every frame: Frame {
+    @is_free(frame) == (other.is_free(frame) or is_within(frame, first, order))
+  }
 }
 
 pub fn Buddy.new(frames: PageCount) -> Buddy {
-  end = frames.round_up(1 << max_order)
-  var buddy = Buddy {
-    lists: [FreeList { newest: u32(end) }; max_order + 1],
-    marks: List.filled(end, 0),
-    links: List.filled(end / 2 + 1, Links { older: 0, newer: 0 }),
-  }
+  claim every frame: Frame { result.is_free(frame) == (frame < frames) }
 
   // The newest block is used first, so going down makes allocation start at frame 0.
-  var first = frames
+  var buddy = Buddy { blocks: FreeLists.new(frames) }, first = frames
   while first > 0 {
+    invariant first == frames or first % 2 == 0
+    invariant every frame: Frame { buddy.is_free(frame) == (first <= frame < frames) }
+
     order = min(first.trailing_zeros(), max_order)
+    prove first % (1 << order) == 0 and (order > 0 or first % 2 == 1) by { cases order }
     first -= 1 << order
-    buddy.push(first, order)
+    prove order > 0 or not buddy.is_free(first + 1)
+    buddy.add_block(first, order)
   }
 
   buddy
 }
 
-inline fn Buddy.push(edit self, first: Frame, order: Order) {
-  older = replace(edit @lists[order].newest, u32(first))
-  @links[first / 2] = Links { older, newer: u32(@marks.size) }
-  @links[older / 2].newer = u32(first)
-  @marks[first] = u8(order + 1)
-  @lists[order].size += 1
-  @stocked_orders |= u32(1) << order
+fn Buddy.add_block(edit self, first: Frame, order: Order) {
+  proved require first % (1 << order) == 0 and @has_none_of(first, order)
+  proved require order > 0 or not @blocks.has(pair_of(first), 0)
+  claim @is_with_block(old self, first, order)
+
+  prove is_within(first, first, order) and (order == 0 or is_within(pair_of(first), first, order))
+  @blocks.push(first, order)
 }
 
-inline fn Buddy.remove(edit self, first: Frame, order: Order) {
-  Links { older, newer } = @links[first / 2]
-  @links[older / 2].newer = newer
-  @links[newer / 2].older = older
-  @marks[first] = 0
-  edit list = @lists[order]
-  list.newest = if list.newest == first { older } else { list.newest }
-  list.size -= 1
-  @stocked_orders ^= u32(list.size == 0) << order
+fn Buddy.remove_block(edit self, first: Frame, order: Order) {
+  proved require @blocks.has(first, order)
+  claim first % (1 << order) == 0 and @has_none_of(first, order)
+  claim (old self).is_with_block(self, first, order)
+
+  @blocks.remove(first, order)
 }
 
 // Returns a block's first frame. A larger block is split only if no smaller one will do.
 pub fn Buddy.allocate(edit self, order: Order) -> Frame? {
   claim if result is some(first) { first % (1 << order) == 0 }
 
-  large_enough = @stocked_orders >> order
-  if large_enough == 0 { return none }
+  // All of the block's frames were free, and they're the only ones that no longer are.
+  claim if result is some(first) {
+    @has_none_of(first, order) and (old self).is_with_block(self, first, order)
+  }
 
-  found = order + large_enough.trailing_zeros()
-  block = Int(@lists[found].newest) >> order
-  @remove(block << order, found)
-  for smaller in reverse order..found { @push((block << order) + (1 << smaller), smaller) }
-  block << order
+  claim if result is none { self == old self and (order > 0 or @has_nothing()) }
+
+  Block { first, order: found } = try @blocks.smallest(at_least: order)
+  @remove_block(first, found)
+  for smaller in reverse order..found {
+    invariant first % (1 << smaller) == 0 and @has_none_of(first, smaller)
+    invariant (old self).is_with_block(self, first, smaller)
+
+    prove not @is_free(first)
+    @add_block(first + (1 << smaller), smaller)
+  }
+
+  first
 }
 
 // Frees a block, which may be just a part of one that was allocated.
 pub fn Buddy.release(edit self, first: Frame, order: Order) {
-  require (first & ((1 << order) - 1)) == 0, @marks[first] == 0
+  require (first & ((1 << order) - 1)) == 0
+  proved require @has_none_of(first, order)
+  claim @is_with_block(old self, first, order)
 
   var start = first, merged = order
-  while merged < max_order and @marks[start ^ (1 << merged)] == merged + 1 {
-    @remove(start ^ (1 << merged), merged)
+  while merged < max_order and @blocks.is_listed(start ^ (1 << merged), merged) {
+    invariant start % (1 << merged) == 0 and @has_none_of(start, merged)
+    invariant every frame: Frame {
+      (@is_free(frame) or is_within(frame, start, merged))
+        == ((old self).is_free(frame) or is_within(frame, first, order))
+    }
+
+    proof buddies_make_a_block(start, merged)
+    @remove_block(start ^ (1 << merged), merged)
     start &= ~(1 << merged)
     merged += 1
   }
 
-  @push(start, merged)
+  proof buddies_make_a_block(start, 0)
+  @add_block(start, merged)
 }
 
-pub fn Buddy.is_empty(self) -> Bool { @stocked_orders == 0 }
+pub fn Buddy.is_empty(self) -> Bool {
+  claim result == @has_nothing()
+
+  @blocks.smallest(at_least: 0) is none
+}
 
 // Counts the free frames that are in blocks of this order or above.
 pub fn Buddy.free_frames(self, at_least: Order = 0) -> Int {
   var frames = 0
-  for order in at_least..=max_order { frames += @lists[order].size << order }
+  for order in at_least..=max_order { frames += @blocks.count(order) << order }
   frames
+}
+
+proof fn buddies_make_a_block(start: Frame, order: Order) {
+  require start % (1 << order) == 0
+
+  spec size = 1 << order
+  claim if start % (2 * size) == 0 {
+    start ^ size == start + size and start & ~size == start
+  } else {
+    start ^ size == start - size
+      and start & ~size == start - size
+      and (start - size) % (2 * size) == 0
+  } by {
+    cases order
+  }
 }
