@@ -1,174 +1,98 @@
 // Chooses a frame for each page that faults. The first touch of an empty extent reserves an aligned
 // run of frames for all of its pages, so that it can become a superpage without any copying.
 import ./buddy { Buddy }
-import ./index_queue { IndexQueue }
 import ./pages { Extent, Frame, Page, PageCount, PageSize }
+import ./placements { Placements }
 
 const superpage_sizes = [PageSize.large, PageSize.medium]
 
-// The reservations of one size, by their extents' indexes. Each has at least one page that's
-// resident and one that isn't. The oldest has gone longest without a fault, so it's the least
-// likely to fill.
-data Reservations { queue: IndexQueue, first_frames: List<Frame> }
-
-fn Reservations.new(extents: Size) -> Reservations {
-  Reservations { queue: IndexQueue.new(extents), first_frames: List.filled(extents, 0) }
-}
-
-const group_pages = PageSize.medium.pages
-
-// For one medium extent, this has a bit for each page that has a frame, and the size of the
-// reservation that it's in.
-data Group { filled: u16 = 0, reserved: PageSize? = none }
+// A superpage has this many parts of the next size down.
+const parts_per_superpage = 16
 
 pub data Counts { reservations: Int = 0, breakups: Int = 0 }
 
 // Every frame is free, or holds a page, or is idle in one reservation.
 pub type Allocator {
   pub readonly buddy: Buddy,
-  large: Reservations,
-  medium: Reservations,
-  groups: List<Group>,
-  pub readonly idle_frames: Size = 0,
+  placements: Placements,
   pub readonly counts: Counts = Counts {},
 }
 
 pub fn Allocator.new(pages: PageCount, frames: PageCount) -> Allocator {
-  Allocator {
-    buddy: Buddy.new(frames),
-    large: Reservations.new(pages / PageSize.large.pages),
-    medium: Reservations.new(pages / PageSize.medium.pages),
-    groups: List.filled(pages.ceil_div(group_pages), Group {}),
-  }
+  Allocator { buddy: Buddy.new(frames), placements: Placements.new(pages) }
 }
+
+pub fn Allocator.idle_frames(self) -> Size { @placements.idle_frames }
 
 // `largest` is the largest reservation to try. Returns none only if every frame holds a page.
 pub fn Allocator.allocate(edit self, page: Page, largest: PageSize) -> Frame? {
-  require not @has_frame(page)
+  require not @placements.has_frame(page)
 
-  if largest is not :small and @reservation_of(page) is none { @reserve(page, largest) }
-  if @reservation_of(page) is some(extent) { return @fill(extent, page) }
+  if @placements.reservation_of(page) is some(extent) { return @placements.fill(extent, page) }
+  if largest is not :small and @reserve(page, largest) is some(frame) { return frame }
 
-  frame = try @allocate_block(:small)
-  @toggle_frame(page)
+  if not @buddy.has_block(0) { @make_room(:small) }
+  frame = try @buddy.allocate(0)
+  @placements.toggle_frame(page)
   frame
 }
 
 // An extent that's losing pages isn't about to fill, so its reservation is given up.
 pub fn Allocator.release(edit self, page: Page, frame: Frame) {
-  require @has_frame(page)
+  require @placements.has_frame(page)
 
-  while @reservation_of(page) is some(extent) { @break_up(extent) }
-  @toggle_frame(page)
+  while @placements.reservation_of(page) is some(extent) { @break_up(extent) }
+  @placements.toggle_frame(page)
   @buddy.release(frame, 0)
 }
 
-fn Allocator.of_size(self, size: PageSize) -> edit Reservations {
-  match size {
-    :large => @large
-    :medium => @medium
-    :small => panic("only superpages are reserved")
-  }
-}
-
-inline fn Allocator.has_frame(self, page: Page) -> Bool {
-  (@groups[page / group_pages].filled >> (page % group_pages)) % 2 == 1
-}
-
-inline fn Allocator.toggle_frame(edit self, page: Page) {
-  @groups[page / group_pages].filled ^= u16(1) << (page % group_pages)
-}
-
-inline fn Allocator.reservation_of(self, page: Page) -> Extent? {
-  Extent.around(page, try @groups[page / group_pages].reserved)
-}
-
-fn Allocator.groups_in(self, superpage: Extent) -> edit [Group] {
-  @groups[superpage.first() / group_pages..superpage.end() / group_pages]
-}
-
-fn Allocator.unfilled_pages(self, extent: Extent) -> Size {
-  if extent.size is :small { return Int(not @has_frame(extent.index)) }
-  extent.size.pages - @groups_in(extent).sum(group => group.filled.count_ones())
-}
-
-// Reserves the largest empty extent around the page that there's a block for, if there is one.
-fn Allocator.reserve(edit self, page: Page, largest: PageSize) {
+// Reserves the largest empty extent around the page that there's a block for, if there is one, and
+// returns the page's frame in it.
+fn Allocator.reserve(edit self, page: Page, largest: PageSize) -> Frame? {
   for size in superpage_sizes {
     extent = Extent.around(page, size)
-    if size.pages > largest.pages or @unfilled_pages(extent) < size.pages { continue }
-    first_frame = @allocate_block(size) else continue
-    @add(extent, first_frame)
+    if size.pages > largest.pages or @placements.unfilled_pages(extent) < size.pages { continue }
+    if not @buddy.has_block(size.order) { @make_room(size) }
+    first_frame = @buddy.allocate(size.order) else continue
+    @placements.add(extent, first_frame)
     @counts.reservations += 1
-    return
+    return @placements.fill(extent, page)
   }
+
+  none
 }
 
-fn Allocator.add(edit self, extent: Extent, first_frame: Frame) {
-  @idle_frames += @unfilled_pages(extent)
-  for edit group in @groups_in(extent) { group.reserved = extent.size }
-  edit reservations = @of_size(extent.size)
-  reservations.queue.push(extent.index)
-  reservations.first_frames[extent.index] = first_frame
-}
-
-// Returns the reservation's first frame.
-fn Allocator.remove(edit self, extent: Extent) -> Frame {
-  @idle_frames -= @unfilled_pages(extent)
-  for edit group in @groups_in(extent) { group.reserved = none }
-  edit reservations = @of_size(extent.size)
-  reservations.queue.remove(extent.index)
-  reservations.first_frames[extent.index]
-}
-
-// Gives the page its place in the reservation, which then becomes the newest, or ends if it's full.
-fn Allocator.fill(edit self, extent: Extent, page: Page) -> Frame {
-  @toggle_frame(page)
-  @idle_frames -= 1
-  edit reservations = @of_size(extent.size)
-  reservations.queue.remove(extent.index)
-  reservations.queue.push(extent.index)
-  first_frame = reservations.first_frames[extent.index]
-  is_group_full = @groups[page / group_pages].filled == u16.max_value()
-  if is_group_full and @unfilled_pages(extent) == 0 { _ = @remove(extent) }
-  first_frame + page - extent.first()
-}
-
-// If no block is free, this breaks up the oldest reservation of the next size up. That always frees
+// Breaks up the oldest reservation of the next size up, for lack of a free block. That always frees
 // a single frame, but a large one may have no empty 64 KiB. It doesn't try another then, since one
 // fault could go through them all.
-fn Allocator.allocate_block(edit self, size: PageSize) -> Frame? {
-  if @buddy.allocate(size.order) is some(first_frame) { return first_frame }
-
+fn Allocator.make_room(edit self, size: PageSize) {
   match size {
     :large => {}
     :medium => @break_up_oldest(:large)
     :small => {
-      if @medium.queue.size == 0 { @break_up_oldest(:large) }
-      if @buddy.is_empty() { @break_up_oldest(:medium) }
+      if @placements.oldest(:medium) is none { @break_up_oldest(:large) }
+      if not @buddy.has_block(0) { @break_up_oldest(:medium) }
     }
   }
-
-  @buddy.allocate(size.order)
 }
 
 fn Allocator.break_up_oldest(edit self, size: PageSize) {
-  index = @of_size(size).queue.oldest() else return
-  @break_up(Extent { size, index })
+  @break_up(@placements.oldest(size) else return)
   @counts.breakups += 1
 }
 
-// Splits a reservation into 16 parts. Empty parts are freed, and partly filled ones stay reserved.
+// Splits a reservation into its parts. Empty parts are freed, and partly filled ones stay reserved.
 fn Allocator.break_up(edit self, extent: Extent) {
-  first_frame = @remove(extent)
+  first_frame = @placements.remove(extent)
   size: PageSize = if extent.size is :large { :medium } else { :small }
-  for offset in 0..extent.size.pages by size.pages {
+  for number in 0..parts_per_superpage {
+    offset = number * size.pages
     part = Extent.around(extent.first() + offset, size)
-    unfilled = @unfilled_pages(part)
+    unfilled = @placements.unfilled_pages(part)
     if unfilled == size.pages {
       @buddy.release(first_frame + offset, size.order)
     } else if unfilled > 0 {
-      @add(part, first_frame + offset)
+      @placements.add(part, first_frame + offset)
     }
   }
 }

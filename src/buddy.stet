@@ -118,10 +118,10 @@ pub fn Buddy.release(edit self, first: Frame, order: Order) {
   @add_block(start, merged)
 }
 
-pub fn Buddy.is_empty(self) -> Bool {
-  claim result == @has_nothing()
+pub fn Buddy.has_block(self, order: Order) -> Bool {
+  claim order > 0 or result != @has_nothing()
 
-  @blocks.smallest(at_least: 0) is none
+  @blocks.smallest(at_least: order) is not none
 }
 
 // Counts the free frames that are in blocks of this order or above.

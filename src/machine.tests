@@ -193,7 +193,7 @@ fn Machine.would_fill(self, page: Page, size: PageSize) -> Bool {
   frame = allocator.allocate(page, :small) else return false
   frame == first_frame + page - extent.first()
     and allocator.counts == @allocator.counts
-    and allocator.idle_frames == @allocator.idle_frames - 1
+    and allocator.idle_frames() == @allocator.idle_frames() - 1
 }
 
 // Takes the steps on a machine and on plain memory, and checks the rules on the way.
@@ -235,7 +235,7 @@ fn run_beside_plain_memory(config: Config, steps: [Step]) -> Counts {
   machine.counts
 }
 
-fn Machine.unused_frames(self) -> Int { @allocator.buddy.free_frames() + @allocator.idle_frames }
+fn Machine.unused_frames(self) -> Int { @allocator.buddy.free_frames() + @allocator.idle_frames() }
 
 test "the machine reads back what plain memory does" (
   frames: FewFrames,

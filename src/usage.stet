@@ -16,7 +16,7 @@ pub fn Usage.add_sample(edit self, frames: Int, in_superpages: Int, allocator: A
   free = allocator.buddy.free_frames()
   @frames += frames
   @in_superpages += in_superpages
-  @idle += allocator.idle_frames
+  @idle += allocator.idle_frames()
   @free += free
   @scattered += free - allocator.buddy.free_frames(at_least: PageSize.large.order)
 }
