@@ -1,4 +1,6 @@
 // A buddy allocator of frames. A block of order n has 2^n frames, and starts at a multiple of that.
+part proofs/buddy
+
 import ./free_lists { Block, FreeLists, Order, max_order, pair_of }
 import ./pages { Frame, PageCount }
 
@@ -129,19 +131,4 @@ pub fn Buddy.free_frames(self, at_least: Order = 0) -> Int {
   var frames = 0
   for order in at_least..=max_order { frames += @blocks.count(order) << order }
   frames
-}
-
-proof fn buddies_make_a_block(start: Frame, order: Order) {
-  require start % (1 << order) == 0
-
-  spec size = 1 << order
-  claim if start % (2 * size) == 0 {
-    start ^ size == start + size and start & ~size == start
-  } else {
-    start ^ size == start - size
-      and start & ~size == start - size
-      and (start - size) % (2 * size) == 0
-  } by {
-    cases order
-  }
 }

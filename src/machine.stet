@@ -60,6 +60,9 @@ pub type Machine {
 }
   claim @ram.words.size == @mmu.frames()
   claim @backing_store.size == @plain.words.size == @mmu.tables.pages()
+  // The allocator and the page tables agree about which frame each page has.
+  claim @allocator.frames == @mmu.frames()
+  claim every page: Page { @allocator.frame_of(page) == @mmu.tables.frame_of(page) }
   // The visits have read what they would have in plain memory.
   claim @ram.checksum == @plain.checksum
   // A resident page's frame has what was last written to it.
@@ -273,6 +276,8 @@ fn Machine.reference(edit self, page: Page) {
 }
 
 fn Machine.handle_fault(edit self, page: Page) {
+  proved require @mmu.tables.walk(page) is none
+
   @counts.faults += 1
   largest = @largest_size(page)
   frame = @allocator.allocate(page, largest) else {
@@ -346,6 +351,9 @@ fn Machine.choose_victim(edit self) -> Page {
 
 // A clean page isn't written, since it's still all zeros or the same as in the backing store.
 fn Machine.evict(edit self, page: Page) {
+  // No page is evicted while a frame is free or only reserved.
+  proved require @allocator.is_exhausted()
+
   @counts.evictions += 1
   @demotion_credit += credit_per_eviction
   entry = @mmu.unmap(page)

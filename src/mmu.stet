@@ -1,7 +1,7 @@
 // The page tables, their cache, and the owner of each frame. Only this module can change them, so
 // its claims hold whatever the memory manager does.
 import ./page_tables { Entry, Mapping, PageTables, Walks }
-import ./pages { Extent, Frame, Page, PageCount, PageSize }
+import ./pages { Extent, Frame, Page, PageCount, PageSize, max_pages }
 import ./tlb { Capacity, Tlb, Touches }
 import ./visit { Access, BatchSize, Visit, batch_size, max_burst_size }
 
@@ -28,6 +28,11 @@ pub type Mmu {
     if @tables.walk(page) is some(mapping) {
       mapping.entry.first_frame % mapping.extent.size.pages == 0
     }
+  }
+  claim @owners.size <= max_pages
+  // A frame's owner is in that frame.
+  claim every frame in 0..@owners.size {
+    if @owner_of(frame) is some(page) { page < max_pages and @tables.frame_of(page) == frame }
   }
   // A page's frame exists, and that page is its owner.
   claim every page: Page {
@@ -125,6 +130,8 @@ pub simd fn Mmu.translate_batch(
 // Maps a small page, which counts as referenced because it's about to be used.
 pub fn Mmu.map(edit self, page: Page, frame: Frame) {
   require @tables.walk(page) is none, @owner_of(frame) is none
+  proved require @tables.walk(page) is none
+    and every other: Page { @tables.frame_of(other) != frame }
   claim @tables.frame_of(page) == frame and not @tables.is_dirty(page)
   claim every other: Page {
     other == page or @tables.walk(other) == (old @tables).walk(other)
