@@ -277,6 +277,7 @@ fn Machine.reference(edit self, page: Page) {
 
 fn Machine.handle_fault(edit self, page: Page) {
   proved require @mmu.tables.walk(page) is none
+  claim @mmu.tables.walk(page) is not none and @plain == old @plain
 
   @counts.faults += 1
   largest = @largest_size(page)
@@ -301,6 +302,10 @@ fn Machine.largest_size(self, page: Page) -> PageSize {
 // A reservation that has just filled is always ready: the clock only runs when nothing is reserved,
 // so its pages are all still referenced.
 fn Machine.promote_around(edit self, page: Page) -> Int {
+  claim every other: Page {
+    @mmu.tables.frame_of(other) == (old @mmu).tables.frame_of(other)
+  }
+
   var promoted = 0
   for size in [PageSize.medium, PageSize.large] {
     if size.pages <= @mmu.mapping_of(page).extent.size.pages { continue }
@@ -324,8 +329,18 @@ fn Machine.demote_around(edit self, page: Page) {
 // The clock algorithm: the hand goes around the frames, and a page that has been referenced since
 // its last visit gets another turn.
 fn Machine.choose_victim(edit self) -> Page {
+  // It looks at a frame at most twice for each entry that it reaches, however many frames there
+  // are.
+  claim Mmu.owner_of.calls.size <= 2 * (scan_limit + 1)
+  claim every page: Page {
+    @mmu.tables.frame_of(page) == (old @mmu).tables.frame_of(page)
+  }
+
   var scanned = 0
   loop {
+    invariant 0 <= scanned <= scan_limit
+    invariant Mmu.owner_of.calls.size <= 2 * scanned + Int(@is_small_at_hand())
+
     page = @mmu.owner_of(@hand) else panic("a page is only evicted when every frame has one")
     Mapping { extent, entry } = @mmu.mapping_of(page)
     is_victim = not entry.referenced or scanned == scan_limit
@@ -349,10 +364,21 @@ fn Machine.choose_victim(edit self) -> Page {
   }
 }
 
+spec fn Machine.is_small_at_hand(self) -> Bool {
+  any page: Page {
+    @mmu.tables.frame_of(page) == @hand and @mmu.tables.order_of(page) == 0
+  }
+}
+
 // A clean page isn't written, since it's still all zeros or the same as in the backing store.
 fn Machine.evict(edit self, page: Page) {
   // No page is evicted while a frame is free or only reserved.
   proved require @allocator.is_exhausted()
+  claim @plain == old @plain
+  claim every other: Page {
+    @mmu.tables.frame_of(other)
+      == if other == page { none } else { (old @mmu).tables.frame_of(other) }
+  }
 
   @counts.evictions += 1
   @demotion_credit += credit_per_eviction

@@ -186,6 +186,12 @@ pub fn Mmu.promote(edit self, extent: Extent) -> Size? {
     if (old @tables).is_dirty(page) { @tables.is_dirty(page) }
   }
 
+  // It's promoted if it can be.
+  claim (result is not none) == (old @tables).can_promote(extent)
+  claim if result is not none {
+    @tables.walk(extent.first()) is some(mapping) and mapping.extent == extent
+  }
+
   // Part of a larger superpage can't have an entry of its own.
   if (try @tables.walk(extent.first())).extent.size.pages > extent.size.pages { return none }
 
@@ -213,6 +219,8 @@ fn Mmu.joined_entry(self, extent: Extent) -> Entry? {
         and (entry.dirty or not @tables.is_dirty(page))
     }
   }
+
+  claim (result is not none) == @tables.is_ready(extent)
 
   first_frame = try @tables.frame_of(extent.first())
   if first_frame % extent.size.pages != 0 { return none }

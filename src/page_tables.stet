@@ -2,7 +2,7 @@
 // its pages, as on the Alpha, so a walk is a single load.
 import masks
 import cpu/simd
-import ./pages { Extent, Frame, Page, PageCount, PageSize }
+import ./pages { Extent, Frame, Page, PageCount, PageSize, max_pages }
 import ./visit { Access, BatchSize, Visit, batch_size, row_size }
 
 // A superpage has just one entry, and so one referenced bit and one dirty bit for all of its pages.
@@ -53,6 +53,24 @@ pub spec fn PageTables.order_of(self, page: Page) -> Int? { (try @walk(page)).ex
 
 pub spec fn PageTables.is_dirty(self, page: Page) -> Bool {
   @walk(page) is some(mapping) and mapping.entry.dirty
+}
+
+// Says whether the extent's pages are all referenced, and lie in order in an aligned run of frames.
+pub spec fn PageTables.is_ready(self, extent: Extent) -> Bool {
+  extent.end() <= max_pages
+    and @frame_of(extent.first()) is some(first_frame)
+    and first_frame % extent.size.pages == 0
+    and every page in extent.first()..extent.end() {
+      @walk(page) is some(mapping)
+        and mapping.entry.referenced
+        and mapping.frame_of(page) == first_frame + page - extent.first()
+    }
+}
+
+pub spec fn PageTables.can_promote(self, extent: Extent) -> Bool {
+  @is_ready(extent)
+    and @walk(extent.first()) is some(first)
+    and first.extent.size.pages <= extent.size.pages
 }
 
 // A store dirties the pages that share the page's entry. An access changes no other dirty bit.

@@ -131,6 +131,12 @@ pub data Touches {
   times: [u32; batch_size] = [0; batch_size],
 }
 
+pub spec fn is_visited(extent: Extent, visits: [Visit], orders: [u32; batch_size]) -> Bool {
+  any at in 0..min(visits.size, batch_size) {
+    extent.has(visits[at].page()) and orders[at] == extent.size.order
+  }
+}
+
 // Touches the extents of the first `count` visits, and returns how many missed. Those have to be
 // whole bursts, none larger than the cache. `orders` has the size of each visit's extent.
 pub inline fn Tlb.touch_batch(
@@ -146,9 +152,14 @@ pub inline fn Tlb.touch_batch(
   // Only the visits' extents are added.
   claim every extent: Extent {
     if @caches(extent) and not (old self).caches(extent) {
-      any at in 0..count {
-        extent.has(visits[at].page()) and orders[at] == extent.size.order
-      }
+      is_visited(extent, visits[..count], orders)
+    }
+  }
+
+  // An entry only outlasts a newer one if it was visited.
+  claim every kept: Extent, dropped: Extent {
+    if (old self).is_older(kept, dropped) and @caches(kept) and not @caches(dropped) {
+      is_visited(kept, visits[..count], orders)
     }
   }
 

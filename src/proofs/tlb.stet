@@ -107,6 +107,7 @@ spec fn is_superseded_to(
       }
     })
     and every key in 1..last_uses.size {
-      last_uses[key] == before[key] or any at in 0..done { touches.keys[at] == key }
+      last_uses[key] == before[key]
+        or (last_uses[key] > before[key] and any at in 0..done { touches.keys[at] == key })
     }
 }
