@@ -81,3 +81,49 @@ test "a batch of bursts has the misses of its accesses" (seed: u64, extra: FewPa
     single.invalidate(dropped)
   }
 }
+
+type ManyEntries = Int where 8 <= it <= 200
+
+// Pages below 512 are in superpages, of both sizes.
+fn extent_among_many(page: Int) -> Extent {
+  Extent.around(page, if page < 256 { :large } else if page < 512 { :medium } else { :small })
+}
+
+// Returns whether the extent was in the list, whose newest entry is last.
+fn touch_in_list(edit recent: List<Extent>, capacity: Int, extent: Extent) -> Bool {
+  is_hit = recent.has(extent)
+  recent.retain(other => other != extent)
+  if recent.size == capacity { _ = recent.remove(0) }
+  recent.push(extent)
+  is_hit
+}
+
+// These caches span several windows, and the batches are as large as they can be.
+test "full batches miss as a plain list does" (seed: u64, capacity: ManyEntries) {
+  var rng = random.new(seed), tlb = Tlb.new(1024, capacity, slack: 1000), touches = Touches {}
+  var recent = List<Extent>()
+  for _ in 0..3 {
+    // The fewer pages a batch uses, the more of its visits hit.
+    pages = rng.sample(List.filled_by(1024, page => page), 8 + rng.below(4 * capacity))
+    var visits = List<Visit>(), orders = [u32(0); batch_size], misses = 0
+    while visits.size < batch_size {
+      firsts = rng.sample(pages, min(1 + rng.below(8), batch_size - visits.size))
+      var lasts = copy firsts
+      rng.shuffle(edit lasts)
+      for page in firsts + lasts {
+        misses += Int(not touch_in_list(edit recent, capacity, extent_among_many(page)))
+      }
+
+      for first, page in firsts {
+        orders[visits.size] = u32(extent_among_many(page).size.order)
+        visits.push(Visit(page, :load, first, lasts.find(page) else panic("it was shuffled")))
+      }
+    }
+
+    expect tlb.touch_batch(visits, batch_size, orders, edit touches) == misses
+    expect tlb.unused_entries == capacity - recent.size
+    for page in 0..1024 {
+      expect tlb.has(extent_among_many(page)) == recent.has(extent_among_many(page))
+    }
+  }
+}
