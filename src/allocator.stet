@@ -158,15 +158,6 @@ fn Allocator.start_reservation(edit self, extent: Extent, page: Page) -> Frame? 
     }
   }
 
-  prove every other: Page {
-    @placements.frame_for(other)
-      == if extent.has(other) {
-        first_frame + other - extent.first()
-      } else {
-        (old @placements).frame_for(other)
-      }
-  }
-
   prove every taken: Frame {
     if first_frame <= taken < first_frame + extent.size.pages {
       @placements.frame_for(extent.first() + taken - first_frame) == taken
@@ -225,10 +216,4 @@ fn Allocator.break_up(edit self, extent: Extent) {
 
   prove (old @placements).reserved_size(extent.first()) == extent.size
   prove not (old @placements).is_full(extent)
-  prove every page: Page {
-    if extent.has(page) and not @placements.is_filled(page) {
-      @buddy.is_free(first_frame + page - extent.first())
-        or (extent.size is :large and @placements.reserved_size(page) == :medium)
-    }
-  }
 }

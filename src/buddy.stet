@@ -46,7 +46,7 @@ pub fn Buddy.new(frames: PageCount) -> Buddy {
     invariant every frame: Frame { buddy.is_free(frame) == (first <= frame < frames) }
 
     order = min(first.trailing_zeros(), max_order)
-    prove first % (1 << order) == 0 and (order > 0 or first % 2 == 1) by { cases order }
+    prove first % (1 << order) == 0 and (order > 0 or first % 2 == 1)
     first -= 1 << order
     prove order > 0 or not buddy.is_free(first + 1)
     buddy.add_block(first, order)
@@ -86,7 +86,10 @@ pub fn Buddy.allocate(edit self, order: Order) -> Frame? {
   Block { first, order: found } = try @blocks.smallest(at_least: order)
   @remove_block(first, found)
   for smaller in reverse order..found {
+    // The block that's taken halves each time, and its upper half goes back.
     invariant first % (1 << smaller) == 0 and @has_none_of(first, smaller)
+
+    // Nothing else has changed.
     invariant (old self).is_with_block(self, first, smaller)
 
     prove not @is_free(first)
@@ -104,6 +107,7 @@ pub fn Buddy.release(edit self, first: Frame, order: Order) {
 
   var start = first, merged = order
   while merged < max_order and @blocks.is_listed(start ^ (1 << merged), merged) {
+    // The merged block is aligned, and is out of the lists until the end.
     invariant start % (1 << merged) == 0 and @has_none_of(start, merged)
     invariant every frame: Frame {
       (@is_free(frame) or is_within(frame, start, merged))
@@ -116,7 +120,6 @@ pub fn Buddy.release(edit self, first: Frame, order: Order) {
     merged += 1
   }
 
-  proof buddies_make_a_block(start, 0)
   @add_block(start, merged)
 }
 

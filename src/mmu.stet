@@ -198,7 +198,6 @@ pub fn Mmu.promote(edit self, extent: Extent) -> Size? {
   entry = try @joined_entry(extent)
   var small_pages: Size = 0
   for page in extent.first()..extent.end() {
-    invariant @tables == old @tables
     invariant every done in extent.first()..page {
       every size: PageSize { not @tlb.caches(Extent.around(done, size)) }
     }

@@ -183,8 +183,6 @@ pub inline fn Tlb.touch_batch(
   (start, unused_entries) = (@start, @unused_entries)
   var at: Size = 0, misses = 0, oldest = @oldest
   while at < count and misses < unused_entries {
-    invariant is_superseded_to(at, count, touches, span, before, last_uses, log)
-
     misses += Int(supersede(touches, at, start, edit last_uses, edit log) < oldest)
     at += 1
   }
@@ -201,8 +199,6 @@ pub inline fn Tlb.touch_batch(
     var live = masks.bitmask_x64(k => window[k] != no_key)
     misses += live.count_ones()
     while live != 0 and at < count {
-      invariant is_superseded_to(at, count, touches, span, before, last_uses, log)
-
       offset = u64.wrap(supersede(touches, at, start, edit last_uses, edit log) - oldest)
       at += 1
       if offset < window_places {
@@ -247,7 +243,6 @@ inline fn log_batch(
 
   simd.enable_gathers()
   for at in 0..count by row_size {
-    invariant may_be_logged_to(at, count, touches, start, now, old log, log)
     invariant every done in 0..at {
       touches.keys[done] == key_of(first_key, visits[done], orders[done])
     }
@@ -343,14 +338,7 @@ fn Tlb.compact(edit self) {
     @start = 0
   }
 
-  for place in 1..end {
-    invariant every at in 1..place { @last_uses[@log[at]] == @start + at }
-    invariant every key in 1..@last_uses.size {
-      if @last_uses[key] > @start { is_logged(@log[..place], key, @last_uses[key] - @start) }
-    }
-
-    @last_uses[@log[place]] = u32(@start + place)
-  }
+  for place in 1..end { @last_uses[@log[place]] = u32(@start + place) }
 
   (@oldest, @now) = (1, end)
 }

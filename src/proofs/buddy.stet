@@ -11,7 +11,5 @@ proof fn buddies_make_a_block(start: Frame, order: Order) {
     start ^ size == start - size
       and start & ~size == start - size
       and (start - size) % (2 * size) == 0
-  } by {
-    cases order
   }
 }

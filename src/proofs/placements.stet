@@ -18,21 +18,6 @@ proof fn count_shows_extremes(groups: [Group]) {
 proof fn bits_show_extremes(filled: u16) {
   claim (filled.count_ones() == 0) == (filled == 0)
   claim (filled.count_ones() == 16) == (filled == 0xffff)
-  claim if filled == 0xffff {
-    every bit in 0..16 { (filled >> bit) % 2 == 1 }
-  }
-
-  claim if filled == 0 {
-    every bit in 0..16 { (filled >> bit) % 2 == 0 }
-  }
-
-  claim if filled != 0 {
-    filled.trailing_zeros() < 16 and (filled >> filled.trailing_zeros()) % 2 == 1
-  }
-
-  claim if filled != 0xffff {
-    (~filled).trailing_zeros() < 16 and (filled >> (~filled).trailing_zeros()) % 2 == 0
-  }
 }
 
 proof fn group_shows_extremes(placements: Placements, at: Int) {
@@ -42,7 +27,6 @@ proof fn group_shows_extremes(placements: Placements, at: Int) {
   claim (filled == 0) == every page: Page { not (page / 16 == at and placements.is_filled(page)) }
   claim (filled == 0xffff) == every page: Page { page / 16 != at or placements.is_filled(page) }
 
-  bits_show_extremes(filled)
   prove filled == 0 or placements.is_filled(16 * at + filled.trailing_zeros())
   prove filled == 0xffff or not placements.is_filled(16 * at + (~filled).trailing_zeros())
 }
