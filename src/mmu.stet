@@ -167,6 +167,7 @@ pub inline fn Mmu.unmap(edit self, page: Page) -> Entry {
 
 // It's dropped from the cache too, or the next access would never reach the entry to set the bit.
 pub fn Mmu.set_referenced(edit self, page: Page, referenced: Bool) {
+  claim @tables.walk(page) is some(mapping) and mapping.entry.referenced == referenced
   claim every other: Page { @tables.frame_of(other) == (old @tables).frame_of(other) }
   claim every other: Page { @tables.is_dirty(other) == (old @tables).is_dirty(other) }
 

@@ -156,6 +156,15 @@ pub inline fn Tlb.touch_batch(
     }
   }
 
+  // They become newer than any entry that wasn't visited.
+  claim every visited: Extent, other: Extent {
+    if is_visited(visited, visits[..count], orders)
+        and @caches(other)
+        and not is_visited(other, visits[..count], orders) {
+      @is_older(other, visited)
+    }
+  }
+
   // An entry only outlasts a newer one if it was visited.
   claim every kept: Extent, dropped: Extent {
     if (old self).is_older(kept, dropped) and @caches(kept) and not @caches(dropped) {
@@ -177,6 +186,8 @@ pub inline fn Tlb.touch_batch(
   @now += count
 
   spec before = @last_uses
+  prove every key in 1..before.size { before[key] < @start + @now - count }
+  prove every at in 0..count { touches.times[at] >= @start + @now - count }
   spec span = Span { start: @start, oldest: @oldest, now: @now }
   edit last_uses = @last_uses[..]
   edit log = @log[..]

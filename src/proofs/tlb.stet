@@ -95,6 +95,9 @@ spec fn is_superseded_to(
       place = touches.times[at] - start
       oldest <= place < now and log[place] == touches.keys[at] and log[place] != no_key
     })
+    and (every at in 0..done {
+      touches.keys[at] < last_uses.size and last_uses[touches.keys[at]] >= touches.times[at]
+    })
     and (every place in oldest..log.size {
       log[place] == no_key
         or (place < now and is_last_use(last_uses, log[place], start + place))
