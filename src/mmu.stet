@@ -2,7 +2,7 @@
 // its claims hold whatever the memory manager does.
 import ./page_tables { Entry, Mapping, PageTables, Walks }
 import ./pages { Extent, Frame, Page, PageCount, PageSize, max_pages }
-import ./tlb { Capacity, Tlb, Touches }
+import ./tlb { Capacity, Tlb, Touches, is_visited }
 import ./visit { Access, BatchSize, Visit, batch_size, max_burst_size }
 
 pub type Mmu {
@@ -113,6 +113,14 @@ pub simd fn Mmu.translate_batch(
   claim every at in 0..result.visits {
     @tables.frame_of(visits[at].page()) == Int(scratch.walks.frames[at])
       and @tables.is_marked_for(visits[at])
+  }
+
+  // Each visit's entry becomes newer than any that the batch didn't use.
+  claim every at in 0..result.visits {
+    @tables.walk(visits[at].page()) is some(mapping) and every other: Extent {
+      is_unused = not is_visited(other, visits[..result.visits], scratch.walks.orders)
+      not (is_unused and @tlb.caches(other)) or @tlb.is_older(other, mapping.extent)
+    }
   }
 
   var count: BatchSize = min(available, batch_size)
