@@ -67,23 +67,49 @@ These times are on four cores.
 | `--chains 65536 --neighbor 1G`, the largest workload | 395 million | 3 s | 115 MB |
 
 ## What's proved
-These hold whatever the manager asks of the page tables (src/mmu.stet).
-- Every translation, whether it hits or misses, gives the frame that a fresh walk of the tables does.
-  The cache keeps no copies that could go stale, only a record of which entries it holds.
-- No two pages are ever mapped to the same frame. This rests on a check at every fault, which stops
-  the program if the allocator offers a frame that's already mapped.
+These hold for any workload, and any size of memory or cache. They're about runs that don't stop with
+a panic, and that none does is only tested. So is the decoding of a page table's word, which the
+claims share with the code.
+
+**Reading back** (src/machine.stet). Every visit that a machine makes reads what it would have in
+plain memory, through every fault, eviction, promotion, demotion and discard, singly or in a batch.
+A page that isn't dirty can always be read in again. This is about the one word that stands for a
+page, and it doesn't say that the machine makes all of the workload's visits, which each run checks.
+
+**Frames** (src/allocator.stet, src/buddy.stet, src/mmu.stet).
+- Each frame is free, or holds one page, or is reserved for one page, and is only one of those. So
+  none has two owners, and none is lost. The allocator and the page tables agree on who has which.
+- No page is evicted while a frame is free or only reserved.
+- The clock looks up the owners of at most 130 frames to choose a victim. The rest of a fault's cost
+  is only tested.
+
+**Superpages** (src/mmu.stet).
 - Every superpage is aligned and contiguous.
 - Promotion and demotion never move a page to another frame, or make a dirty page clean.
+- When the manager asks, an extent is promoted if its pages are all referenced and lie in order in
+  aligned frames, unless it's part of a larger superpage. That it asks in time is only tested.
+
+**The cache** (src/mmu.stet, src/tlb.stet).
+- Every translation, whether it hits or misses, gives the frame that a fresh walk of the tables does.
+- No entry goes stale. Each is for an extent that a fresh walk finds, at that size, with its
+  referenced bit set.
+- A single translation hits just when its extent is cached. Using an entry makes it the newest. A hit
+  drops nothing, and a miss drops at most the least recently used entry.
+- Using a batch of entries adds no others, and makes them newer than the rest, which are dropped
+  oldest first. How many are dropped, and how many misses the batch counts, are only tested.
 
 ## What's checked on every run
-The workload's visits are also made to a plain array, with a word for each page. A checksum of all
-that they read has to be the same on each machine, or there's no report.
+- The workload's visits are also made to a plain array, with a word for each page. A checksum of all
+  that they read has to be the same on each machine, or there's no report.
+- Each batch checks that its visits get separate places in the cache's order, and that it hasn't
+  dropped more entries than there were. The cache's proofs rest on that, and a failure is a panic.
 
 ## What's only tested
-- That the results are those of the plain simulator, which has all 1,024 words of each page.
-- Reading back through eviction and the backing store, against plain memory.
-- That each frame is free, mapped or reserved, and only one of those, and that free blocks merge.
-- When to reserve, promote, break up, demote and evict, and the limit on the clock's scan.
-- Which accesses count as misses: the cache's replacement, and that it drops an entry that's unmapped,
-  promoted, demoted or passed by the clock.
-- The report's numbers and the folding model.
+- That the results are those of the plain simulator, which has all 1,024 words of each page. This
+  covers summing up a move's accesses as visits, and that the threads' timing doesn't matter.
+- The count of misses, and that the cache holds as many entries as it should, against a plain list.
+- When to reserve, promote, break up and demote, which page to evict, and that free blocks merge.
+- That a fault doesn't sweep memory. test/fault_cost.stet fails if faults take 8 times as long on a
+  machine with 512 times the frames. (Once in about 2 billion translations, the cache sets its clock
+  back, and clears a word for each page.)
+- The report's numbers, including the sample above, and the folding model.
