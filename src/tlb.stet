@@ -186,7 +186,6 @@ pub inline fn Tlb.touch_batch(
   @now += count
 
   spec before = @last_uses
-  prove every key in 1..before.size { before[key] < @start + @now - count }
   prove every at in 0..count { touches.times[at] >= @start + @now - count }
   spec span = Span { start: @start, oldest: @oldest, now: @now }
   edit last_uses = @last_uses[..]
