@@ -338,6 +338,8 @@ fn Machine.choose_victim(edit self) -> Page {
 
   var scanned = 0
   loop {
+    // Each pass either scans an entry, or demotes the one at the hand so that the next pass can.
+    invariant 0 <= scanned <= scan_limit
     invariant Mmu.owner_of.calls.size <= 2 * scanned + Int(@is_small_at_hand())
 
     page = @mmu.owner_of(@hand) else panic("a page is only evicted when every frame has one")
