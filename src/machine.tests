@@ -140,6 +140,26 @@ test "a lasting shortage demotes a superpage that's always in use" {
   expect machine.is_resident(3) and not machine.is_resident(4)
 }
 
+test "busy small superpages don't keep a large one's cold parts in memory" {
+  var space = AddressSpace()
+  _ = space.add_region(256)
+  for _ in 0..8 { _ = space.add_region(16) }
+  for _ in 0..100 { _ = space.add_region(1) }
+  var machine = Machine.new(space, Config { frames: 464, tlb_entries: 4, has_manager: true })
+  machine.write_pages(0, 384)
+
+  // This uses 229 pages, which is under half of the memory.
+  for _ in 0..30 {
+    for page in 384..484 {
+      machine.write_pages(page, page + 1)
+      machine.read_pages(3, 4)
+      machine.read_pages(256, 384)
+    }
+  }
+
+  expect machine.counts.evictions < 1000 and machine.size_at(3) == :small
+}
+
 test "a demoted superpage comes back once all of its pages are used again" {
   var machine = machine_with(pages: 48, frames: 32, has_manager: true)
   machine.demotion_credit = 32  // This is enough to demote both superpages.
