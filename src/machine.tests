@@ -160,6 +160,33 @@ test "busy small superpages don't keep a large one's cold parts in memory" {
   expect machine.counts.evictions < 1000 and machine.size_at(3) == :small
 }
 
+test "a lasting shortage evicts every cold page, whatever the mix of superpages" (seed: u64) {
+  set_time_limit(120s)
+
+  // Each superpage stays in use, most of them in full and the rest by one page.
+  var rng = random.new(seed), space = AddressSpace(), hot = List<Page>(), cold = List<Page>()
+  for pages in List.filled(rng.below(3), 256) + List.filled(1 + rng.below(20), 16) {
+    first = space.add_region(pages)
+    (is_busy, used) = (rng.chance(0.7), first + rng.below(pages))
+    for page in first..first + pages {
+      if is_busy or page == used { hot.push(page) } else { cold.push(page) }
+    }
+  }
+
+  // The pressure comes from small pages that are each used once.
+  (in_superpages, spare) = (space.pages(), rng.below(160))
+  frames = in_superpages + spare
+  others = List.filled_by(spare + 3 * frames, _ => space.add_region(1))
+  var machine = Machine.new(space, Config { frames, tlb_entries: 4, has_manager: true })
+  machine.write_pages(0, in_superpages)
+  for other in others {
+    machine.store(other, 1)
+    for page in hot { _ = machine.load(page) }
+  }
+
+  expect cold.count(page => machine.is_resident(page)) == 0
+}
+
 test "a demoted superpage comes back once all of its pages are used again" {
   var machine = machine_with(pages: 48, frames: 32, has_manager: true)
   machine.demotion_credit = 32  // This is enough to demote both superpages.
