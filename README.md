@@ -32,7 +32,8 @@ The first report begins like this, and ends with a drawing of the best fold.
   split, and its unused parts are freed. Nothing is evicted while a reservation is left.
 - **Evicting** is by a clock, which passes at most 64 entries in one fault. It **demotes** a superpage
   that's cold. It also demotes those in use, to find their cold parts, but only at two pages' worth
-  for each eviction. One whose pages are all used again is promoted again.
+  for each eviction, or all of them each time that a whole memory's worth has been evicted. One
+  whose pages are all used again is promoted again.
 - **The workload** races 1,024 copies of an HP lattice protein, and drops the worse half at each of
   four stages. It has dense data, data that goes cold, and sparse data whose reservations never fill.
   A **neighbor** keeps allocating and freeing small buffers, which scatters the free frames.

@@ -383,6 +383,13 @@ fn Machine.evict(edit self, page: Page) {
 
   @counts.evictions += 1
   @demotion_credit += credit_per_eviction
+
+  // Superpages that keep coming back could spend all of that. So each time that a whole memory's
+  // worth has been evicted, the clock gets enough to demote them all.
+  if @counts.evictions % @mmu.frames() == 0 {
+    @demotion_credit = max(@demotion_credit, @mmu.frames())
+  }
+
   entry = @mmu.unmap(page)
   frame = entry.first_frame
   if entry.dirty {

@@ -176,6 +176,13 @@ fn Machine.choose_victim(edit self) -> Page {
 fn Machine.evict(edit self, page: Page) {
   @counts.evictions += 1
   @demotion_credit += credit_per_eviction
+
+  // Superpages that keep coming back could spend all of that. So each time that a whole memory's
+  // worth has been evicted, the clock gets enough to demote them all.
+  if @counts.evictions % @mmu.owners.size == 0 {
+    @demotion_credit = max(@demotion_credit, @mmu.owners.size)
+  }
+
   entry = @mmu.unmap(page)
   frame = entry.first_frame
   if entry.dirty {
