@@ -25,3 +25,22 @@ test "each store gives a page a new word, and a load doesn't" (accesses: List<Ac
     expect seen.add(ram.words[0]) == (access is :store)
   }
 }
+
+test "a page's first store changes the checksum" {
+  var ram = Ram.new(4)
+  ram.visit(3, Visit(3, :store))
+  expect ram.checksum != Ram.new(4).checksum
+}
+
+test "reading two pages that have changed places changes the checksum" {
+  var right = Ram.new(4)
+  for page in [2, 3, 3] { right.visit(page, Visit(page, :store)) }
+  var mixed = copy right
+  mixed.words.swap(2, 3)
+  for page in [2, 3] {
+    right.visit(page, Visit(page, :load))
+    mixed.visit(page, Visit(page, :load))
+  }
+
+  expect mixed.checksum != right.checksum
+}
