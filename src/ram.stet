@@ -28,6 +28,26 @@ pub spec fn Ram.cleared(self, at: Int) -> Ram {
   if 0 <= at < @words.size { Ram { ..self, words: @words.with_item_at(at, 0) } } else { self }
 }
 
+// No visit can be left out unnoticed.
+pub proof fn a_visit_shows(ram: Ram, at: Size, visit: Visit) {
+  require at < ram.words.size
+  claim ram.after(at, visit).checksum != ram.checksum
+}
+
+// Nor can one find the wrong word.
+pub proof fn a_wrong_word_shows(ram: Ram, right: Size, wrong: Size, visit: Visit) {
+  require right < ram.words.size, wrong < ram.words.size, ram.words[right] != ram.words[wrong]
+  claim ram.after(wrong, visit).checksum != ram.after(right, visit).checksum
+}
+
+// If visits to two pages each find the other's word, the two errors don't cancel.
+pub proof fn a_mix_up_shows(ram: Ram, a: Size, b: Size, first: Visit, second: Visit) {
+  require a < ram.words.size, b < ram.words.size, ram.words[a] != ram.words[b]
+  require first.page() != second.page()
+  claim ram.after(b, first).after(a, second).checksum
+    != ram.after(a, first).after(b, second).checksum
+}
+
 pub inline fn Ram.visit(edit self, at: Int, visit: Visit) {
   claim self == (old self).after(at, visit)
 
