@@ -12,7 +12,8 @@ pub spec fn Ram.after(self, at: Int, visit: Visit) -> Ram {
   if not (0 <= at < @words.size) { return self }
 
   word = if visit.access() is :store { @words[at] +% visit.bits } else { @words[at] }
-  Ram { words: @words.with_item_at(at, word), checksum: @checksum +% u64(word ^ visit.bits) }
+  added = (u64(word) + 1) * (u64(visit.bits) + 1)
+  Ram { words: @words.with_item_at(at, word), checksum: @checksum +% added }
 }
 
 // The same after the first `count` visits, each to the word that `places` has for it.
@@ -46,6 +47,13 @@ pub proof fn a_mix_up_shows(ram: Ram, a: Size, b: Size, first: Visit, second: Vi
   require first.page() != second.page()
   claim ram.after(b, first).after(a, second).checksum
     != ram.after(a, first).after(b, second).checksum
+
+  // The visits misread by the same amount, unless a store wraps around, and have different weights.
+  spec first_error = ram.after(b, first).words[b] - ram.after(a, first).words[a]
+  spec second_error = ram.after(b, second).words[b] - ram.after(a, second).words[a]
+  prove first_error != 0 and second_error != 0
+  prove first_error == second_error or (first_error > 0) != (second_error > 0)
+  prove first_error * (first.bits + 1) != second_error * (second.bits + 1)
 }
 
 pub inline fn Ram.visit(edit self, at: Int, visit: Visit) {
@@ -71,8 +79,9 @@ pub inline fn Ram.visit_all(edit self, visits: [Visit], place: fn(Size, Visit) -
 }
 
 // A store adds to the word, so no later store can hide the loss of an earlier one. Every visit then
-// reads it, and this returns what that adds to the checksum.
+// reads it, and this returns what that adds to the checksum. That's never 0, and as a product it
+// depends on which page the word was found in.
 inline fn visit_word(edit word: u32, visit: Visit) -> u64 {
   word = word +% visit.bits * (visit.bits % 2)
-  u64(word ^ visit.bits)
+  (u64(word) + 1) * (u64(visit.bits) + 1)
 }
