@@ -21,6 +21,15 @@ test "a seed decides the report" with scenarios {
   })
 }
 
+// The chain has had better folds than its last, as the average shows.
+test "the winner's last fold isn't called the best" with scenarios {
+  with_tool(() => {
+    printed = run_command("-m 64K --chains 1 --moves 1000 --neighbor 0").stdout
+    expect printed.lines().first_where(line => line.contains("contacts"))
+      == "The winning chain ended with 6 contacts. The traces average 6.4."
+  })
+}
+
 table Mistake   | arguments: Str   | option: Str {
   no_memory     | "-m 0"           | "--memory"
   part_page     | "-m 5000"        | "--memory"
