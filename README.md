@@ -10,7 +10,7 @@ misses, fragmentation and paging.
     tmp/main --neighbor 0 --seed 2     # the workload has the machine to itself
     tmp/main --help
 
-The first report begins like this, and ends with a drawing of the best fold.
+The first report begins like this, and ends with a drawing of the winning chain's last fold.
 
     Folded 1,024 chains in 1,000,000 moves, with seed 1.
     Each run made 46,090,887 accesses, and read back what it wrote.

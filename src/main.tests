@@ -8,7 +8,7 @@ test "the smallest machine runs the smallest workload" with scenarios {
     result = run_command("--memory 4K --tlb 1 --chains 1 --moves 0 --neighbor 0")
     expect result.exit_code == 0 and result.stderr == ""
     expect result.stdout.starts_with("Folded 1 chain in 0 moves, with seed 1.\n")
-    expect result.stdout.contains("The best fold has 0 contacts.\n  p-p-H-p-p-H-H-")
+    expect result.stdout.contains("The winning chain ended with 0 contacts.\n  p-p-H-p-p-H-H-")
   })
 }
 

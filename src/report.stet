@@ -110,13 +110,13 @@ fn percent(part: Int, whole: Int) -> Text {
 }
 
 fn folding(outcome: Outcome) -> Text {
-  var summary = "The best fold has {outcome.best_contacts.with_noun("contact")}."
+  var summary = "The winning chain ended with {outcome.winner_contacts.with_noun("contact")}."
   if outcome.traced_moves > 0 {
     mean = F64(outcome.traced_contacts) / F64(outcome.traced_moves)
     summary.add(" The traces average {mean.to_fixed(1)}.")
   }
 
-  "{summary}\n{drawing(outcome.best_shape)}"
+  "{summary}\n{drawing(outcome.winner_shape)}"
 }
 
 // Residues go on even rows and columns, and the bonds between them.

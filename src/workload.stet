@@ -49,9 +49,11 @@ pub type Workload {
   steps_taken: Size = 0,  // in the first of those
 }
 
+// This has the winner's last fold. It may have had a better one earlier, and so may any other
+// chain.
 pub data Outcome {
-  best_shape: List<(Int, Int)>,
-  best_contacts: Int,
+  winner_shape: List<(Int, Int)>,
+  winner_contacts: Int,
   traced_moves: Int,
   traced_contacts: Int,  // the sum over those moves
 }
@@ -185,8 +187,8 @@ pub fn Workload.outcome(self) -> Outcome {
   require @is_finished()
 
   Outcome {
-    best_shape: @chains.shape(@racing[0]),
-    best_contacts: @chains.contacts[@racing[0]],
+    winner_shape: @chains.shape(@racing[0]),
+    winner_contacts: @chains.contacts[@racing[0]],
     traced_moves: @traces.total_size(),
     traced_contacts: @traces.total_contacts(),
   }

@@ -17,13 +17,14 @@ test "a neighbor doesn't disturb the folding" {
 
 test "the race is won by the chain with the most contacts" {
   (outcome, contacts) = run_plainly(small_plan)
-  expect outcome.best_contacts > 5 and outcome.best_contacts == contacts.max()
+  expect outcome.winner_contacts > 5 and outcome.winner_contacts == contacts.max()
 }
 
 test "with no moves, the chain stays straight" {
   (outcome, _) = run_plainly(Plan { ..small_plan, moves: 0 })
-  best_shape = List.filled_by(48, column => (Int(column), 0))
-  expect outcome == Outcome { best_shape, best_contacts: 0, traced_moves: 0, traced_contacts: 0 }
+  winner_shape = List.filled_by(48, column => (Int(column), 0))
+  expect outcome
+    == Outcome { winner_shape, winner_contacts: 0, traced_moves: 0, traced_contacts: 0 }
 }
 
 test "a full trace keeps only the latest moves" {

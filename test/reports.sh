@@ -11,11 +11,11 @@ check() {
 }
 
 sweep='--chains 4096 --moves 2000000 --neighbor 32M -m 256M -m 112M -m 96M -m 88M -m 72M -m 48M'
-check '1966452485 3269' $sweep --tlb 64
-check '2356634974 3272' $sweep --tlb 1536
+check '1682870452 3280' $sweep --tlb 64
+check '471155378 3283' $sweep --tlb 1536
 
 # A few chains fold for long enough to fill their traces, with a cache that barely holds a move.
-check '3789877057 2033' --chains 3 --moves 400000 --neighbor 64K -m 64K -m 96K -m 1M --tlb 5
+check '1860397336 2044' --chains 3 --moves 400000 --neighbor 64K -m 64K -m 96K -m 1M --tlb 5
 
 # This is the largest workload.
-check '2655413878 2594' --chains 65536 --neighbor 1G
+check '2665018344 2605' --chains 65536 --neighbor 1G

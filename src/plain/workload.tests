@@ -84,8 +84,8 @@ pub fn Workload.run<M: Memory>(self, edit memory: M) -> Outcome {
 
   best = @chain(racing[0])
   Outcome {
-    best_shape: best.shape(edit memory),
-    best_contacts: best.contacts(edit memory),
+    winner_shape: best.shape(edit memory),
+    winner_contacts: best.contacts(edit memory),
     traced_moves,
     traced_contacts,
   }
