@@ -17,6 +17,14 @@ pub type Mmu {
       @tables.walk(page) is some(found) and found.extent.size == size and found.entry.referenced
     }
   }
+  // The cache keeps no frames of its own, so it has to drop a page's entry if the page moves.
+  claim every method {
+    every page: Page, size: PageSize {
+      if (old @tlb).caches(Extent.around(page, size)) and @tlb.caches(Extent.around(page, size)) {
+        @tables.frame_of(page) == (old @tables).frame_of(page)
+      }
+    }
+  }
   // All of a superpage's pages have the same entry, so it's contiguous.
   claim every page: Page, other: Page {
     if @tables.walk(page) is some(mapping) and mapping.extent.has(other) {
