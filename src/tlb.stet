@@ -105,6 +105,11 @@ pub inline fn Tlb.touch(edit self, extent: Extent) -> Bool {
     }
   }
 
+  // The others keep their order, so the oldest is the one that has gone longest without a use.
+  claim every a: Extent, b: Extent {
+    if @is_older(a, b) and b != extent { (old self).is_older(a, b) }
+  }
+
   if @now + reserved_places > @log.size { @compact() }
 
   key = @key(extent)
@@ -163,6 +168,11 @@ pub inline fn Tlb.touch_batch(
         and not is_visited(other, visits[..count], orders) {
       @is_older(other, visited)
     }
+  }
+
+  // Those keep their order.
+  claim every a: Extent, b: Extent {
+    if @is_older(a, b) and not is_visited(b, visits[..count], orders) { (old self).is_older(a, b) }
   }
 
   // An entry only outlasts a newer one if it was visited.
@@ -304,6 +314,11 @@ pub fn Tlb.invalidate(edit self, extent: Extent) {
   proved require @covers(extent)
   claim every other: Extent {
     @caches(other) == (other != extent and (old self).caches(other))
+  }
+
+  // The others keep their order.
+  claim every a: Extent, b: Extent {
+    if @is_older(a, b) { (old self).is_older(a, b) }
   }
 
   key = @key(extent)
