@@ -34,6 +34,11 @@ inline fn decode(word: Word, page: Page) -> Mapping? {
   Mapping { extent: Extent.around(page, size), entry }
 }
 
+// A walk finds just the entry that was written.
+pub proof fn a_word_keeps_its_entry(size: PageSize, entry: Entry, page: Page) {
+  claim decode(encode(size, entry), page) == Mapping { extent: Extent.around(page, size), entry }
+}
+
 pub type PageTables { words: List<Word> }
 
 // Makes empty tables for this many pages.
