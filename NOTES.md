@@ -3,9 +3,19 @@
 ## Open questions
 - SPEC.md doesn't say whether a demoted superpage may come back. Here it does, once all of its pages
   have been used again. Otherwise one brief shortage would cost the superpages for the rest of a run.
+- Should a 1 MiB superpage be demoted to sixteen of 64 KiB? Here it goes straight to small pages, and
+  a part comes back only after the clock has passed it. So if the shortage ends first, the other
+  parts stay small however much they're used. Demoting in steps would keep more superpages.
+- Should the reservation that has gone longest without a fault always be broken up first? Here a new
+  one of 64 KiB goes before an old one of 1 MiB, and the parts of a split count as new. Going by the
+  last fault alone would change the reports for tight memory.
 - SPEC.md says that the workload reads back what it wrote, but not how finely that's simulated. For
   speed, one word stands for each page's contents, so the check finds a page that's lost, stale or
   mixed up, and a machine doesn't hold the protein's own data. Only the tests' plain simulator does.
+  The report's "read back what it wrote" is about that one word. Is that enough?
+- Does "no sweep of all memory on a fault" cover the simulated cache's upkeep? Here it doesn't. Any
+  translation may tidy the cache's log, in time that grows with `--tlb`, and about one in 2 billion
+  clears a word for each page. Clearing those words as it goes made a run 6% slower.
 
 ## Rules that must always hold
 1. The workload reads back what it wrote, through every promotion, demotion and eviction.

@@ -28,8 +28,9 @@ The first report begins like this, and ends with a drawing of the winning chain'
   The translation cache is fully associative, and drops its least recently used entry.
 - **Reserving.** The first touch of an empty, aligned extent reserves the largest run of frames that
   fits its region and that the buddy allocator has. Each part is **promoted** as it fills.
-- **Breaking up.** When no block is free, the reservation that has gone longest without a fault is
-  split, and its unused parts are freed. Nothing is evicted while a reservation is left.
+- **Breaking up.** When no block is free, the oldest reservation of the next size up is split (or of
+  the size after that, if there's none), and its unused parts are freed. Age counts from its last
+  fault, or from the split that made it. Nothing is evicted while a reservation is left.
 - **Evicting** is by a clock, which passes at most 64 entries in one fault. It **demotes** a superpage
   that's cold. It also demotes those in use, to find their cold parts, but only at two pages' worth
   for each eviction, or all of them each time that a whole memory's worth has been evicted. One
@@ -47,8 +48,11 @@ The first report begins like this, and ends with a drawing of the winning chain'
 | free, scattered | The part of "free" that's outside any whole 1 MiB block: external fragmentation |
 | read in, written out | Pages moved from and to the backing store. A first touch is just filled with zeros |
 | longest scan | The most entries that the clock passed in one fault |
+| promoted | Superpages made when a fault brought in their last page, even if they'd been made before |
+| promoted again | Those made without a fault, once their pages had all been used again |
 
-The exit code is 2 for a bad option, 3 if output was lost, and 1 if a run read back a wrong value.
+The exit code is 2 for a bad option, 3 if the report couldn't be written, and 1 if a run read back a
+wrong value. A closed pipe ends it quietly, with 141.
 
 ## How it's simulated
 The counts are exactly those of running the workload on each machine, an access at a time. That
@@ -69,13 +73,15 @@ These times are on four cores.
 
 ## What's proved
 These hold for any workload, and any size of memory or cache. They're about runs that don't stop with
-a panic, and that none does is only tested. So is the decoding of a page table's word, which the
-claims share with the code.
+a panic, and that none does is only tested.
 
 **Reading back** (src/machine.stet). Every visit that a machine makes reads what it would have in
 plain memory, through every fault, eviction, promotion, demotion and discard, singly or in a batch.
 A page that isn't dirty can always be read in again. This is about the one word that stands for a
 page, and it doesn't say that the machine makes all of the workload's visits, which each run checks.
+
+**The checksum** (src/ram.stet) is changed by any one visit, by one that finds a wrong word, and by
+two in a row that find each other's. More errors than that could still cancel out by chance.
 
 **Frames** (src/allocator.stet, src/buddy.stet, src/mmu.stet).
 - Each frame is free, or holds one page, or is reserved for one page, and is only one of those. So
@@ -92,10 +98,11 @@ page, and it doesn't say that the machine makes all of the workload's visits, wh
 
 **The cache** (src/mmu.stet, src/tlb.stet).
 - Every translation, whether it hits or misses, gives the frame that a fresh walk of the tables does.
+  That's because the simulated cache only lists extents, and frames always come from the tables.
 - No entry goes stale. Each is for an extent that a fresh walk finds, at that size, with its
-  referenced bit set.
-- A single translation hits just when its extent is cached. Using an entry makes it the newest. A hit
-  drops nothing, and a miss drops at most the least recently used entry.
+  referenced bit set, and no page changes frames while it's cached.
+- A single translation hits just when its extent is cached. Using an entry makes it the newest, and
+  the others keep their order. A hit drops nothing, and a miss drops at most the oldest entry.
 - Using a batch of entries adds no others, and makes them newer than the rest, which are dropped
   oldest first. How many are dropped, and how many misses the batch counts, are only tested.
 
@@ -110,7 +117,7 @@ page, and it doesn't say that the machine makes all of the workload's visits, wh
   covers summing up a move's accesses as visits, and that the threads' timing doesn't matter.
 - The count of misses, and that the cache holds as many entries as it should, against a plain list.
 - When to reserve, promote, break up and demote, which page to evict, and that free blocks merge.
+- That a lasting shortage evicts the cold parts of every superpage.
 - That a fault doesn't sweep memory. test/fault_cost.stet fails if faults take 8 times as long on a
-  machine with 512 times the frames. (Once in about 2 billion translations, the cache sets its clock
-  back, and clears a word for each page.)
+  machine with 512 times the frames. That leaves out the cache's own upkeep (see NOTES.md).
 - The report's numbers, including the sample above, and the folding model.

@@ -5,7 +5,7 @@ import ./index_queue { IndexQueue }
 import ./pages { Extent, Frame, Page, PageCount, PageSize, max_pages }
 
 // The reservations of one size, by their extents' indexes. The oldest has gone longest without a
-// fault, so it's the least likely to fill.
+// fault since it was made or split off, so it's the least likely to fill.
 data Reservations { queue: IndexQueue, first_frames: List<Frame> }
 
 fn Reservations.new(extents: Size) -> Reservations {

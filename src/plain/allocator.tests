@@ -8,8 +8,8 @@ import ./index_queue { IndexQueue }
 const superpage_sizes = [PageSize.large, PageSize.medium]
 
 // The reservations of one size, by their extents' indexes. Each has at least one page that's
-// resident and one that isn't. The oldest has gone longest without a fault, so it's the least
-// likely to fill.
+// resident and one that isn't. The oldest has gone longest without a fault since it was made or
+// split off, so it's the least likely to fill.
 data Reservations { queue: IndexQueue, first_frames: List<Frame> }
 
 fn Reservations.new(extents: Size) -> Reservations {
