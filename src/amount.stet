@@ -30,3 +30,7 @@ test "an amount is whole pages that the machine can address" {
   expect Amount.read("1.5M") == Amount { pages: 384 }
   expect Amount.read(each("", "4097M", "5000", "-4K", "lots")) is none
 }
+
+test "a fraction of a byte over a whole page is refused" {
+  expect Amount.read(each("4.0001K", "8.0000001M", "40001e-4K", "3.999996185302734376G")) is none
+}
