@@ -24,5 +24,15 @@ test "in any unit, an amount reads only if it's exact" (amount: Amount, power: P
 fn spellings(scaled: i128, places: Size) -> List<Text> {
   digits = "{scaled}".pad_start(places + 1, '0')
   point = digits.size - places
-  ["{digits[..point]}.{digits[point..]}", ".{digits}e{point}"]
+  ["{digits[..point]}.{digits[point..]}", ".{digits}e{point}", "{scaled}e-{places}"]
+}
+
+test "a size that's too short to hide a fraction of a byte reads as the library has it" {
+  pieces: [Str] = ["", "0", "4", ".", "e", "-", "+", " ", "K"]
+  for number in 0..pieces.size.pow(5) {
+    text = List.filled_by(5, at => pieces[number / pieces.size.pow(at) % pieces.size]).join("")
+    bytes = settings.SizeBase.binary.parse_size(text) else continue
+    is_whole = bytes % bytes_per_page == 0 and bytes <= 1 << 32
+    expect Amount.read(text)?.pages == if is_whole { bytes / bytes_per_page } else { none }
+  }
 }
