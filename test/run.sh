@@ -29,3 +29,10 @@ if [ -w /dev/full ]; then
   "$PROGRAM" --moves 0 > /dev/full 2> errors || status=$?
   [ "$status" = 3 ] || { echo "expected exit code 3 for lost output, and got $status"; exit 1; }
 fi
+
+# So is help that can't be written.
+if [ -w /dev/full ]; then
+  status=0
+  "$PROGRAM" --help > /dev/full 2> errors || status=$?
+  [ "$status" = 3 ] || { echo "expected exit code 3 for lost help, and got $status"; exit 1; }
+fi
