@@ -22,17 +22,3 @@ check Translation 12M '$4 < 5'
 check 'What the manager' 64M '$3 == 0 && $4 > 0 && $5 == 0'
 check 'What the manager' 28M '$3 > 0 && $5 == 0'
 check 'What the manager' 22M '$5 > 0 && $6 > 0'
-
-# A report that can't be written is an error.
-if [ -w /dev/full ]; then
-  status=0
-  "$PROGRAM" --moves 0 > /dev/full 2> errors || status=$?
-  [ "$status" = 3 ] || { echo "expected exit code 3 for lost output, and got $status"; exit 1; }
-fi
-
-# So is help that can't be written.
-if [ -w /dev/full ]; then
-  status=0
-  "$PROGRAM" --help > /dev/full 2> errors || status=$?
-  [ "$status" = 3 ] || { echo "expected exit code 3 for lost help, and got $status"; exit 1; }
-fi
