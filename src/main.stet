@@ -29,7 +29,11 @@ data Options {
 Options is cli.Cli { memory as "-m --memory SIZE", neighbor as "--neighbor SIZE" }
 
 fn main() -> u8 {
-  options = cli.read<Options>("superpages") catch e { return cli.report(e) }
+  options = cli.read<Options>("superpages", prints_help: false) catch e {
+    if e.reason is not :help { return cli.report(e) }
+    return print(e.help.map(line => "{line}\n").join(""))
+  }
+
   plan = Plan {
     chains: options.chains,
     moves: options.moves,
@@ -47,7 +51,12 @@ fn main() -> u8 {
     )
   }
 
-  io.with_stdout(add => add(report.text(results))) catch e {
+  print(report.text(results))
+}
+
+// All of standard output goes through here. It returns the exit code.
+fn print(text: Str) -> u8 {
+  io.with_stdout(add => add(text)) catch e {
     return io.report(3, "superpages: the output is incomplete: {e}")
   }
 
