@@ -13,7 +13,7 @@ misses, fragmentation and paging.
 The first report begins like this, and ends with a drawing of the winning chain's last fold.
 
     Folded 1,024 chains in 1,000,000 moves, with seed 1.
-    Each run made 46,090,887 accesses, and read back what it wrote.
+    Each run made 46,090,887 accesses, and the checksum of its pages was right.
 
     Translation, with a cache of 32 entries
     memory  misses without  with the manager  saved

@@ -26,7 +26,7 @@ fn introduction(results: Results) -> Text {
   moves = results.plan.moves.with_noun("move")
   accesses = results.accesses.with_commas()
   "Folded {chains} in {moves}, with seed {results.plan.seed}.\n"
-    + "Each run made {accesses} accesses, and read back what it wrote.\n"
+    + "Each run made {accesses} accesses, and the checksum of its pages was right.\n"
 }
 
 fn translation(comparisons: [Comparison]) -> Text {

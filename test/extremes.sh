@@ -4,7 +4,7 @@ set -eu
 
 # With one frame, nearly half of all accesses fault.
 timeout 120 "$PROGRAM" --memory 4K --moves 200000 > report
-grep -q 'read back what it wrote' report
+grep -q 'the checksum of its pages was right' report
 
 # Tens of thousands of evictions from 65,536 frames, and none scans more than 64 entries.
 timeout 120 "$PROGRAM" --memory 256M --chains 16384 --neighbor 64M > report

@@ -11,11 +11,11 @@ check() {
 }
 
 sweep='--chains 4096 --moves 2000000 --neighbor 32M -m 256M -m 112M -m 96M -m 88M -m 72M -m 48M'
-check '1682870452 3280' $sweep --tlb 64
-check '471155378 3283' $sweep --tlb 1536
+check '4064931912 3292' $sweep --tlb 64
+check '536968387 3295' $sweep --tlb 1536
 
 # A few chains fold for long enough to fill their traces, with a cache that barely holds a move.
-check '1860397336 2044' --chains 3 --moves 400000 --neighbor 64K -m 64K -m 96K -m 1M --tlb 5
+check '2335543253 2056' --chains 3 --moves 400000 --neighbor 64K -m 64K -m 96K -m 1M --tlb 5
 
 # This is the largest workload.
-check '2665018344 2605' --chains 65536 --neighbor 1G
+check '2147422021 2617' --chains 65536 --neighbor 1G

@@ -5,7 +5,7 @@ set -eu
 "$PROGRAM" --help | grep -q usage
 
 timeout 60 "$PROGRAM" > report
-grep -q 'Each run made [0-9][0-9],[0-9]*,[0-9]* accesses, and read back what it wrote' report
+grep -q 'Each run made [0-9][0-9],[0-9]*,[0-9]* accesses, and the checksum of its pages was right' report
 
 # Succeeds if an awk condition holds of the row for a size of memory, in the section with a title.
 check() {
