@@ -1,7 +1,7 @@
 import random
 import ./pages { Address }
-import ./plain/memory { Memory, PlainMemory }
-import ./plain/protein as plain_protein { Chain }
+import ./words/memory { Memory, PlainMemory }
+import ./words/protein as plain_protein { Chain }
 import ./protein { Chains }
 
 // Lists the page of each access. The lattice is at page 0, so those are the parts' numbers too.

@@ -4,9 +4,9 @@ import ../experiment { Comparison, Results, Run }
 import ../machine { Config, FrameCount }
 import ../workload { Plan }
 import ./machine as plain_machine { Machine }
-import ./memory { PlainMemory }
+import ../words/memory { PlainMemory }
 import ./tlb { Capacity }
-import ./workload as plain_workload { Workload }
+import ../words/workload as plain_workload { Workload }
 
 pub fn run(plan: Plan, memories: [FrameCount], tlb_entries: Capacity) -> Results {
   workload = Workload.new(plan)

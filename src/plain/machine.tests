@@ -5,7 +5,7 @@ import ../machine { Config, Counts }
 import ../pages { Address, Extent, Frame, Page, PageSize, words_per_page }
 import ../usage { Usage }
 import ./allocator { Allocator }
-import ./memory { Memory }
+import ../words/memory { Memory }
 import ./mmu { Access, Mmu }
 import ./page_tables { Mapping }
 

@@ -1,10 +1,6 @@
-// The workload: many copies of a protein race to fold. It runs in stages, each colder than the
-// last, and only the better half of the chains goes on to the next. That uses memory in three ways:
-// - The chains' records are dense, and always in use.
-// - The lattices are filled at the start, but a chain only uses a page or two of its four, and none
-//   once it has dropped out. So their superpages have cold parts.
-// - The traces have room for a long history, which few chains need. So their reservations don't
-//   fill.
+// The workload as the simulated program runs it: an access at a time, with all of its data in a
+// Memory. ../workload.stet describes it, and works out the same accesses far more quickly. This one
+// is the check on that, so they mustn't share their folding or the layout of their arrays.
 import random
 import ../address_space { AddressSpace }
 import ../pages { Address, words_per_page }
