@@ -8,12 +8,13 @@ import ./allocator { Allocator }
 import ./mmu { Mmu, Scratch, Translation }
 import ./moves
 import ./page_tables { Mapping, PageTables }
-import ./pages { Extent, Frame, Page, PageCount, PageSize }
+import ./pages { Address, Extent, Frame, Page, PageCount, PageSize, words_per_page }
 import ./ram { Ram }
 import ./recording { Recording }
 import ./tlb { Capacity }
 import ./usage { Usage }
 import ./visit { Access, Visit, first_burst }
+import ./words/contents { Contents, PageWords }
 
 // After passing this many entries in one fault, the clock takes the next page even if it's in use.
 // Otherwise, a fault would sweep all of memory whenever every page had been referenced.
@@ -57,6 +58,11 @@ pub type Machine {
 
   // This has had the same visits and discards, but has a word for each page and never moves one.
   plain: ProofOnly<Ram>,
+
+  // A machine may also hold every word, for loads and stores to use in place of visits. Those reach
+  // `plain_pages` too, which never moves a page.
+  contents: Contents?,
+  plain_pages: ProofOnly<List<PageWords>>,
 }
   claim @ram.words.size == @mmu.frames()
   claim @backing_store.size == @plain.words.size == @mmu.tables.pages()
@@ -75,12 +81,40 @@ pub type Machine {
       @saved_word(page) == @plain.words[page]
     }
   }
+  // The last two hold of all of a page's words, if the machine has them.
+  claim @plain_pages.size == @plain.words.size
+  claim if @contents is some(held) {
+    held.frames.size == @mmu.frames() and held.backing_store.size == @plain_pages.size
+  }
+  claim every page: Page {
+    if @contents is some(held) and @mmu.tables.frame_of(page) is some(frame) {
+      held.frames[frame] == @plain_pages[page]
+    }
+  }
+  claim every page: Page {
+    if @contents is some(held) and page < @plain_pages.size and not @mmu.tables.is_dirty(page) {
+      @plain_pages[page]
+        == if @written_out.has(page) { held.backing_store[page] } else { PageWords.zeros() }
+    }
+  }
 
 spec fn Machine.saved_word(self, page: Int) -> u32 {
   if @written_out.has(page) { @backing_store[page] } else { 0 }
 }
 
-pub fn Machine.new(take space: AddressSpace, config: Config) -> Machine {
+// This is the last value that was stored at an address, or 0 if its page is new or discarded.
+spec fn Machine.last_stored(self, address: Address) -> u32 {
+  page = address / words_per_page
+  if page < @plain_pages.size { @plain_pages[page].get(address % words_per_page) } else { 0 }
+}
+
+pub fn Machine.new(
+  take space: AddressSpace,
+  config: Config,
+  holds_every_word: Bool = false,
+) -> Machine {
+  claim every address: Address { result.last_stored(address) == 0 }
+
   Machine {
     mmu: Mmu.new(space.pages(), config.frames, config.tlb_entries),
     has_manager: config.has_manager,
@@ -89,8 +123,30 @@ pub fn Machine.new(take space: AddressSpace, config: Config) -> Machine {
     backing_store: List.filled(space.pages(), 0),
     written_out: BitSet.of_words(List.filled(space.pages().ceil_div(64), 0)),
     plain: proof_only(Ram.new(space.pages())),
+    contents: if holds_every_word { Contents.new(config.frames, space.pages()) } else { none },
+    plain_pages: proof_only(range_list(0, space.pages()).map(_ => PageWords.zeros())),
     space,
   }
+}
+
+pub fn Machine.load_word(edit self, address: Address) -> u32 {
+  claim result == @last_stored(address) and @plain_pages == old @plain_pages
+
+  frame = @translate(address / words_per_page, :load)
+  held = @contents else panic("the machine holds every word")
+  held.frames[frame].get(address % words_per_page)
+}
+
+pub fn Machine.store_word(edit self, address: Address, value: u32) {
+  claim every other: Address {
+    @last_stored(other) == if other == address { value } else { (old self).last_stored(other) }
+  }
+
+  page = address / words_per_page
+  frame = @translate(page, :store)
+  edit held = @contents else panic("the machine holds every word")
+  held.frames[frame].set(address % words_per_page, value)
+  @plain_pages = proof_only(@plain_pages.with_item_at(page, held.frames[frame]))
 }
 
 pub fn Machine.replay(edit self, recording: Recording) {
@@ -234,8 +290,12 @@ fn Machine.replay_accesses(edit self, recording: Recording, number: Int, sample_
 }
 
 // Gives a page back to the system. It's all zeros again.
-fn Machine.discard(edit self, page: Page) {
+pub fn Machine.discard(edit self, page: Page) {
   claim @plain == (old @plain).cleared(page)
+  claim every address: Address {
+    @last_stored(address)
+      == if address / words_per_page == page { 0 } else { (old self).last_stored(address) }
+  }
 
   if @mmu.tables.walk(page) is not none {
     @demote_around(page)
@@ -244,6 +304,13 @@ fn Machine.discard(edit self, page: Page) {
 
   @written_out.remove(page)
   @plain = proof_only(@plain.cleared(page))
+  @plain_pages = proof_only(
+    if page < @plain_pages.size {
+      @plain_pages.with_item_at(page, PageWords.zeros())
+    } else {
+      @plain_pages
+    },
+  )
 }
 
 // Returns the samples so far and one of this moment, so that even a short run has one.
@@ -257,7 +324,7 @@ fn Machine.translate(edit self, page: Page, access: Access) -> Frame {
   claim @mmu.tables.frame_of(page) == result and @mmu.tables.is_marked_for(Visit(page, access))
 
   // Faults, evictions, promotions and demotions don't change what any page holds.
-  claim @plain == old @plain
+  claim @plain == old @plain and @plain_pages == old @plain_pages
 
   match @mmu.tables.walk(page) {
     none => @handle_fault(page)
@@ -288,6 +355,10 @@ fn Machine.handle_fault(edit self, page: Page) {
 
   is_saved = @written_out.has(page)
   @ram.words[frame] = if is_saved { @backing_store[page] } else { 0 }
+  if edit @contents is some(held) {
+    held.frames[frame] = if is_saved { held.backing_store[page] } else { PageWords.zeros() }
+  }
+
   @counts.page_ins += Int(is_saved)
   @mmu.map(page, frame)
   if largest is not :small { @counts.promotions += @promote_around(page) }
@@ -394,6 +465,7 @@ fn Machine.evict(edit self, page: Page) {
   frame = entry.first_frame
   if entry.dirty {
     @backing_store[page] = @ram.words[frame]
+    if edit @contents is some(held) { held.backing_store[page] = held.frames[frame] }
     @written_out.add(page)
     @counts.page_outs += 1
   }

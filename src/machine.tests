@@ -345,3 +345,22 @@ test "a stale page in the backing store changes the checksum" {
 
   expect (machine.ram.checksum != recorder.plain.checksum) == loses_writes
 }
+
+test "every word survives promotion, demotion and eviction, until its page is discarded" {
+  var space = AddressSpace()
+  words = 40 * words_per_page
+  _ = space.add_region(40)
+  config = Config { frames: 20, tlb_entries: 4, has_manager: true }
+  var machine = Machine.new(space, config, holds_every_word: true)
+  for address in 0..words { machine.store_word(address, u32(address + 1)) }
+
+  // One of these is in the backing store, and the other is in a frame.
+  for page in [0, 39] { machine.discard(page) }
+  for address in 0..words {
+    expected = if address / words_per_page is 0 | 39 { 0 } else { address + 1 }
+    expect machine.load_word(address) == u32(expected)
+  }
+
+  expect machine.counts.promotions > 0 and machine.counts.demotions > 0
+  expect machine.counts.page_ins > 0
+}
