@@ -1,9 +1,12 @@
 // What a program sees of memory, and a plain version with no machine behind it.
 import ../pages { Address, Page, PageCount, words_per_page }
 
+// A load gave something other than what was last stored, which is a bug in the simulator.
+pub data WrongWord { address: Address, found: u32, expected: u32 }
+
 // A word is 0 until it's stored to.
 pub trait Memory {
-  load(edit self, address: Address) -> u32
+  load(edit self, address: Address) -> u32 fails WrongWord
   store(edit self, address: Address, value: u32)
 
   // Gives a page back to the system. Its words are 0 again.
@@ -11,7 +14,7 @@ pub trait Memory {
 }
 
 // This says what the machine's loads have to return.
-pub type PlainMemory { words: List<u32> }
+pub type PlainMemory { pub readonly words: List<u32> }
 
 pub fn PlainMemory.new(pages: PageCount) -> PlainMemory {
   PlainMemory { words: List.filled(pages * words_per_page, 0) }

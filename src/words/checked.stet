@@ -1,0 +1,32 @@
+// Memory whose every load is compared with the last value that was stored at its address.
+import ../pages { Address, Page, PageCount }
+import ./memory { Memory, PlainMemory, WrongWord }
+
+pub type Checked<M> { pub readonly memory: M, plain: PlainMemory }
+
+// The memory has to be all zeros so far.
+pub fn Checked.new<M>(take memory: M, pages: PageCount) -> Checked<M> {
+  Checked { memory, plain: PlainMemory.new(pages) }
+}
+
+pub Checked<M: Memory> is Memory {
+  fn load(edit self, address: Address) -> u32 {
+    claim if succeeds { result == @plain.words[address] }
+    claim @plain == old @plain
+
+    found = @memory.load(address)
+    expected = @plain.words[address]
+    if found != expected { fail WrongWord { address, found, expected } }
+    found
+  }
+
+  fn store(edit self, address: Address, value: u32) {
+    @memory.store(address, value)
+    @plain.store(address, value)
+  }
+
+  fn discard(edit self, page: Page) {
+    @memory.discard(page)
+    @plain.discard(page)
+  }
+}
