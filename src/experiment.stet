@@ -18,12 +18,18 @@ pub data Results { plan: Plan, outcome: Outcome, accesses: Int, comparisons: Lis
 // A machine returned something other than what was stored, which is a bug in the simulator.
 pub data Corrupted { config: Config }
 
-pub fn run(plan: Plan, memories: [FrameCount], tlb_entries: Capacity) -> Results {
+// Each size of memory has a machine without the manager, and then one with it.
+pub fn configs_for(memories: [FrameCount], tlb_entries: Capacity) -> List<Config> {
   var configs = List<Config>()
   for frames in memories {
     for has_manager in [false, true] { configs.push(Config { frames, tlb_entries, has_manager }) }
   }
 
+  configs
+}
+
+pub fn run(plan: Plan, memories: [FrameCount], tlb_entries: Capacity) -> Results {
+  configs = configs_for(memories, tlb_entries)
   unstarted = Workload.new(plan)
   new_machines = parallel.map(configs, config => Machine.new(unstarted.space, config))
   Finished { workload, recorder, machines } = pipeline.run(unstarted, new_machines, part_size)
@@ -36,6 +42,10 @@ pub fn run(plan: Plan, memories: [FrameCount], tlb_entries: Capacity) -> Results
 
 fn checked_run(config: Config, machine: Machine, expected_checksum: u64) -> Run {
   if machine.ram.checksum != expected_checksum { fail Corrupted { config } }
+  Run.of(config, machine)
+}
+
+pub fn Run.of(config: Config, machine: Machine) -> Run {
   Run {
     config,
     counts: machine.counts,

@@ -156,12 +156,12 @@ pub fn Machine.replay(edit self, recording: Recording) {
       :visit(visit) => @visit(visit)
       :discard(page) => @discard(page)
       :moves(first, end) => @replay_moves(recording, first, end, edit scratch)
-      :sample => @samples = @usage()
+      :sample => @take_sample()
       :sampled_move(number, accesses_before) => {
         visits = recording.visits_of(number, Int(number) + 1)
         if @prepare(visits) {
           @replay_moves(recording, number, Int(number) + 1, edit scratch)
-          @samples = @usage()
+          @take_sample()
         } else {
           @replay_accesses(recording, number, sample_at: accesses_before)
         }
@@ -268,7 +268,7 @@ fn Machine.replay_accesses(edit self, recording: Recording, number: Int, sample_
   }
 
   moves.each_access(move, recording.activity.log.cells, (part, access) => {
-    if accesses == sample_at { @samples = @usage() }
+    if accesses == sample_at { @take_sample() }
     accesses += 1
 
     // The page of the last access is already the cache's newest entry.
@@ -284,7 +284,7 @@ fn Machine.replay_accesses(edit self, recording: Recording, number: Int, sample_
   })
 
   if move.fate is :kept {
-    if accesses == sample_at { @samples = @usage() }
+    if accesses == sample_at { @take_sample() }
     @visit(visits[visits.size - 1])
   }
 }
@@ -312,6 +312,8 @@ pub fn Machine.discard(edit self, page: Page) {
     },
   )
 }
+
+pub fn Machine.take_sample(edit self) { @samples = @usage() }
 
 // Returns the samples so far and one of this moment, so that even a short run has one.
 pub fn Machine.usage(self) -> Usage {

@@ -1,0 +1,75 @@
+type FewChains = Int where 1 <= it <= 8
+type FewMoves = Int where 0 <= it <= 400
+type FewFrames = Int where 1 <= it <= 80
+type FewEntries = Int where 1 <= it <= 40
+
+test "a small experiment passes, with the ordinary run's results" (
+  chains: FewChains,
+  moves: FewMoves,
+  neighbor_pages: u8,
+  seed: u64,
+  frames: FewFrames,
+  tlb_entries: FewEntries,
+) {
+  set_time_limit(120s)
+  plan = Plan { chains, moves, neighbor_pages, seed }
+  expect run(plan, [frames], tlb_entries) == experiment.run(plan, [frames], tlb_entries)
+}
+
+test "so does one with large superpages, from ample memory to far too little" {
+  set_time_limit(120s)
+  plan = Plan { chains: 130, moves: 12_000, neighbor_pages: 200, seed: 7 }
+  frames = each(1500, 640, 90)
+  expect run(plan, [frames], 16) == experiment.run(plan, [frames], 16)
+}
+
+const small_plan = Plan { chains: 2, moves: 100, neighbor_pages: 8, seed: 1 }
+
+fn both_ways() -> (List<WordRun>, Results) {
+  workload = Workload.new(small_plan)
+  word_runs = experiment.configs_for([4, 256], 4).map(config => run_on(config, workload))
+  (word_runs, experiment.run(small_plan, [4, 256], 4))
+}
+
+test "a difference in any machine's results is noticed, and that machine is named" {
+  (right, results) = both_ways()
+  at = each(0..4)
+  var word_runs = copy right
+  edit changed = word_runs[at].run
+  match each(0..3) {
+    0 => changed.counts.misses += 1
+    1 => changed.allocator_counts.breakups += 1
+    else => changed.usage.scattered += 1
+  }
+
+  expect bug_in(word_runs, results) == Bug.wrong_counts(right[at].run.config)
+}
+
+test "so is a difference in the folds, the traces or the number of accesses" {
+  (right, results) = both_ways()
+  var word_runs = copy right
+  edit changed = word_runs[each(0..4)]
+  match each(0..3) {
+    0 => changed.outcome.winner_shape.reverse()
+    1 => changed.outcome.traced_contacts += 1
+    else => changed.accesses += 1
+  }
+
+  expect bug_in(word_runs, results) == Bug.wrong_outcome
+}
+
+fn bug_in(word_runs: [WordRun], results: Results) -> Bug? {
+  compare(word_runs, results) catch bug { return bug }
+  none
+}
+
+test "a bug says whether a word or the results were wrong, and on which machine" {
+  managed = Config { frames: 640, tlb_entries: 4, has_manager: true }
+  unmanaged = Config { ..managed, has_manager: false }
+  expect "{Bug.wrong_word(managed, WrongWord { address: 9, found: 0, expected: 5 })}"
+    == "in 2560K with the manager, a word was wrong: address 9 gave 0, not 5"
+  expect "{Bug.wrong_checksum(unmanaged)}"
+    == "in 2560K without the manager, a word was wrong in the ordinary run"
+  expect "{Bug.wrong_counts(managed)}"
+    == "in 2560K with the manager, the results were wrong: the ordinary run's counts differ"
+}
