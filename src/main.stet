@@ -5,6 +5,7 @@
 import cli
 import io
 import ./amount { Amount }
+import ./every_word
 import ./experiment
 import ./machine { FrameCount }
 import ./report
@@ -22,6 +23,7 @@ data Options {
   moves: Size = 1_000_000,                    // moves to try in all, at about 40 accesses each
   neighbor: Amount = Amount { pages: 2048 },  // another program's size, about half of it in use
   seed: u64 = 1,                              // the same seed gives the same report
+  every_word: Bool,                           // check every word that's read (slower)
 }
   where memory.all(amount => amount.pages > 0), "--memory must be at least 4K",
     neighbor.pages <= max_neighbor_pages, "--neighbor must be at most 1G"
@@ -43,6 +45,14 @@ fn main() -> u8 {
 
   memories = if options.memory.is_empty() { default_memories } else { options.memory }
   frame_counts = memories.map(amount => FrameCount(amount.pages))
+  if options.every_word {
+    results = every_word.run(plan, frame_counts, options.tlb) catch bug {
+      return io.report(1, "superpages: bug: {bug}")
+    }
+
+    return print(report.text(results, :every_word))
+  }
+
   results = experiment.run(plan, frame_counts, options.tlb) catch e {
     amount = Amount { pages: e.config.frames }
     return io.report(
@@ -51,7 +61,7 @@ fn main() -> u8 {
     )
   }
 
-  print(report.text(results))
+  print(report.text(results, :checksum))
 }
 
 // All of standard output goes through here. It returns the exit code.

@@ -21,6 +21,24 @@ test "a seed decides the report" with scenarios {
   })
 }
 
+test "--every-word changes only the report's second line" with scenarios {
+  with_tool(() => {
+    arguments = "-m 4K -m 1M --chains 4 --moves 200 --neighbor 64K --tlb 3 --seed 5"
+    ordinary = run_command(arguments).stdout
+    (usual, full) = ("the checksum of its pages was right.", "every word that it read was right.")
+    expect ordinary.lines()[1].ends_with(" accesses, and {usual}")
+    expect run_command("{arguments} --every-word")
+      == CommandResult { exit_code: 0, stdout: ordinary.replace(usual, full) }
+  })
+}
+
+test "the help lists --every-word" with scenarios {
+  with_tool(() => {
+    result = run_command("--help")
+    expect result.exit_code == 0 and result.stdout.contains("\n  --every-word  ")
+  })
+}
+
 // The chain has had better folds than its last, as the average shows.
 test "the winner's last fold isn't called the best" with scenarios {
   with_tool(() => {
@@ -30,15 +48,18 @@ test "the winner's last fold isn't called the best" with scenarios {
   })
 }
 
-table Mistake   | arguments: Str   | option: Str {
-  no_memory     | "-m 0"           | "--memory"
-  part_page     | "-m 5000"        | "--memory"
-  huge_memory   | "-m 5G"          | "--memory"
-  no_cache      | "--tlb 0"        | "--tlb"
-  no_chains     | "--chains 0"     | "--chains"
-  many_chains   | "--chains 65537" | "--chains"
-  huge_neighbor | "--neighbor 2G"  | "--neighbor"
-  negative      | "--moves=-1"     | "--moves"
+table Mistake   | arguments: Str          | option: Str {
+  no_memory     | "-m 0"                  | "--memory"
+  part_page     | "-m 5000"               | "--memory"
+  part_byte     | "-m 4.0001K"            | "--memory must be a multiple of 4K"
+  odd_neighbor  | "--neighbor 8.0000001M" | "--neighbor must be a multiple of 4K"
+  flag_value    | "--every-word=yes"      | "--every-word"
+  huge_memory   | "-m 5G"                 | "--memory"
+  no_cache      | "--tlb 0"               | "--tlb"
+  no_chains     | "--chains 0"            | "--chains"
+  many_chains   | "--chains 65537"        | "--chains"
+  huge_neighbor | "--neighbor 2G"         | "--neighbor"
+  negative      | "--moves=-1"            | "--moves"
 }
 
 test "a bad option is refused by name" with scenarios {

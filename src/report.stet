@@ -7,10 +7,16 @@ import ./machine { Counts }
 import ./protein
 import ./workload { Outcome }
 
-pub fn text(results: Results) -> Text {
+// How the runs were shown to read back what they wrote.
+pub table Check | finding: Str {
+  checksum      | "the checksum of its pages was right"
+  every_word    | "every word that it read was right"
+}
+
+pub fn text(results: Results, check: Check) -> Text {
   comparisons = results.comparisons
   sections: List<Text> = [
-    introduction(results),
+    introduction(results, check),
     translation(comparisons),
     fragmentation(comparisons),
     paging(comparisons),
@@ -21,12 +27,12 @@ pub fn text(results: Results) -> Text {
   sections.join("\n")
 }
 
-fn introduction(results: Results) -> Text {
+fn introduction(results: Results, check: Check) -> Text {
   chains = results.plan.chains.with_noun("chain")
   moves = results.plan.moves.with_noun("move")
   accesses = results.accesses.with_commas()
   "Folded {chains} in {moves}, with seed {results.plan.seed}.\n"
-    + "Each run made {accesses} accesses, and the checksum of its pages was right.\n"
+    + "Each run made {accesses} accesses, and {check.finding}.\n"
 }
 
 fn translation(comparisons: [Comparison]) -> Text {

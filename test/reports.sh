@@ -19,3 +19,13 @@ check '2335543253 2056' --chains 3 --moves 400000 --neighbor 64K -m 64K -m 96K -
 
 # This is the largest workload.
 check '2147422021 2617' --chains 65536 --neighbor 1G
+
+# These reports came from the owner: exact sizes, and runs with and without --every-word.
+check '2296510252 3008' \
+  --chains 3 --moves 500 --neighbor 0 -m 1.5M -m 4.000K -m 0.00390625M -m 24MiB -m 8192
+check '3379724493 2131' \
+  --chains 130 --moves 30000 --neighbor 256K -m 8M -m 2560K -m 1M
+check '4250176267 2129' \
+  --chains 130 --moves 30000 --neighbor 256K -m 8M -m 2560K -m 1M --every-word
+check '1816687981 2163' \
+  --every-word --chains 5 --moves 2000 --neighbor 36K -m 4K -m 64K -m 4G --tlb 1 --seed 7

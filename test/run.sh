@@ -22,3 +22,7 @@ check Translation 12M '$4 < 5'
 check 'What the manager' 64M '$3 == 0 && $4 > 0 && $5 == 0'
 check 'What the manager' 28M '$3 > 0 && $5 == 0'
 check 'What the manager' 22M '$5 > 0 && $6 > 0'
+
+# Checking every word takes seconds too, and changes only the second line.
+timeout 120 "$PROGRAM" --every-word > checked
+sed '2s/the checksum of its pages/every word that it read/' report | diff - checked
