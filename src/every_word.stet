@@ -40,6 +40,8 @@ fn machine_name(config: Config) -> LogLine {
 data WordRun { run: Run, outcome: Outcome, accesses: Int }
 
 pub fn run(plan: Plan, memories: [FrameCount], tlb_entries: Capacity) -> Results fails Bug {
+  claim if succeeds { compare returned _ }
+
   workload = Workload.new(plan)
 
   // A run may hold each of the workload's pages several times over. This keeps those that run
@@ -60,6 +62,8 @@ pub fn run(plan: Plan, memories: [FrameCount], tlb_entries: Capacity) -> Results
 }
 
 fn run_on(config: Config, workload: Workload) -> WordRun {
+  claim if succeeds { Workload.run returned _ }
+
   machine = Machine.new(workload.space, config, holds_every_word: true)
   var checked = Checked.new(Sampled { machine }, workload.space.pages())
   outcome = workload.run(edit checked) catch wrong { fail Bug.wrong_word(config, wrong) }
