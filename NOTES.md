@@ -39,4 +39,6 @@ None.
 - Freeing a page demotes its superpage, and gives up its reservation. Only a reservation that's split
   for lack of a free block counts as "broken up".
 - A store to a clean page that's in the cache sets its dirty bit without counting as a miss.
+- With `--every-word`, a wrong checksum in the ordinary run counts as a wrong word. An address in a
+  bug's message is virtual, and counts words.
 - Fragmentation is sampled every 65,536 accesses, and at the end.

@@ -8,6 +8,7 @@ misses, fragmentation and paging.
     tmp/main                           # four sizes of memory, in a tenth of a second
     tmp/main -m 24M -m 20M --tlb 64    # your own sizes, and a larger cache
     tmp/main --neighbor 0 --seed 2     # the workload has the machine to itself
+    tmp/main --every-word              # check every word that's read, in a few seconds
     tmp/main --help
 
 The first report begins like this, and ends with a drawing of the winning chain's last fold.
@@ -51,17 +52,22 @@ The first report begins like this, and ends with a drawing of the winning chain'
 | promoted | Superpages made when a fault brought in their last page, even if they'd been made before |
 | promoted again | Those made without a fault, once their pages had all been used again |
 
-The exit code is 2 for a bad option, 3 if the report couldn't be written, and 1 if a run read back a
-wrong value. A closed pipe ends it quietly, with 141.
+The exit code is 2 for a bad option, 3 if the report or the help couldn't be written, and 1 if a check
+found a bug in the simulator. A closed pipe ends it quietly, with 141.
 
 ## How it's simulated
 The counts are exactly those of running the workload on each machine, an access at a time. That
-plain simulator is kept for the tests, in src/plain. The real one does less:
+plain simulator is kept for the tests, in src/plain. An ordinary run does less:
 - The workload runs once, and the machines replay it side by side (src/pipeline.stet).
 - A move's accesses are replayed as one visit to each of its pages (src/visit.stet). They're only made
   one by one if the move faults, causes a promotion, or uses more pages than the cache holds.
 - A frame holds one word, which stands for all of a page's contents (src/ram.stet). A visit that
   stores adds to that word, every visit reads it, and it goes to and from the backing store.
+
+With `--every-word`, each machine holds all 1,024 words of each page, in its frames and its backing
+store. The plain workload (src/words) runs on it an access at a time, and folds with the values that
+it gets back. The manager is the same code as in an ordinary run. The larger the workload, the fewer
+machines run at once, so the largest uses one core.
 
 These times are on four cores.
 
@@ -70,10 +76,23 @@ These times are on four cores.
 | None | 46 million | 0.08 s | 8 MB |
 | `--chains 4096 --moves 2000000 --neighbor 32M`, six sizes from 256M to 48M, `--tlb` 64 or 1536 | 115 million | 0.2 s | 20 MB |
 | `--chains 65536 --neighbor 1G`, the largest workload | 395 million | 3 s | 115 MB |
+| `--every-word` | 46 million | 3 s | 310 MB |
+| `--every-word --chains 65536 --neighbor 1G` | 395 million | 2 minutes | 5.8 GB |
 
 ## What's proved
 These hold for any workload, and any size of memory or cache. They're about runs that don't stop with
 a panic, and that none does is only tested.
+
+The proofs about frames, superpages and the cache's single translations cover both ways of running.
+"Every word" covers `--every-word`. "Reading back", the checksum and batches are about the ordinary run.
+
+**Every word** (src/machine.stet, src/words/checked.stet, src/every_word.stet).
+- On a machine that holds every word, a load gives the last value stored at its address, or zero if
+  there's been none since the start or since its page was freed. That's through every fault, eviction,
+  promotion and demotion.
+- A checked load only returns a word that's the same as in a plain array.
+- The comparison passes just when every machine's counts, usage, folds and number of accesses are the
+  ordinary run's. No report says that every word was right unless that comparison has passed.
 
 **Reading back** (src/machine.stet). Every visit that a machine makes reads what it would have in
 plain memory, through every fault, eviction, promotion, demotion and discard, singly or in a batch.
@@ -109,12 +128,21 @@ two in a row that find each other's. More errors than that could still cancel ou
 ## What's checked on every run
 - The workload's visits are also made to a plain array, with a word for each page. A checksum of all
   that they read has to be the same on each machine, or there's no report.
+- With `--every-word`, each load on each machine, the neighbor's too, is compared with a plain array
+  that has had the same stores. Then the results are compared with an ordinary run's. The first
+  difference ends it with no report, and one line that says whether a word or the results were wrong.
+  That names the first machine that differed, unless it's the folds or the number of accesses that do.
 - Each batch checks that its visits get separate places in the cache's order, and that it hasn't
   dropped more entries than there were. The cache's proofs rest on that, and a failure is a panic.
 
 ## What's only tested
 - That the results are those of the plain simulator, which has all 1,024 words of each page. This
   covers summing up a move's accesses as visits, and that the threads' timing doesn't matter.
+- That the plain array gets every store and discard, and that a wrong word then stops the whole
+  command. test/planted_bugs.sh builds the program with four bugs in turn, and each has to be noticed.
+- That `--every-word` passes, and changes only the report's second line. slow/largest.sh tries that on
+  the largest workload, and is run by hand, with `PROGRAM=tmp/main`.
+- That only exact sizes are accepted, and that lost output ends with 3.
 - The count of misses, and that the cache holds as many entries as it should, against a plain list.
 - When to reserve, promote, break up and demote, which page to evict, and that free blocks merge.
 - That a lasting shortage evicts the cold parts of every superpage.

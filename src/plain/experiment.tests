@@ -1,5 +1,5 @@
 // This folder is the simulator as it was before it was tuned, and says what the fast one's results
-// have to be. It runs the workload on each machine, an access at a time, with real words in memory.
+// have to be. It runs the workload of ../words on each of its own machines, an access at a time.
 import ../experiment { Comparison, Results, Run }
 import ../machine { Config, FrameCount }
 import ../workload { Plan }
