@@ -4,7 +4,8 @@
 None.
 
 ## Rules that must always hold
-1. The workload reads back what it wrote, through every promotion, demotion and eviction.
+These hold under every policy.
+1. The workload reads back what it wrote, through every promotion, copy, demotion and eviction.
 2. No frame is ever given to two owners, and none is lost.
 3. Every superpage is aligned and contiguous, in virtual and in physical memory.
 4. A cached translation always agrees with a fresh walk of the tables.
@@ -15,6 +16,10 @@ None.
    written there, or zero if nothing has been since the start or since its page was freed.
 9. `--every-word` changes nothing in a report but its second line, which says which check was made.
 10. A run without `--every-word` pays nothing for it, in time or memory. One word stands for each page.
+11. No page is evicted, or read in, to make a superpage.
+12. Only `reserve` reserves. Only `copy` moves a page, and only in a fault.
+13. A run's counts never depend on the prices, or on the other policies chosen.
+14. `--policy` and `--cost` change nothing in a run that has neither, not even its speed.
 
 ## Other rules that a user would notice
 - The machine has 4 GiB each of physical and virtual addresses. So `--memory` is at most 4G,
@@ -24,9 +29,15 @@ None.
 - The default sizes of memory suit the default workload, and don't change with `--chains`.
 - The neighbor's size is rounded up to 32K. Its accesses, misses and faults are in the report's
   counts, but it never changes the folds.
-- A page is never copied to make a superpage, so a machine that's always full seldom makes new ones.
+- Every policy needs a free block, so a machine that's always full seldom makes new superpages.
 - Pages that happen to lie in order in aligned frames are promoted too, even with no reservation.
 - A 1 MiB reservation that fills counts as 17 promotions: its 16 parts, and then the whole.
+- A page that was only ever read, or has been freed, isn't in the backing store, so `eager` may zero
+  it again as part of a superpage.
+- If copying 64 KiB leaves its 1 MiB extent in order, that's promoted with no more copying.
+- If `copy` finds no block, it only tries again at the next fault in that extent, and a full extent has
+  none until it loses a page.
+- Copying a 64 KiB superpage into a 1 MiB one doesn't count as a demotion.
 - A demoted superpage comes back once all of its pages have been used again.
 - A 1 MiB superpage is demoted straight to small pages, and a part comes back only after the clock has
   passed it. So if the shortage ends first, the other parts stay small however much they're used.
@@ -41,4 +52,5 @@ None.
 - A store to a clean page that's in the cache sets its dirty bit without counting as a miss.
 - With `--every-word`, a wrong checksum in the ordinary run counts as a wrong word. An address in a
   bug's message is virtual, and counts words.
+- A bug's message names the policy only with `--policy` or `--cost`, as the report does.
 - Fragmentation is sampled every 65,536 accesses, and at the end.
