@@ -6,6 +6,7 @@ import ./amount { Amount }
 import ./experiment { Results, Run }
 import ./machine { Config, FrameCount, Machine }
 import ./pages { Address, Page, max_pages }
+import ./policy { Policy }
 import ./recording { accesses_per_sample }
 import ./tlb { Capacity }
 import ./words/checked { Checked }
@@ -33,13 +34,14 @@ pub Bug is Shown {
 }
 
 fn machine_name(config: Config) -> LogLine {
-  manager: LogLine = if config.has_manager { "with the manager" } else { "without the manager" }
+  manager: LogLine = if config.policy is none { "without the manager" } else { "with the manager" }
   "in {Amount { pages: config.frames }} {manager}"
 }
 
 data WordRun { run: Run, outcome: Outcome, accesses: Int }
 
-pub fn run(plan: Plan, memories: [FrameCount], tlb_entries: Capacity) -> Results fails Bug {
+pub fn run(plan: Plan, memories: [FrameCount], tlb_entries: Capacity, policies: [Policy]) -> Results
+    fails Bug {
   claim if succeeds { compare returned _ }
 
   workload = Workload.new(plan)
@@ -48,12 +50,12 @@ pub fn run(plan: Plan, memories: [FrameCount], tlb_entries: Capacity) -> Results
   // together to about the size of the largest workload, however many cores there are.
   at_once = max_pages / workload.space.pages()
   var word_runs = List<WordRun>()
-  for configs in experiment.configs_for(memories, tlb_entries).chunks(at_once) {
+  for configs in experiment.configs_for(memories, tlb_entries, policies).chunks(at_once) {
     word_runs.append(parallel.map(configs, config => run_on(config, workload)))
   }
 
   // This goes second, since a wrong word says more about a bug than a wrong checksum does.
-  results = experiment.run(plan, memories, tlb_entries) catch e {
+  results = experiment.run(plan, memories, tlb_entries, policies) catch e {
     fail Bug.wrong_checksum(e.config)
   }
 
@@ -75,17 +77,11 @@ fn run_on(config: Config, workload: Workload) -> WordRun {
 }
 
 fn compare(word_runs: [WordRun], results: Results) {
-  require word_runs.size == 2 * results.comparisons.size
-  claim succeeds == every at in 0..results.comparisons.size {
-    pair = results.comparisons[at]
-    agrees(word_runs[2 * at], pair.unmanaged, results)
-      and agrees(word_runs[2 * at + 1], pair.managed, results)
-  }
+  require word_runs.size == results.runs.size
+  claim succeeds
+    == every at in 0..results.runs.size { agrees(word_runs[at], results.runs[at], results) }
 
-  for at, pair in results.comparisons {
-    compare_one(word_runs[2 * at], pair.unmanaged, results)
-    compare_one(word_runs[2 * at + 1], pair.managed, results)
-  }
+  for at, ordinary in results.runs { compare_one(word_runs[at], ordinary, results) }
 }
 
 spec fn agrees(found: WordRun, ordinary: Run, results: Results) -> Bool {

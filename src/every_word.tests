@@ -13,27 +13,29 @@ test "a small experiment passes, with the ordinary run's results" (
 ) {
   set_time_limit(120s)
   plan = Plan { chains, moves, neighbor_pages, seed }
-  expect run(plan, [frames], tlb_entries) == experiment.run(plan, [frames], tlb_entries)
+  expect run(plan, [frames], tlb_entries, Policy.all)
+    == experiment.run(plan, [frames], tlb_entries, Policy.all)
 }
 
 test "so does one with large superpages, from ample memory to far too little" {
   set_time_limit(120s)
   plan = Plan { chains: 130, moves: 12_000, neighbor_pages: 200, seed: 7 }
   frames = each(1500, 640, 90)
-  expect run(plan, [frames], 16) == experiment.run(plan, [frames], 16)
+  expect run(plan, [frames], 16, Policy.all) == experiment.run(plan, [frames], 16, Policy.all)
 }
 
 const small_plan = Plan { chains: 2, moves: 100, neighbor_pages: 8, seed: 1 }
 
 fn both_ways() -> (List<WordRun>, Results) {
   workload = Workload.new(small_plan)
-  word_runs = experiment.configs_for([4, 256], 4).map(config => run_on(config, workload))
-  (word_runs, experiment.run(small_plan, [4, 256], 4))
+  word_runs =
+    experiment.configs_for([4, 256], 4, Policy.all).map(config => run_on(config, workload))
+  (word_runs, experiment.run(small_plan, [4, 256], 4, Policy.all))
 }
 
 test "a difference in any machine's results is noticed, and that machine is named" {
   (right, results) = both_ways()
-  at = each(0..4)
+  at = each(0..right.size)
   var word_runs = copy right
   edit changed = word_runs[at].run
   match each(0..3) {
@@ -48,7 +50,7 @@ test "a difference in any machine's results is noticed, and that machine is name
 test "so is a difference in the folds, the traces or the number of accesses" {
   (right, results) = both_ways()
   var word_runs = copy right
-  edit changed = word_runs[each(0..4)]
+  edit changed = word_runs[each(0..right.size)]
   match each(0..3) {
     0 => changed.outcome.winner_shape.reverse()
     1 => changed.outcome.traced_contacts += 1
@@ -64,8 +66,8 @@ fn bug_in(word_runs: [WordRun], results: Results) -> Bug? {
 }
 
 test "a bug says whether a word or the results were wrong, and on which machine" {
-  managed = Config { frames: 640, tlb_entries: 4, has_manager: true }
-  unmanaged = Config { ..managed, has_manager: false }
+  managed = Config { frames: 640, tlb_entries: 4, policy: :reserve }
+  unmanaged = Config { ..managed, policy: none }
   expect "{Bug.wrong_word(managed, WrongWord { address: 9, found: 0, expected: 5 })}"
     == "in 2560K with the manager, a word was wrong: address 9 gave 0, not 5"
   expect "{Bug.wrong_checksum(unmanaged)}"

@@ -5,33 +5,29 @@ const plan = Plan { chains: 8, moves: 300, neighbor_pages: 16, seed: 1 }
 test "every machine sees the same accesses, down to one with a single frame" {
   set_time_limit(120s)
   expect_plain_results(plan, [1, 20, 100], tlb_entries: 4)
-  comparisons = run(plan, [1, 20, 100], tlb_entries: 4).comparisons
-  runs = if each(false, true) {
-    comparisons.map(c => c.managed)
-  } else {
-    comparisons.map(c => c.unmanaged)
-  }
-
+  policy: Policy? = if each(false, true) { each(Policy.all) } else { none }
+  runs = run(plan, [1, 20, 100], 4, Policy.all).runs.filter(one => one.config.policy == policy)
   expect runs[0].counts.page_ins > runs[1].counts.page_ins > 0
   expect runs[2].counts.evictions == 0
 }
 
 test "with memory to spare, the manager saves misses and costs no faults" {
-  Comparison { unmanaged, managed } = run(plan, [100], tlb_entries: 4).comparisons[0]
+  runs = run(plan, [100], 4, [:reserve]).runs
+  (unmanaged, managed) = (runs[0], runs[1])
   expect unmanaged.counts.promotions == 0 and unmanaged.allocator_counts.reservations == 0
   expect managed.counts.misses < unmanaged.counts.misses
   expect managed.counts.faults == unmanaged.counts.faults
 }
 
 test "a run that reads anything else is refused" {
-  config = Config { frames: 100, tlb_entries: 4, has_manager: true }
+  config = Config { frames: 100, tlb_entries: 4, policy: :reserve }
   machine = Machine.new(Workload.new(plan).space, config)
   expect checked_run(config, machine, expected_checksum: 1) fails Corrupted { .. }
 }
 
 fn expect_plain_results(workload_plan: Plan, memories: [FrameCount], tlb_entries: Capacity) {
-  expected = plain_experiment.run(workload_plan, memories, tlb_entries)
-  expect run(workload_plan, memories, tlb_entries) == expected
+  expected = plain_experiment.run(workload_plan, memories, tlb_entries, Policy.all)
+  expect run(workload_plan, memories, tlb_entries, Policy.all) == expected
 }
 
 type FewChains = Int where 1 <= it <= 20

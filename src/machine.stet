@@ -9,6 +9,7 @@ import ./mmu { Mmu, Scratch, Translation }
 import ./moves
 import ./page_tables { Mapping, PageTables }
 import ./pages { Address, Extent, Frame, Page, PageCount, PageSize, words_per_page }
+import ./policy { Policy }
 import ./ram { Ram }
 import ./recording { Recording }
 import ./tlb { Capacity }
@@ -27,8 +28,8 @@ const credit_per_eviction = 2
 
 pub type FrameCount = PageCount where it >= 1
 
-// Without the manager, every page is small and nothing is reserved.
-pub data Config { frames: FrameCount, tlb_entries: Capacity, has_manager: Bool }
+// With no policy there's no manager, so every page is small and nothing is reserved.
+pub data Config { frames: FrameCount, tlb_entries: Capacity, policy: Policy? }
 
 pub data Counts {
   misses: Int = 0,
@@ -44,7 +45,7 @@ pub data Counts {
 
 pub type Machine {
   space: AddressSpace,
-  has_manager: Bool,
+  policy: Policy?,
   mmu: Mmu,
   pub readonly allocator: Allocator,
   pub readonly ram: Ram,
@@ -117,7 +118,7 @@ pub fn Machine.new(
 
   Machine {
     mmu: Mmu.new(space.pages(), config.frames, config.tlb_entries),
-    has_manager: config.has_manager,
+    policy: config.policy,
     allocator: Allocator.new(space.pages(), config.frames),
     ram: Ram.new(config.frames),
     backing_store: List.filled(space.pages(), 0),
@@ -243,7 +244,7 @@ fn Machine.prepare(edit self, visits: [Visit]) -> Bool {
 // Referencing a page can only lead to a promotion if it's the last of a larger extent to be used.
 fn Machine.may_promote(self, page: Page) -> Bool {
   Mapping { extent, entry } = @mmu.mapping_of(page)
-  if entry.referenced or not @has_manager { return false }
+  if entry.referenced or @policy is none { return false }
   if extent.size is not :small { return true }
 
   around = Extent.around(page, :medium)
@@ -368,7 +369,7 @@ fn Machine.handle_fault(edit self, page: Page) {
 
 fn Machine.largest_size(self, page: Page) -> PageSize {
   largest = @space.largest_size(page)
-  if @has_manager { largest } else { :small }
+  if @policy is none { :small } else { largest }
 }
 
 // Promotes the page's medium extent if it's ready, and then its large one. Returns how many it did.

@@ -4,10 +4,10 @@ import ./recording { Recorder }
 import ./workload { Plan, Workload }
 
 // Makes a machine with one region, which starts at page 0.
-fn machine_with(pages: PageCount, frames: FrameCount, has_manager: Bool = false) -> Machine {
+fn machine_with(pages: PageCount, frames: FrameCount, policy: Policy? = none) -> Machine {
   var space = AddressSpace()
   _ = space.add_region(pages)
-  Machine.new(space, Config { frames, tlb_entries: 4, has_manager })
+  Machine.new(space, Config { frames, tlb_entries: 4, policy })
 }
 
 fn Machine.load(edit self, page: Page) -> u32 {
@@ -61,8 +61,8 @@ test "a fault doesn't sweep memory, even if every page is in use" {
   // Small regions make more superpages than the hand may pass.
   var space = AddressSpace()
   for _ in 0..129 { _ = space.add_region(16) }
-  has_manager = each(false, true)
-  var machine = Machine.new(space, Config { frames: 2048, tlb_entries: 4, has_manager })
+  policy: Policy? = if each(false, true) { each(Policy.all) } else { none }
+  var machine = Machine.new(space, Config { frames: 2048, tlb_entries: 4, policy })
   machine.write_pages(0, 2049)
   expect machine.counts.longest_scan == 64 and machine.counts.demotions <= 1
 }
@@ -70,7 +70,7 @@ test "a fault doesn't sweep memory, even if every page is in use" {
 fn Machine.size_at(self, page: Page) -> PageSize { @mmu.mapping_of(page).extent.size }
 
 test "a reservation is promoted as it fills, and then seldom misses" {
-  var machine = machine_with(pages: 256, frames: 256, has_manager: true)
+  var machine = machine_with(pages: 256, frames: 256, policy: :reserve)
   machine.write_pages(1, 256)
   expect machine.size_at(15) == :small and machine.size_at(16) == :medium
   machine.write_pages(0, 1)
@@ -80,7 +80,7 @@ test "a reservation is promoted as it fills, and then seldom misses" {
 }
 
 test "usage tells superpages, idle frames and scattered free ones apart" {
-  var machine = machine_with(pages: 512 + 16, frames: 1024, has_manager: true)
+  var machine = machine_with(pages: 512 + 16, frames: 1024, policy: :reserve)
   machine.write_pages(0, 256 + 17)
   machine.write_pages(512, 513)
   expect machine.usage()
@@ -95,19 +95,19 @@ test "usage tells superpages, idle frames and scattered free ones apart" {
 test "a superpage never spans two regions" {
   var space = AddressSpace()
   for _ in 0..2 { _ = space.add_region(8) }
-  var machine = Machine.new(space, Config { frames: 16, tlb_entries: 4, has_manager: true })
+  var machine = Machine.new(space, Config { frames: 16, tlb_entries: 4, policy: :reserve })
   machine.write_pages(0, 16)
   expect machine.counts.promotions == 0
 }
 
 test "reservations are broken up before anything is evicted" {
-  var machine = machine_with(pages: 512, frames: 256, has_manager: true)
+  var machine = machine_with(pages: 512, frames: 256, policy: :reserve)
   for page in 0..512 by 2 { machine.write_pages(page, page + 1) }
   expect machine.allocator.counts.breakups > 0 and machine.counts.evictions == 0
 }
 
 test "under pressure a superpage is demoted, and only its cold parts are evicted" {
-  var machine = machine_with(pages: 32, frames: 16, has_manager: true)
+  var machine = machine_with(pages: 32, frames: 16, policy: :reserve)
   machine.write_pages(0, 16)
   for page in 16..24 {
     machine.write_pages(page, page + 1)
@@ -119,7 +119,7 @@ test "under pressure a superpage is demoted, and only its cold parts are evicted
 }
 
 test "a shortage of one page costs one superpage" {
-  var machine = machine_with(pages: 1025, frames: 1024, has_manager: true)
+  var machine = machine_with(pages: 1025, frames: 1024, policy: :reserve)
   machine.write_pages(0, 1025)
   machine.read_pages(256, 1024)
   expect machine.counts == Counts { ..machine.counts, demotions: 1, repromotions: 0 }
@@ -130,7 +130,7 @@ test "a lasting shortage demotes a superpage that's always in use" {
   var space = AddressSpace()
   _ = space.add_region(16)
   for _ in 0..400 { _ = space.add_region(1) }
-  var machine = Machine.new(space, Config { frames: 116, tlb_entries: 4, has_manager: true })
+  var machine = Machine.new(space, Config { frames: 116, tlb_entries: 4, policy: :reserve })
   machine.write_pages(0, 16)
   for page in 16..416 {
     machine.write_pages(page, page + 1)
@@ -145,7 +145,7 @@ test "busy small superpages don't keep a large one's cold parts in memory" {
   _ = space.add_region(256)
   for _ in 0..8 { _ = space.add_region(16) }
   for _ in 0..100 { _ = space.add_region(1) }
-  var machine = Machine.new(space, Config { frames: 464, tlb_entries: 4, has_manager: true })
+  var machine = Machine.new(space, Config { frames: 464, tlb_entries: 4, policy: :reserve })
   machine.write_pages(0, 384)
 
   // This uses 229 pages, which is under half of the memory.
@@ -177,7 +177,7 @@ test "a lasting shortage evicts every cold page, whatever the mix of superpages"
   (in_superpages, spare) = (space.pages(), rng.below(160))
   frames = in_superpages + spare
   others = List.filled_by(spare + 3 * frames, _ => space.add_region(1))
-  var machine = Machine.new(space, Config { frames, tlb_entries: 4, has_manager: true })
+  var machine = Machine.new(space, Config { frames, tlb_entries: 4, policy: :reserve })
   machine.write_pages(0, in_superpages)
   for other in others {
     machine.store(other, 1)
@@ -188,7 +188,7 @@ test "a lasting shortage evicts every cold page, whatever the mix of superpages"
 }
 
 test "a demoted superpage comes back once all of its pages are used again" {
-  var machine = machine_with(pages: 48, frames: 32, has_manager: true)
+  var machine = machine_with(pages: 48, frames: 32, policy: :reserve)
   machine.demotion_credit = 32  // This is enough to demote both superpages.
   machine.write_pages(0, 33)
   machine.read_pages(16, 31)
@@ -198,7 +198,7 @@ test "a demoted superpage comes back once all of its pages are used again" {
 }
 
 test "discarding one page of a superpage keeps the others" {
-  var machine = machine_with(pages: 16, frames: 16, has_manager: true)
+  var machine = machine_with(pages: 16, frames: 16, policy: :reserve)
   machine.write_pages(0, 16)
   machine.discard(0)
   machine.read_pages(1, 16)
@@ -287,10 +287,10 @@ fn Machine.unused_frames(self) -> Int { @allocator.buddy.free_frames() + @alloca
 test "the machine reads back what plain memory does" (
   frames: FewFrames,
   tlb_entries: FewEntries,
-  has_manager: Bool,
+  policy: Policy?,
   steps: List<Step>,
 ) {
-  _ = run_beside_plain_memory(Config { frames, tlb_entries, has_manager }, steps)
+  _ = run_beside_plain_memory(Config { frames, tlb_entries, policy }, steps)
 }
 
 // Generated runs are short, so this one makes sure that everything happens many times over.
@@ -306,7 +306,7 @@ test "it reads back through a long run of promotions, demotions and evictions" {
     })
   }
 
-  config = Config { frames: each(100, 280), tlb_entries: 4, has_manager: true }
+  config = Config { frames: each(100, 280), tlb_entries: 4, policy: :reserve }
   counts = run_beside_plain_memory(config, steps)
   expect counts.promotions > 50 and counts.demotions > 50
   expect counts.page_ins > 50 and counts.page_outs > 50
@@ -329,7 +329,7 @@ test "without the manager, the misses are those of a plain LRU list" (pages: Lis
 
 test "a stale page in the backing store changes the checksum" {
   var workload = Workload.new(Plan { chains: 8, moves: 2000, neighbor_pages: 0, seed: 1 })
-  var machine = Machine.new(workload.space, Config { frames: 8, tlb_entries: 8, has_manager: true })
+  var machine = Machine.new(workload.space, Config { frames: 8, tlb_entries: 8, policy: :reserve })
   var recorder = Recorder.new(workload.space.pages())
   var recording = Recording { layout: workload.layout }
   var part = 0
@@ -350,7 +350,7 @@ test "every word survives promotion, demotion and eviction, until its page is di
   var space = AddressSpace()
   words = 40 * words_per_page
   _ = space.add_region(40)
-  config = Config { frames: 20, tlb_entries: 4, has_manager: true }
+  config = Config { frames: 20, tlb_entries: 4, policy: :reserve }
   var machine = Machine.new(space, config, holds_every_word: true)
   for address in 0..words { machine.store_word(address, u32(address + 1)) }
 

@@ -49,14 +49,14 @@ fn main() -> u8 {
   memories = if options.memory.is_empty() { default_memories } else { options.memory }
   frame_counts = memories.map(amount => FrameCount(amount.pages))
   if options.every_word {
-    results = every_word.run(plan, frame_counts, options.tlb) catch bug {
+    results = every_word.run(plan, frame_counts, options.tlb, [:reserve]) catch bug {
       return io.report(1, "superpages: bug: {bug}")
     }
 
     return print(report.text(results, :every_word))
   }
 
-  results = experiment.run(plan, frame_counts, options.tlb) catch e {
+  results = experiment.run(plan, frame_counts, options.tlb, [:reserve]) catch e {
     amount = Amount { pages: e.config.frames }
     return io.report(
       1,

@@ -6,7 +6,7 @@ import ./recording { Recorder, Recording }
 test "a neighbor keeps about half of its pages, and leaves the rest in small pieces" {
   var space = AddressSpace(), activity = Activity {}
   var neighbor = Neighbor.new(edit space, 512, random.new(1))
-  var machine = Machine.new(space, Config { frames: 512, tlb_entries: 4, has_manager: true })
+  var machine = Machine.new(space, Config { frames: 512, tlb_entries: 4, policy: :reserve })
   for number in 0..64 { neighbor.fill_buffer(number, edit activity) }
   for number in 0..64 { neighbor.trim_buffer(number, edit activity) }
   for _ in 0..each(0, 100) { neighbor.take_turn(edit activity) }

@@ -8,7 +8,7 @@ fn new_workload() -> Workload {
 
 fn new_machines() -> List<Machine> {
   [25, 40, 200].map(frames => {
-    Machine.new(new_workload().space, Config { frames, tlb_entries: 8, has_manager: true })
+    Machine.new(new_workload().space, Config { frames, tlb_entries: 8, policy: :reserve })
   })
 }
 

@@ -14,7 +14,7 @@ pub table Check | finding: Str {
 }
 
 pub fn text(results: Results, check: Check) -> Text {
-  comparisons = results.comparisons
+  comparisons = results.comparisons()
   sections: List<Text> = [
     introduction(results, check),
     translation(comparisons),
@@ -39,17 +39,17 @@ fn translation(comparisons: [Comparison]) -> Text {
   var rows: List<Row> = [row(["memory", "misses without", "with the manager", "saved"])]
   for comparison in comparisons {
     without = comparison.unmanaged.counts.misses
-    managed = comparison.managed.counts.misses
+    managed = comparison.managed[0].counts.misses
     saved = percent(without - managed, without)
     rows.push(row([
-      memory(comparison.managed),
+      memory(comparison.managed[0]),
       without.with_commas(),
       managed.with_commas(),
       saved,
     ]))
   }
 
-  entries = comparisons[0].managed.config.tlb_entries.with_noun("entry", "entries")
+  entries = comparisons[0].managed[0].config.tlb_entries.with_noun("entry", "entries")
   section("Translation, with a cache of {entries}", rows)
 }
 
@@ -77,7 +77,7 @@ fn management(comparisons: [Comparison]) -> Text {
     row(["memory", "reserved", "broken up", "promoted", "demoted", "promoted again"]),
   ]
   for comparison in comparisons {
-    run = comparison.managed
+    run = comparison.managed[0]
     Counts { promotions, demotions, repromotions, .. } = run.counts
     allocator.Counts { reservations, breakups } = run.allocator_counts
     counts = numbers([reservations, breakups, promotions, demotions, repromotions])
@@ -96,7 +96,7 @@ fn rows_for_runs(comparisons: [Comparison], headings: [Str], cells: fn(Run) -> R
   var rows: List<Row> = [row(["memory", "manager"]) + row(headings)]
   for comparison in comparisons {
     rows.push(row([memory(comparison.unmanaged), "off"]) + cells(comparison.unmanaged))
-    rows.push(row(["", "on"]) + cells(comparison.managed))
+    rows.push(row(["", "on"]) + cells(comparison.managed[0]))
   }
 
   rows

@@ -4,6 +4,7 @@ import unix { Process }
 import /src/address_space { AddressSpace }
 import /src/machine { Config, FrameCount, Machine }
 import /src/moves { Layout }
+import /src/policy { Policy }
 import /src/recording { Event, Recording }
 import /src/visit { Visit }
 
@@ -33,10 +34,10 @@ fn Phase.event(self, number: Int, frames: FrameCount) -> Event {
   }
 }
 
-fn new_machine(frames: FrameCount, has_manager: Bool) -> Machine {
+fn new_machine(frames: FrameCount, policy: Policy?) -> Machine {
   var space = AddressSpace()
   _ = space.add_region(2 * frames)
-  Machine.new(space, Config { frames, tlb_entries: 32, has_manager })
+  Machine.new(space, Config { frames, tlb_entries: 32, policy })
 }
 
 // Returns the nanoseconds that the phase took, or stops early once they're over the limit.
@@ -55,10 +56,10 @@ fn time_phase(edit machine: Machine, frames: FrameCount, phase: Phase, limit: In
 }
 
 // Returns the time of each phase on enough small machines to have as many events as a large one.
-fn small_times(has_manager: Bool) -> List<Int> {
+fn small_times(policy: Policy?) -> List<Int> {
   var times = List.filled(Phase.all.size, 0)
   for _ in 0..large_frames / small_frames {
-    var machine = new_machine(small_frames, has_manager)
+    var machine = new_machine(small_frames, policy)
     for at, phase in Phase.all {
       times[at] += time_phase(edit machine, small_frames, phase, limit: Int.max_value())
     }
@@ -68,9 +69,9 @@ fn small_times(has_manager: Bool) -> List<Int> {
 }
 
 fn main() -> u8 {
-  for has_manager in [false, true] {
-    var machine = new_machine(large_frames, has_manager)
-    for at, small in small_times(has_manager) {
+  for policy in [none, some(Policy.reserve)] {
+    var machine = new_machine(large_frames, policy)
+    for at, small in small_times(policy) {
       phase = Phase.all[at]
       large = time_phase(edit machine, large_frames, phase, limit: allowed_ratio * small)
       Console.print("{phase.name}: {small} ns on the small machines, and {large} on the large one")
@@ -80,7 +81,8 @@ fn main() -> u8 {
     // The times would say little if these hadn't happened.
     counts = machine.counts
     manager_counts = [counts.promotions, counts.demotions, machine.allocator.counts.breakups]
-    if counts.page_ins < large_frames / 2 or (has_manager and manager_counts.any(n => n < 1000)) {
+    if counts.page_ins < large_frames / 2
+        or (policy is not none and manager_counts.any(n => n < 1000)) {
       Console.print("too little happened: {counts} and {machine.allocator.counts}")
       return 1
     }

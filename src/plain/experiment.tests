@@ -1,21 +1,29 @@
 // This folder is the simulator as it was before it was tuned, and says what the fast one's results
 // have to be. It runs the workload of ../words on each of its own machines, an access at a time.
-import ../experiment { Comparison, Results, Run }
+import ../experiment { Results, Run }
 import ../machine { Config, FrameCount }
+import ../policy { Policy }
 import ../workload { Plan }
 import ./machine as plain_machine { Machine }
 import ../words/memory { PlainMemory }
 import ./tlb { Capacity }
 import ../words/workload as plain_workload { Workload }
 
-pub fn run(plan: Plan, memories: [FrameCount], tlb_entries: Capacity) -> Results {
+pub fn run(
+  plan: Plan,
+  memories: [FrameCount],
+  tlb_entries: Capacity,
+  policies: [Policy],
+) -> Results {
   workload = Workload.new(plan)
   var plain = PlainMemory.new(workload.space.pages())
   outcome = workload.run(edit plain)
   var runs = List<Run>(), accesses = Set<Int>()
+  var managers: List<Policy?> = [none]
+  for policy in policies { managers.push(policy) }
   for frames in memories {
-    for has_manager in [false, true] {
-      config = Config { frames, tlb_entries, has_manager }
+    for policy in managers {
+      config = Config { frames, tlb_entries, policy }
       var machine = Machine.new(workload.space, config)
       expect workload.run(edit machine) == outcome
       accesses.add(machine.accesses)
@@ -29,6 +37,5 @@ pub fn run(plan: Plan, memories: [FrameCount], tlb_entries: Capacity) -> Results
   }
 
   expect accesses.size == 1
-  comparisons = runs.chunks(2).map(pair => Comparison { unmanaged: pair[0], managed: pair[1] })
-  Results { plan, outcome, accesses: accesses.keys()[0], comparisons }
+  Results { plan, outcome, accesses: accesses.keys()[0], runs }
 }

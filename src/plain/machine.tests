@@ -3,6 +3,7 @@
 import ../address_space { AddressSpace }
 import ../machine { Config, Counts }
 import ../pages { Address, Extent, Frame, Page, PageSize, words_per_page }
+import ../policy { Policy }
 import ../usage { Usage }
 import ./allocator { Allocator }
 import ../words/memory { Memory }
@@ -22,7 +23,7 @@ const accesses_per_sample = 1 << 16
 
 pub type Machine {
   space: AddressSpace,
-  has_manager: Bool,
+  policy: Policy?,
   mmu: Mmu,
   pub readonly allocator: Allocator,
   ram: List<u32>,
@@ -37,7 +38,7 @@ pub type Machine {
 pub fn Machine.new(take space: AddressSpace, config: Config) -> Machine {
   Machine {
     mmu: Mmu.new(space.pages(), config.frames, config.tlb_entries),
-    has_manager: config.has_manager,
+    policy: config.policy,
     allocator: Allocator.new(space.pages(), config.frames),
     ram: List.filled(config.frames * words_per_page, 0),
     backing_store: List.filled(space.pages(), none),
@@ -120,7 +121,7 @@ fn Machine.handle_fault(edit self, page: Page) {
 
 fn Machine.largest_size(self, page: Page) -> PageSize {
   largest = @space.largest_size(page)
-  if @has_manager { largest } else { :small }
+  if @policy is none { :small } else { largest }
 }
 
 // Promotes the page's medium extent if it's ready, and then its large one. Returns how many it did.

@@ -1,0 +1,4 @@
+// The ways in which the manager can make superpages. They all share the clock, demotion, and the
+// promotion of pages that already lie in order.
+pub type Policy =
+  | reserve  // keeps a block for an extent from its first fault, until it fills
