@@ -88,6 +88,15 @@ pub fn Allocator.allocate(edit self, page: Page, largest: PageSize) -> Frame? {
   frame
 }
 
+// Gives a block to all of an extent's pages at once, and returns its first frame. Returns none if
+// any of them has a frame, or if no block is free.
+pub fn Allocator.allocate_all(edit self, extent: Extent) -> Frame? {
+  if @placements.unfilled_pages(extent) < extent.size.pages { return none }
+  first_frame = try @buddy.allocate(extent.size.order)
+  @placements.place_all(extent, proof_only(first_frame))
+  first_frame
+}
+
 // An extent that's losing pages isn't about to fill, so its reservation is given up.
 pub fn Allocator.release(edit self, page: Page, frame: Frame) {
   require @placements.has_frame(page)

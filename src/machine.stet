@@ -37,6 +37,7 @@ pub data Counts {
   evictions: Int = 0,
   page_ins: Int = 0,
   page_outs: Int = 0,
+  zeroed: Int = 0,  // pages that became resident without being read in
   promotions: Int = 0,
   demotions: Int = 0,
   repromotions: Int = 0,
@@ -351,9 +352,12 @@ fn Machine.handle_fault(edit self, page: Page) {
 
   @counts.faults += 1
   largest = @largest_size(page)
-  frame = @allocator.allocate(page, largest) else {
+  if @policy == :eager and @map_superpage_around(page, largest) { return }
+
+  to_reserve: PageSize = if @policy == :reserve { largest } else { :small }
+  frame = @allocator.allocate(page, to_reserve) else {
     @evict(@choose_victim())
-    @allocator.allocate(page, largest) else panic("an eviction frees a frame")
+    @allocator.allocate(page, to_reserve) else panic("an eviction frees a frame")
   }
 
   is_saved = @written_out.has(page)
@@ -363,8 +367,36 @@ fn Machine.handle_fault(edit self, page: Page) {
   }
 
   @counts.page_ins += Int(is_saved)
+  @counts.zeroed += Int(not is_saved)
   @mmu.map(page, frame)
   if largest is not :small { @counts.promotions += @promote_around(page) }
+}
+
+// Makes a superpage of zeros from the largest extent around the page that can be one, if any can.
+fn Machine.map_superpage_around(edit self, page: Page, largest: PageSize) -> Bool {
+  (largest is :large and @map_zeroed(Extent.around(page, :large)))
+    or (largest is not :small and @map_zeroed(Extent.around(page, :medium)))
+}
+
+// Returns false if any of the pages is resident or in the backing store, or if no block is free.
+fn Machine.map_zeroed(edit self, extent: Extent) -> Bool {
+  if not @allocator.buddy.has_block(extent.size.order) { return false }
+  for page in extent.first()..extent.end() {
+    if @written_out.has(page) { return false }
+  }
+
+  first_frame = @allocator.allocate_all(extent) else return false
+  end_frame = first_frame + extent.size.pages
+  @ram.words[first_frame..end_frame].fill(0)
+  if edit @contents is some(held) {
+    for frame in first_frame..end_frame { held.frames[frame] = PageWords.zeros() }
+  }
+
+  @mmu.map_all(extent, first_frame)
+  @pages_in_superpages += extent.size.pages
+  @counts.zeroed += extent.size.pages
+  @counts.promotions += 1
+  true
 }
 
 fn Machine.largest_size(self, page: Page) -> PageSize {

@@ -36,7 +36,7 @@ test "a page faults once, and misses only when it has left the cache" {
   machine.write_pages(0, 5)
   machine.read_pages(1, 5)
   machine.read_pages(0, 1)
-  expect machine.counts == Counts { misses: 6, faults: 5 }
+  expect machine.counts == Counts { misses: 6, faults: 5, zeroed: 5 }
 }
 
 test "only a page that has changed is written out" {
@@ -76,7 +76,7 @@ test "a reservation is promoted as it fills, and then seldom misses" {
   machine.write_pages(0, 1)
   expect machine.size_at(15) == :large
   machine.read_pages(0, 256)
-  expect machine.counts == Counts { misses: 256, faults: 256, promotions: 17 }
+  expect machine.counts == Counts { misses: 256, faults: 256, zeroed: 256, promotions: 17 }
 }
 
 test "usage tells superpages, idle frames and scattered free ones apart" {
@@ -203,6 +203,61 @@ test "discarding one page of a superpage keeps the others" {
   machine.discard(0)
   machine.read_pages(1, 16)
   expect machine.counts.demotions == 1 and machine.load(0) == 0
+}
+
+test "eager maps the largest extent that fits its region, in one fault" {
+  var machine = machine_with(pages: 256 + 16 + 3, frames: 1024, policy: :eager)
+  for page in [100, 260, 273] { expect machine.load(page) == 0 }
+  expect [0, 256, 273].map(page => machine.size_at(page).pages) == [256, 16, 1]
+  expect machine.counts == Counts { misses: 3, faults: 3, zeroed: 273, promotions: 2 }
+  expect machine.usage().resident() == 273 and machine.allocator.counts.reservations == 0
+  entry = machine.mmu.mapping_of(0).entry
+  expect entry.referenced and not entry.dirty
+}
+
+test "eager makes do with the blocks that are free, and evicts nothing for one" {
+  var machine = machine_with(pages: 256, frames: 18, policy: :eager)
+  for page in [0, 16, 32] { machine.store(page, 1) }
+  expect [0, 16, 32].map(page => machine.size_at(page).pages) == [16, 1, 1]
+  expect machine.counts.evictions == 0
+}
+
+test "eager passes over an extent that has a page resident" {
+  var machine = machine_with(pages: 256, frames: 1024, policy: :eager)
+  machine.write_pages(0, 256)
+  for page in 0..31 { machine.discard(page) }
+  expect machine.load(0) == 0 and machine.load(16) == 0
+  expect machine.size_at(0) == :medium and machine.size_at(16) == :small
+  machine.read_pages(31, 256)
+}
+
+test "eager passes over an extent that has a page in the backing store, until that's freed" {
+  var machine = machine_with(pages: 1024, frames: 256, policy: :eager)
+  machine.write_pages(0, 1024)
+  saved = each(0, 21, 255)
+  for page in 0..1024 {
+    if page != saved { machine.discard(page) }
+  }
+
+  expect machine.allocator.buddy.free_frames() == 256
+  (sibling, cousin) = (saved ^ 1, saved ^ 16)
+  if each(false, true) {
+    machine.discard(saved)
+    expect machine.load(sibling) == 0 and machine.size_at(saved) == :large
+  } else {
+    expect machine.load(sibling) == 0 and machine.size_at(sibling) == :small
+    expect machine.load(cousin) == 0 and machine.size_at(cousin) == :medium
+    expect machine.counts.page_ins == 0
+    machine.read_pages(saved, saved + 1)
+  }
+}
+
+test "a page that was evicted clean isn't in the backing store, so it doesn't stop eager" {
+  var machine = machine_with(pages: 32, frames: 16, policy: :eager)
+  for page in 0..32 { _ = machine.load(page) }
+  for page in 16..32 { machine.discard(page) }
+  expect not machine.is_resident(3)
+  expect machine.load(3) == 0 and machine.size_at(3) == :medium
 }
 
 // The generated steps run over two regions, which have room for every size of page.

@@ -162,6 +162,18 @@ pub fn Mmu.map(edit self, page: Page, frame: Frame) {
   @owners[frame] = u32(page + 1)
 }
 
+// Maps all of an extent's pages by one entry, which is referenced and clean.
+pub fn Mmu.map_all(edit self, extent: Extent, first_frame: Frame) {
+  @tables.set(extent, Entry { first_frame, referenced: true, dirty: false })
+  set_owners(edit @owners, extent, first_frame)
+}
+
+fn set_owners(edit owners: [u32], extent: Extent, first_frame: Frame) {
+  for offset in 0..extent.size.pages {
+    owners[first_frame + offset] = u32(extent.first() + offset + 1)
+  }
+}
+
 // Unmaps a small page, and returns its last entry.
 pub inline fn Mmu.unmap(edit self, page: Page) -> Entry {
   claim (old @tables).frame_of(page) == result.first_frame

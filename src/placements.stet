@@ -167,6 +167,12 @@ pub inline fn Placements.clear(edit self, page: Page) {
   @toggle_frame(page)
 }
 
+// Gives a run of frames to all of an unreserved extent's pages, in place of any that they had.
+pub fn Placements.place_all(edit self, extent: Extent, first_frame: ProofOnly<Frame>) {
+  for edit group in @groups_in(extent) { group.filled = u16.max_value() }
+  @unreserved_frames = proof_only(with_run(@unreserved_frames, extent, first_frame))
+}
+
 inline fn Placements.toggle_frame(edit self, page: Page) {
   claim every other: Page {
     @is_filled(other) == ((old self).is_filled(other) != (other == page))

@@ -2,3 +2,4 @@
 // promotion of pages that already lie in order.
 pub type Policy =
   | reserve  // keeps a block for an extent from its first fault, until it fills
+  | eager    // maps a whole extent at its first fault

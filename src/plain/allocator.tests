@@ -47,6 +47,13 @@ pub fn Allocator.allocate(edit self, page: Page, largest: PageSize) -> Frame? {
   frame
 }
 
+// Gives every page of the extent its place in a block, if one is free.
+pub fn Allocator.take_block(edit self, extent: Extent) -> Frame? {
+  first_frame = try @allocate_block(extent.size)
+  @has_frame[extent.first()..extent.end()].fill(true)
+  first_frame
+}
+
 // An extent that's losing pages isn't about to fill, so its reservation is given up.
 pub fn Allocator.release(edit self, page: Page, frame: Frame) {
   require @has_frame[page]

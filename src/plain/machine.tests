@@ -101,7 +101,9 @@ fn Machine.handle_miss(edit self, page: Page, access: Access) -> Frame {
 
 fn Machine.handle_fault(edit self, page: Page) {
   @counts.faults += 1
-  largest = @largest_size(page)
+  if @policy == :eager and @fault_eagerly(page) { return }
+
+  largest: PageSize = if @policy == :reserve { @largest_size(page) } else { :small }
   frame = @allocator.allocate(page, largest) else {
     @evict(@choose_victim())
     @allocator.allocate(page, largest) else panic("an eviction frees a frame")
@@ -113,10 +115,40 @@ fn Machine.handle_fault(edit self, page: Page) {
     @counts.page_ins += 1
   } else {
     words.fill(0)
+    @counts.zeroed += 1
   }
 
   @mmu.map(page, frame)
   @counts.promotions += @promote_around(page)
+}
+
+fn pages_of(extent: Extent) -> List<Page> {
+  List.filled_by(extent.size.pages, offset => extent.first() + offset)
+}
+
+// Takes the largest extent around the page that fits its region, has no page resident or in the
+// backing store, and has a free block. Returns false if there's none.
+fn Machine.fault_eagerly(edit self, page: Page) -> Bool {
+  for size in [PageSize.large, PageSize.medium] {
+    if size.pages > @largest_size(page).pages { continue }
+    extent = Extent.around(page, size)
+    members = pages_of(extent)
+    if members.any(member => @mmu.tables.walk(member) is not none) { continue }
+    if members.any(member => @backing_store[member] is not none) { continue }
+    first_frame = @allocator.take_block(extent) else continue
+    for offset, member in members {
+      frame = first_frame + offset
+      @ram[frame * words_per_page..(frame + 1) * words_per_page].fill(0)
+      @mmu.map(member, frame)
+      @counts.zeroed += 1
+    }
+
+    expect @mmu.promote(extent)
+    @counts.promotions += 1
+    return true
+  }
+
+  false
 }
 
 fn Machine.largest_size(self, page: Page) -> PageSize {
