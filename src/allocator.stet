@@ -97,6 +97,15 @@ pub fn Allocator.allocate_all(edit self, extent: Extent) -> Frame? {
   first_frame
 }
 
+// Takes a block for an extent's pages, and then frees their old frames, which are in page order.
+// Returns the block's first frame, or none if no block is free.
+pub fn Allocator.move_all(edit self, extent: Extent, old_frames: [Frame]) -> Frame? {
+  first_frame = try @buddy.allocate(extent.size.order)
+  for frame in old_frames { @buddy.release(frame, 0) }
+  @placements.place_all(extent, proof_only(first_frame))
+  first_frame
+}
+
 // An extent that's losing pages isn't about to fill, so its reservation is given up.
 pub fn Allocator.release(edit self, page: Page, frame: Frame) {
   require @placements.has_frame(page)

@@ -57,3 +57,10 @@ test "so does one with the smallest cache or the largest" {
   set_time_limit(120s)
   expect_plain_results(plan, [3, 30, 100], tlb_entries: each(1, 2, 3, Int.max_value()))
 }
+
+test "a run is the same whichever other policies are chosen, and in whatever order" {
+  together = run(plan, [40, 100], 4, [:copy, :reserve, :eager]).runs
+  policy = each(Policy.all)
+  expect run(plan, [40, 100], 4, [policy]).runs
+    == together.filter(one => one.config.policy is none or one.config.policy == policy)
+}

@@ -38,6 +38,7 @@ pub data Counts {
   page_ins: Int = 0,
   page_outs: Int = 0,
   zeroed: Int = 0,  // pages that became resident without being read in
+  copied: Int = 0,
   promotions: Int = 0,
   demotions: Int = 0,
   repromotions: Int = 0,
@@ -370,6 +371,7 @@ fn Machine.handle_fault(edit self, page: Page) {
   @counts.zeroed += Int(not is_saved)
   @mmu.map(page, frame)
   if largest is not :small { @counts.promotions += @promote_around(page) }
+  if @policy == :copy { @copy_around(page, largest) }
 }
 
 // Makes a superpage of zeros from the largest extent around the page that can be one, if any can.
@@ -397,6 +399,34 @@ fn Machine.map_zeroed(edit self, extent: Extent) -> Bool {
   @counts.zeroed += extent.size.pages
   @counts.promotions += 1
   true
+}
+
+// Promotes the page's medium extent and then its large one, if all that they lack is to lie in
+// order.
+fn Machine.copy_around(edit self, page: Page, largest: PageSize) {
+  for size in [PageSize.medium, PageSize.large] {
+    if size.pages <= @mmu.mapping_of(page).extent.size.pages { continue }
+    if size.pages > largest.pages or not @copy_to_block(Extent.around(page, size)) { break }
+
+    // That block may be just the one that puts the large extent in order.
+    @counts.promotions += 1 + @promote_around(page)
+  }
+}
+
+// Returns false unless the pages are all resident and referenced, and a block is free.
+fn Machine.copy_to_block(edit self, extent: Extent) -> Bool {
+  if not @allocator.buddy.has_block(extent.size.order) { return false }
+  old_frames = @mmu.referenced_frames(extent) else return false
+  first_frame = @allocator.move_all(extent, old_frames) else panic("a block is free")
+  copy_frames(edit @ram.words, old_frames, first_frame)
+  if edit @contents is some(held) { copy_frames(edit held.frames, old_frames, first_frame) }
+  @pages_in_superpages += @mmu.move_all(extent, first_frame)
+  @counts.copied += extent.size.pages
+  true
+}
+
+fn copy_frames<T: Copy>(edit memory: [T], sources: [Frame], first_frame: Frame) {
+  for offset, source in sources { memory[first_frame + offset] = memory[source] }
 }
 
 fn Machine.largest_size(self, page: Page) -> PageSize {

@@ -260,6 +260,84 @@ test "a page that was evicted clean isn't in the backing store, so it doesn't st
   expect machine.load(3) == 0 and machine.size_at(3) == :medium
 }
 
+// Going down leaves the pages in the wrong order for a superpage.
+fn Machine.write_backward(edit self, first: Page, end: PageCount) {
+  for page in reverse first..end { @write_pages(page, page + 1) }
+}
+
+test "copy moves an extent into a block at its last fault, and frees the old frames" {
+  var machine = machine_with(pages: 16, frames: 32, policy: :copy)
+  machine.write_backward(0, 16)
+  machine.read_pages(0, 16)
+  expect machine.counts == Counts { misses: 16, faults: 16, zeroed: 16, copied: 16, promotions: 1 }
+  expect machine.mmu.tables.frame_of(0) == 16 and machine.allocator.counts.reservations == 0
+  expect machine.usage() == Usage { frames: 32, in_superpages: 16, free: 16, scattered: 16 }
+}
+
+test "a page is copied twice on its way into a large superpage" {
+  var machine = machine_with(pages: 256, frames: 768, policy: :copy)
+  machine.write_backward(0, 256)
+  machine.read_pages(0, 256)
+  expect machine.counts
+    == Counts { misses: 256, faults: 256, zeroed: 256, copied: 512, promotions: 17 }
+  expect machine.size_at(0) == :large and machine.usage().in_superpages == 256
+}
+
+test "pages that already lie in order aren't copied" {
+  var machine = machine_with(pages: 256, frames: 768, policy: :copy)
+  machine.write_pages(0, 256)
+  expect machine.counts.promotions == 17 and machine.counts.copied == 0
+}
+
+test "nor is a large extent that the copying of its last part puts in order" {
+  var machine = machine_with(pages: 256 + 16, frames: 768, policy: :copy)
+
+  // Other pages hold the last part's place while its first 15 pages fault.
+  machine.write_pages(0, 240)
+  machine.write_pages(256, 272)
+  machine.write_backward(241, 256)
+  for page in 256..272 { machine.discard(page) }
+  machine.write_pages(240, 241)
+  expect machine.size_at(0) == :large and machine.counts.copied == 16
+  machine.read_pages(0, 256)
+}
+
+test "copy evicts nothing for a block, and only a fault makes it try again" {
+  var machine = machine_with(pages: 32, frames: 32, policy: :copy)
+  machine.write_backward(1, 16)
+  machine.write_pages(16, 18)
+  machine.discard(16)
+  machine.write_pages(0, 1)
+  expect machine.counts.copied == 0 and machine.counts.evictions == 0
+
+  // Now a block is free, and the pages are all used again after the clock has passed them.
+  machine.discard(17)
+  expect machine.allocator.buddy.has_block(PageSize.medium.order)
+  for page in 0..16 { machine.mmu.set_referenced(page, false) }
+  machine.read_pages(0, 16)
+  expect machine.counts.copied == 0 and machine.size_at(0) == :small
+
+  machine.discard(0)
+  machine.write_pages(0, 1)
+  expect machine.counts.copied == 16 and machine.size_at(0) == :medium
+}
+
+test "an extent with a cold page isn't copied" {
+  var machine = machine_with(pages: 16, frames: 32, policy: :copy)
+  machine.write_backward(1, 16)
+  machine.mmu.set_referenced(9, false)
+  machine.write_pages(0, 1)
+  expect machine.counts.copied == 0
+}
+
+test "a copied superpage is dirty just if one of its pages was" {
+  var machine = machine_with(pages: 16, frames: 32, policy: :copy)
+  was_dirty = each(false, true)
+  if was_dirty { machine.store(9, 1) }
+  for page in reverse 0..16 { _ = machine.load(page) }
+  expect machine.counts.copied == 16 and machine.mmu.mapping_of(0).entry.dirty == was_dirty
+}
+
 // The generated steps run over two regions, which have room for every size of page.
 const first_region = 256 + 16 + 3
 const used_pages = first_region + 20
@@ -308,7 +386,7 @@ fn run_beside_plain_memory(config: Config, steps: [Step]) -> Counts {
   for number, step in steps {
     for page in step.pages() {
       unused = machine.unused_frames()
-      evictions = machine.counts.evictions
+      earlier = copy machine.counts
       filled = [PageSize.large, PageSize.medium].first_where(size => machine.would_fill(page, size))
       match step.action {
         :load => expect machine.load(page) == plain[page]
@@ -325,7 +403,11 @@ fn run_beside_plain_memory(config: Config, steps: [Step]) -> Counts {
         }
       }
 
-      expect machine.counts.evictions - evictions <= if unused == 0 { 1 } else { 0 }
+      expect machine.counts.evictions - earlier.evictions <= if unused == 0 { 1 } else { 0 }
+      faulted = machine.counts.faults > earlier.faults
+      expect machine.counts.page_ins - earlier.page_ins
+        == Int(faulted and machine.written_out.has(page))
+      expect machine.counts.copied == earlier.copied or (faulted and config.policy == :copy)
       if filled is some(size) { expect machine.size_at(page).pages >= size.pages }
     }
 
@@ -348,8 +430,8 @@ test "the machine reads back what plain memory does" (
   _ = run_beside_plain_memory(Config { frames, tlb_entries, policy }, steps)
 }
 
-// Generated runs are short, so this one makes sure that everything happens many times over.
-test "it reads back through a long run of promotions, demotions and evictions" {
+// Generated runs are short, so these steps make sure that everything happens many times over.
+fn many_steps() -> List<Step> {
   var rng = random.new(1), steps = List<Step>()
   for _ in 0..600 {
     steps.push(Step {
@@ -361,13 +443,30 @@ test "it reads back through a long run of promotions, demotions and evictions" {
     })
   }
 
+  steps
+}
+
+test "it reads back through a long run of promotions, demotions and evictions" {
   config = Config { frames: each(100, 280), tlb_entries: 4, policy: :reserve }
-  counts = run_beside_plain_memory(config, steps)
+  counts = run_beside_plain_memory(config, many_steps())
   expect counts.promotions > 50 and counts.demotions > 50
   expect counts.page_ins > 50 and counts.page_outs > 50
 
   // The smaller machine thrashes, so a demoted extent seldom stays whole for long enough.
   if config.frames == 280 { expect counts.repromotions > 50 }
+}
+
+test "so do the rival policies" {
+  config = Config {
+    frames: each(100, 280),
+    tlb_entries: 4,
+    policy: each(Policy.eager, Policy.copy),
+  }
+
+  counts = run_beside_plain_memory(config, many_steps())
+  expect counts.promotions > 50 and counts.demotions > 50
+  expect counts.page_ins > 50 and counts.page_outs > 50
+  if config.policy == :copy { expect counts.copied > 500 }
 }
 
 test "without the manager, the misses are those of a plain LRU list" (pages: List<FewEntries>) {
@@ -405,7 +504,10 @@ test "every word survives promotion, demotion and eviction, until its page is di
   var space = AddressSpace()
   words = 40 * words_per_page
   _ = space.add_region(40)
-  config = Config { frames: 20, tlb_entries: 4, policy: :reserve }
+
+  // Copying needs a second block.
+  policy = each(Policy.all)
+  config = Config { frames: if policy is :copy { 36 } else { 20 }, tlb_entries: 4, policy }
   var machine = Machine.new(space, config, holds_every_word: true)
   for address in 0..words { machine.store_word(address, u32(address + 1)) }
 
@@ -417,5 +519,5 @@ test "every word survives promotion, demotion and eviction, until its page is di
   }
 
   expect machine.counts.promotions > 0 and machine.counts.demotions > 0
-  expect machine.counts.page_ins > 0
+  expect machine.counts.page_ins > 0 and (machine.counts.copied > 0) == (policy is :copy)
 }

@@ -205,8 +205,7 @@ pub fn Mmu.set_referenced(edit self, page: Page, referenced: Bool) {
 }
 
 // Maps an extent by one entry, if its pages are all resident and referenced, and lie in order in an
-// aligned run of frames. If it did, returns how many of them were small pages. Nothing is ever
-// copied to make a superpage.
+// aligned run of frames. If it did, returns how many of them were small pages.
 pub fn Mmu.promote(edit self, extent: Extent) -> Size? {
   // No page moves, and none that was dirty becomes clean, which would lose its stores at an
   // eviction.
@@ -262,6 +261,35 @@ fn Mmu.joined_entry(self, extent: Extent) -> Entry? {
   }
 
   Entry { first_frame, referenced: true, dirty }
+}
+
+// Lists the frames of an extent's pages, if they're all resident and referenced.
+pub fn Mmu.referenced_frames(self, extent: Extent) -> List<Frame>? {
+  var frames = List<Frame>()
+  for page in extent.first()..extent.end() {
+    mapping = try @tables.walk(page)
+    if not mapping.entry.referenced { return none }
+    frames.push(mapping.frame_of(page))
+  }
+
+  frames
+}
+
+// Promotes an extent whose pages have been copied to a block, and returns how many were small
+// pages.
+pub fn Mmu.move_all(edit self, extent: Extent, first_frame: Frame) -> Size {
+  var small_pages: Size = 0, dirty = false
+  for page in extent.first()..extent.end() {
+    mapping = @tables.walk(page) else panic("the page is resident")
+    @tlb.invalidate(mapping.extent)
+    @owners[mapping.frame_of(page)] = 0
+    small_pages += Int(mapping.extent.size is :small)
+    dirty = dirty or mapping.entry.dirty
+  }
+
+  @tables.set(extent, Entry { first_frame, referenced: true, dirty })
+  set_owners(edit @owners, extent, first_frame)
+  small_pages
 }
 
 // Splits the superpage that holds this page into small pages, which stay in their frames.

@@ -3,3 +3,4 @@
 pub type Policy =
   | reserve  // keeps a block for an extent from its first fault, until it fills
   | eager    // maps a whole extent at its first fault
+  | copy     // moves an extent's pages into a block once a fault has filled it

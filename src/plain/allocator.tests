@@ -54,6 +54,9 @@ pub fn Allocator.take_block(edit self, extent: Extent) -> Frame? {
   first_frame
 }
 
+// Frees a frame whose page has been copied to another.
+pub fn Allocator.free_frame(edit self, frame: Frame) { @buddy.release(frame, 0) }
+
 // An extent that's losing pages isn't about to fill, so its reservation is given up.
 pub fn Allocator.release(edit self, page: Page, frame: Frame) {
   require @has_frame[page]

@@ -92,7 +92,7 @@ fn Machine.handle_miss(edit self, page: Page, access: Access) -> Frame {
     some(mapping) => if not mapping.entry.referenced {
       // This may be the last page of a demoted superpage to show that it's still in use.
       @mmu.set_referenced(page, true)
-      @counts.repromotions += @promote_around(page)
+      @counts.repromotions += @promote_around(page, may_copy: false)
     }
   }
 
@@ -119,7 +119,7 @@ fn Machine.handle_fault(edit self, page: Page) {
   }
 
   @mmu.map(page, frame)
-  @counts.promotions += @promote_around(page)
+  @counts.promotions += @promote_around(page, may_copy: @policy == :copy)
 }
 
 fn pages_of(extent: Extent) -> List<Page> {
@@ -159,16 +159,42 @@ fn Machine.largest_size(self, page: Page) -> PageSize {
 // Promotes the page's medium extent if it's ready, and then its large one. Returns how many it did.
 // A reservation that has just filled is always ready: the clock only runs when nothing is reserved,
 // so its pages are all still referenced.
-fn Machine.promote_around(edit self, page: Page) -> Int {
+fn Machine.promote_around(edit self, page: Page, may_copy: Bool) -> Int {
   var promoted = 0
   for size in [PageSize.medium, PageSize.large] {
     if size.pages <= @mmu.mapping_of(page).extent.size.pages { continue }
     if size.pages > @largest_size(page).pages { break }
-    if not @mmu.promote(Extent.around(page, size)) { break }
+    extent = Extent.around(page, size)
+    if not (@mmu.promote(extent) or (may_copy and @promote_by_copying(extent))) { break }
     promoted += 1
   }
 
   promoted
+}
+
+// Returns false unless the extent would be promoted but for where its pages lie, and a block is
+// free.
+fn Machine.promote_by_copying(edit self, extent: Extent) -> Bool {
+  members = pages_of(extent)
+  if not members.all(member => @mmu.tables.walk(member) is some(found) and found.entry.referenced) {
+    return false
+  }
+
+  first_frame = @allocator.take_block(extent) else return false
+  for offset, member in members {
+    if @mmu.mapping_of(member).extent.size is not :small { @mmu.demote(member) }
+    frame = first_frame + offset
+    old_frame = @mmu.move_page(member, frame)
+    for word in 0..words_per_page {
+      @ram[frame * words_per_page + word] = @ram[old_frame * words_per_page + word]
+    }
+
+    @allocator.free_frame(old_frame)
+    @counts.copied += 1
+  }
+
+  expect @mmu.promote(extent)
+  true
 }
 
 // Makes sure that a resident page has an entry of its own.

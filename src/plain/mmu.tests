@@ -79,12 +79,20 @@ pub fn Mmu.set_referenced(edit self, page: Page, referenced: Bool) {
 }
 
 // Maps an extent by one entry, if its pages are all resident and referenced, and lie in order in an
-// aligned run of frames. Returns whether it did. Nothing is ever copied to make a superpage.
+// aligned run of frames. Returns whether it did.
 pub fn Mmu.promote(edit self, extent: Extent) -> Bool {
   entry = @joined_entry(extent) else return false
   @tlb.invalidate(extent)
   @tables.set(extent, entry)
   true
+}
+
+// Gives a small page another frame, and keeps its bits. Returns the frame that it had.
+pub fn Mmu.move_page(edit self, page: Page, frame: Frame) -> Frame {
+  entry = @unmap(page)
+  @map(page, frame)
+  @tables.set(Extent.around(page, :small), Entry { ..entry, first_frame: frame })
+  entry.first_frame
 }
 
 fn Mmu.joined_entry(self, extent: Extent) -> Entry? {
