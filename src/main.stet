@@ -1,13 +1,15 @@
 // superpages [OPTIONS]
 //
 // Runs a protein-folding workload on an invented machine, with and without a superpage manager, and
-// compares the two.
+// compares the two. It can also race several of the manager's policies, and price them.
 import cli
 import io
 import ./amount { Amount }
 import ./every_word
 import ./experiment
 import ./machine { FrameCount }
+import ./policy { Policy }
+import ./prices { Charge, Price, Prices }
 import ./report
 import ./tlb { Capacity }
 import ./workload { ChainCount, Plan, max_neighbor_pages }
@@ -24,15 +26,26 @@ data Options {
   neighbor: Amount = Amount { pages: 2048 },  // another program's size, about half of it in use
   seed: u64 = 1,                              // the same seed gives the same report
   every_word: Bool,                           // check every word that's read (slower)
+  policy: List<Policy>,                       // a way of making superpages to race and price
+
+  // a price, in place of miss=30, fault=2000, zero=500, copy=1000 or transfer=50000
+  cost: List<(Charge, Price)>,
 }
   where memory.all(amount => amount.pages > 0), "--memory must be at least 4K",
-    neighbor.pages <= max_neighbor_pages, "--neighbor must be at most 1G"
+    neighbor.pages <= max_neighbor_pages, "--neighbor must be at most 1G",
+    Set.of(policy).size == policy.size, "--policy can't name a policy twice",
+    Set.of(cost.map(chosen => chosen.0)).size == cost.size, "--cost can't set a price twice"
 
-Options is cli.Cli { memory as "-m --memory SIZE", neighbor as "--neighbor SIZE" }
+Options is cli.Cli {
+  memory as "-m --memory SIZE",
+  neighbor as "--neighbor SIZE",
+  policy as "--policy NAME",
+  cost as "--cost NAME=CYCLES"
+}
 
 fn main() -> u8 {
   // A report only says that every word was right if that check passed.
-  claim before report.text(_, check) { check is :checksum or every_word.run returned _ }
+  claim before report.text(_, check, _) { check is :checksum or every_word.run returned _ }
 
   options = cli.read<Options>("superpages", prints_help: false) catch e {
     if e.reason is not :help { return cli.report(e) }
@@ -48,15 +61,18 @@ fn main() -> u8 {
 
   memories = if options.memory.is_empty() { default_memories } else { options.memory }
   frame_counts = memories.map(amount => FrameCount(amount.pages))
+  policies: [Policy] = if options.policy.is_empty() { [:reserve] } else { options.policy }
+  is_race = not (options.policy.is_empty() and options.cost.is_empty())
+  race_prices: Prices? = if is_race { Prices { chosen: options.cost } } else { none }
   if options.every_word {
-    results = every_word.run(plan, frame_counts, options.tlb, [:reserve]) catch bug {
+    results = every_word.run(plan, frame_counts, options.tlb, policies) catch bug {
       return io.report(1, "superpages: bug: {bug}")
     }
 
-    return print(report.text(results, :every_word))
+    return print(report.text(results, :every_word, race_prices))
   }
 
-  results = experiment.run(plan, frame_counts, options.tlb, [:reserve]) catch e {
+  results = experiment.run(plan, frame_counts, options.tlb, policies) catch e {
     amount = Amount { pages: e.config.frames }
     return io.report(
       1,
@@ -64,7 +80,7 @@ fn main() -> u8 {
     )
   }
 
-  print(report.text(results, :checksum))
+  print(report.text(results, :checksum, race_prices))
 }
 
 // All of standard output goes through here. It returns the exit code.

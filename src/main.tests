@@ -39,6 +39,51 @@ test "the help lists --every-word" with scenarios {
   })
 }
 
+test "the help lists the policies, and the prices with their defaults" with scenarios {
+  with_tool(() => {
+    help = run_command("--help").stdout
+    expect help.contains("one of reserve, eager, copy")
+    for charge in Charge.all {
+      expect help.replace(",", " ").contains(" {charge.name}={charge.default_price} ")
+    }
+  })
+}
+
+const tiny_race = "--chains 4 --moves 0 --neighbor 0 -m 1M"
+
+test "a race is priced before the fold" with scenarios {
+  with_tool(() => {
+    printed = run_command("{tiny_race} --policy reserve --policy eager --policy copy").stdout
+    expect printed.contains("""
+      Cost in cycles, at miss=30 fault=2000 zero=500 copy=1000 transfer=50000
+      memory  manager  misses  faults  zeroing  copying  transfers   total   saved
+          1M      off     510  34,000    8,500        0          0  43,010       -
+              reserve     510  34,000    8,500        0          0  43,010    0.0%
+                eager      60   4,000    8,500        0          0  12,560   70.8%
+                 copy     510  34,000    8,500   16,000          0  59,010  -37.2%
+
+      The winning chain
+      """)
+  })
+}
+
+test "--cost by itself races today's manager" with scenarios {
+  with_tool(() => {
+    result = run_command("{tiny_race} --cost miss=30")
+    expect result.exit_code == 0 and result == run_command("{tiny_race} --policy reserve")
+  })
+}
+
+test "the prices change only the Cost table" with scenarios {
+  with_tool(() => {
+    arguments = "{tiny_race} -m 32K --policy copy --policy eager"
+    (usual, usual_costs) = run_command(arguments).stdout.cut_text("Cost in cycles")
+    (other, other_costs) = run_command("{arguments} --cost copy=100000000 --cost zero=0").stdout
+      .cut_text("Cost in cycles")
+    expect usual == other and usual_costs != other_costs
+  })
+}
+
 // The chain has had better folds than its last, as the average shows.
 test "the winner's last fold isn't called the best" with scenarios {
   with_tool(() => {
@@ -48,18 +93,29 @@ test "the winner's last fold isn't called the best" with scenarios {
   })
 }
 
-table Mistake   | arguments: Str          | option: Str {
-  no_memory     | "-m 0"                  | "--memory"
-  part_page     | "-m 5000"               | "--memory"
-  part_byte     | "-m 4.0001K"            | "--memory must be a multiple of 4K"
-  odd_neighbor  | "--neighbor 8.0000001M" | "--neighbor must be a multiple of 4K"
-  flag_value    | "--every-word=yes"      | "--every-word"
-  huge_memory   | "-m 5G"                 | "--memory"
-  no_cache      | "--tlb 0"               | "--tlb"
-  no_chains     | "--chains 0"            | "--chains"
-  many_chains   | "--chains 65537"        | "--chains"
-  huge_neighbor | "--neighbor 2G"         | "--neighbor"
-  negative      | "--moves=-1"            | "--moves"
+table Mistake    | arguments: Str                                | option: Str {
+  no_memory      | "-m 0"                                        | "--memory"
+  part_page      | "-m 5000"                                     | "--memory"
+  part_byte      | "-m 4.0001K"                                  | "--memory must be a multiple of 4K"
+  odd_neighbor   | "--neighbor 8.0000001M"                       | "--neighbor must be a multiple of 4K"
+  flag_value     | "--every-word=yes"                            | "--every-word"
+  huge_memory    | "-m 5G"                                       | "--memory"
+  no_cache       | "--tlb 0"                                     | "--tlb"
+  no_chains      | "--chains 0"                                  | "--chains"
+  many_chains    | "--chains 65537"                              | "--chains"
+  huge_neighbor  | "--neighbor 2G"                               | "--neighbor"
+  negative       | "--moves=-1"                                  | "--moves"
+  no_such_policy | "--policy lazy"                               | "--policy"
+  off_as_policy  | "--policy off"                                | "--policy"
+  policy_twice   | "--policy eager --policy copy --policy eager" | "--policy"
+  no_such_price  | "--cost hit=1"                                | "--cost"
+  price_twice    | "--cost miss=1 --cost zero=1 --cost miss=1"   | "--cost"
+  high_price     | "--cost miss=100000001"                       | "--cost"
+  huge_price     | "--cost miss=99999999999999999999"            | "--cost"
+  negative_price | "--cost miss=-1"                              | "--cost"
+  part_cycle     | "--cost miss=1.5"                             | "--cost"
+  empty_price    | "--cost miss="                                | "--cost"
+  no_price       | "--cost miss"                                 | "--cost"
 }
 
 test "a bad option is refused by name" with scenarios {

@@ -29,3 +29,20 @@ check '4250176267 2129' \
   --chains 130 --moves 30000 --neighbor 256K -m 8M -m 2560K -m 1M --every-word
 check '1816687981 2163' \
   --every-word --chains 5 --moves 2000 --neighbor 36K -m 4K -m 64K -m 4G --tlb 1 --seed 7
+
+# So did these races.
+check '836926385 2099' \
+  --chains 4 --moves 0 --neighbor 0 -m 1M \
+  --policy reserve --policy eager --policy copy
+check '3571549627 6576' \
+  --chains 130 --moves 30000 --neighbor 256K -m 8M -m 3M -m 2560K -m 1M \
+  --policy reserve --policy eager --policy copy
+check '1730505489 3185' \
+  --chains 130 --moves 30000 --neighbor 2M -m 5M -m 3520K --tlb 8 --seed 3 --every-word \
+  --policy copy --policy eager --cost transfer=100000000 --cost miss=200
+check '1131091740 2457' \
+  --chains 64 --moves 5000 --neighbor 64K -m 4M -m 4K \
+  --cost fault=0 --cost miss=0 --cost zero=0
+check '3680817736 2330' \
+  --chains 256 --moves 3000 --neighbor 0 --seed 2 --tlb 8 -m 4480K -m 3136K \
+  --policy copy
