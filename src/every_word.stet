@@ -2,8 +2,7 @@
 // own data in the machine's memory. Every load has to be right, and the results have to be those of
 // the ordinary run.
 import parallel
-import ./amount { Amount }
-import ./experiment { Results, Run }
+import ./experiment { Results, Run, machine_name }
 import ./machine { Config, FrameCount, Machine }
 import ./pages { Address, Page, max_pages }
 import ./policy { Policy }
@@ -20,22 +19,18 @@ pub type Bug =
   | wrong_counts(Config)
   | wrong_outcome  // the folds or the number of accesses, which no machine decides
 
-pub Bug is Shown {
-  fn text(self) -> LogLine {
-    match self {
-      :wrong_word(config, WrongWord { address, found, expected }) =>
-        "{machine_name(config)}, a word was wrong: address {address} gave {found}, not {expected}"
-      :wrong_checksum(config) => "{machine_name(config)}, a word was wrong in the ordinary run"
-      :wrong_counts(config) =>
-        "{machine_name(config)}, the results were wrong: the ordinary run's counts differ"
-      :wrong_outcome => "the results were wrong: the ordinary run's folds or accesses differ"
+pub fn Bug.message(self, is_race: Bool) -> LogLine {
+  match self {
+    :wrong_word(config, WrongWord { address, found, expected }) => {
+      name = machine_name(config, is_race)
+      "{name}, a word was wrong: address {address} gave {found}, not {expected}"
     }
+    :wrong_checksum(config) =>
+      "{machine_name(config, is_race)}, a word was wrong in the ordinary run"
+    :wrong_counts(config) =>
+      "{machine_name(config, is_race)}, the results were wrong: the ordinary run's counts differ"
+    :wrong_outcome => "the results were wrong: the ordinary run's folds or accesses differ"
   }
-}
-
-fn machine_name(config: Config) -> LogLine {
-  manager: LogLine = if config.policy is none { "without the manager" } else { "with the manager" }
-  "in {Amount { pages: config.frames }} {manager}"
 }
 
 data WordRun { run: Run, outcome: Outcome, accesses: Int }

@@ -68,10 +68,20 @@ fn bug_in(word_runs: [WordRun], results: Results) -> Bug? {
 test "a bug says whether a word or the results were wrong, and on which machine" {
   managed = Config { frames: 640, tlb_entries: 4, policy: :reserve }
   unmanaged = Config { ..managed, policy: none }
-  expect "{Bug.wrong_word(managed, WrongWord { address: 9, found: 0, expected: 5 })}"
+  wrong = WrongWord { address: 9, found: 0, expected: 5 }
+  expect "{Bug.wrong_word(managed, wrong).message(is_race: false)}"
     == "in 2560K with the manager, a word was wrong: address 9 gave 0, not 5"
-  expect "{Bug.wrong_checksum(unmanaged)}"
+  expect "{Bug.wrong_checksum(unmanaged).message(is_race: each(false, true))}"
     == "in 2560K without the manager, a word was wrong in the ordinary run"
-  expect "{Bug.wrong_counts(managed)}"
+  expect "{Bug.wrong_counts(managed).message(is_race: false)}"
     == "in 2560K with the manager, the results were wrong: the ordinary run's counts differ"
+}
+
+test "in a race, a bug names the policy" {
+  policy = each(Policy.all)
+  config = Config { frames: 640, tlb_entries: 4, policy }
+  wrong = WrongWord { address: 9, found: 0, expected: 5 }
+  bug = each(Bug.wrong_word(config, wrong), Bug.wrong_checksum(config), Bug.wrong_counts(config))
+  message: Text = "{bug.message(is_race: true)}"
+  expect message.starts_with("in 2560K with the {policy.name} policy, ")
 }

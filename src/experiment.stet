@@ -2,6 +2,7 @@
 // every run against plain memory.
 import parallel
 import ./allocator
+import ./amount { Amount }
 import ./machine { Config, Counts, FrameCount, Machine }
 import ./pipeline { Finished }
 import ./policy { Policy }
@@ -17,6 +18,22 @@ pub data Results { plan: Plan, outcome: Outcome, accesses: Int, runs: List<Run> 
 
 // A machine returned something other than what was stored, which is a bug in the simulator.
 pub data Corrupted { config: Config }
+
+pub fn Corrupted.message(self, is_race: Bool) -> LogLine {
+  amount = Amount { pages: @config.frames }
+  name: LogLine = if is_race { machine_name(@config, is_race) } else { "with {amount}" }
+  "{name}, the workload didn't read back what it wrote"
+}
+
+// A bug's message names the policy just when the report would have.
+pub fn machine_name(config: Config, is_race: Bool) -> LogLine {
+  manager: LogLine = match config.policy {
+    none => "without the manager"
+    some(policy) => if is_race { "with the {policy.name} policy" } else { "with the manager" }
+  }
+
+  "in {Amount { pages: config.frames }} {manager}"
+}
 
 // Each size of memory has a machine without the manager, and then one for each policy.
 pub fn configs_for(

@@ -25,6 +25,14 @@ test "a run that reads anything else is refused" {
   expect checked_run(config, machine, expected_checksum: 1) fails Corrupted { .. }
 }
 
+test "its message names the policy in a race" {
+  corrupted = Corrupted { config: Config { frames: 256, tlb_entries: 4, policy: :reserve } }
+  expect "{corrupted.message(is_race: false)}"
+    == "with 1M, the workload didn't read back what it wrote"
+  expect "{corrupted.message(is_race: true)}"
+    == "in 1M with the reserve policy, the workload didn't read back what it wrote"
+}
+
 fn expect_plain_results(workload_plan: Plan, memories: [FrameCount], tlb_entries: Capacity) {
   expected = plain_experiment.run(workload_plan, memories, tlb_entries, Policy.all)
   expect run(workload_plan, memories, tlb_entries, Policy.all) == expected

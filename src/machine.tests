@@ -521,3 +521,15 @@ test "every word survives promotion, demotion and eviction, until its page is di
   expect machine.counts.promotions > 0 and machine.counts.demotions > 0
   expect machine.counts.page_ins > 0 and (machine.counts.copied > 0) == (policy is :copy)
 }
+
+test "every word of an eager superpage is zero, whatever its frames last held" {
+  var space = AddressSpace()
+  words = 16 * words_per_page
+  _ = space.add_region(32)
+  config = Config { frames: 16, tlb_entries: 4, policy: :eager }
+  var machine = Machine.new(space, config, holds_every_word: true)
+  for address in 0..words { machine.store_word(address, 1) }
+  for page in 0..16 { machine.discard(page) }
+  for address in words..2 * words { expect machine.load_word(address) == 0 }
+  expect machine.counts.faults == 2
+}

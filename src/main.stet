@@ -66,18 +66,14 @@ fn main() -> u8 {
   race_prices: Prices? = if is_race { Prices { chosen: options.cost } } else { none }
   if options.every_word {
     results = every_word.run(plan, frame_counts, options.tlb, policies) catch bug {
-      return io.report(1, "superpages: bug: {bug}")
+      return io.report(1, "superpages: bug: {bug.message(is_race)}")
     }
 
     return print(report.text(results, :every_word, race_prices))
   }
 
-  results = experiment.run(plan, frame_counts, options.tlb, policies) catch e {
-    amount = Amount { pages: e.config.frames }
-    return io.report(
-      1,
-      "superpages: bug: with {amount}, the workload didn't read back what it wrote",
-    )
+  results = experiment.run(plan, frame_counts, options.tlb, policies) catch bug {
+    return io.report(1, "superpages: bug: {bug.message(is_race)}")
   }
 
   print(report.text(results, :checksum, race_prices))

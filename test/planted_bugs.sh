@@ -7,7 +7,7 @@ copy=$(mktemp -d)
 trap 'rm -rf "$copy"' EXIT
 cd "$copy"
 
-# Takes a file, an edit to it for sed, and a pattern for the line that has to be printed.
+# Takes a file, an edit to it for sed, a pattern for the line that has to be printed, and any options.
 plant() {
   cp -R "$project/package.stet" "$project/src" .
   sed "$2" "$project/$1" > "$1"
@@ -16,7 +16,7 @@ plant() {
 
   status=0
   ./planted --chains 130 --moves 30000 --neighbor 256K -m 8M -m 2560K -m 1M --every-word \
-    > report 2> errors || status=$?
+    ${4-} > report 2> errors || status=$?
   cat errors
   [ "$status" = 1 ] && [ ! -s report ] && [ "$(wc -l < errors)" -eq 1 ] &&
     grep -q "^superpages: bug: $3" errors || { echo "$2 ended with $status"; exit 1; }
@@ -37,3 +37,13 @@ plant src/machine.stet '/@written_out.remove(page)/d' \
 # The ordinary run's machines lose the one word that stands for a page.
 plant src/machine.stet '/@backing_store\[page\] = @ram/d' \
   'in 2560K without the manager, a word was wrong in the ordinary run'
+
+race='--policy reserve --policy eager --policy copy'
+
+# An eager superpage doesn't start as zeros.
+plant src/machine.stet 's|end_frame].fill(0)|end_frame].fill(1)|' \
+  'in 8M with the eager policy, a word was wrong in the ordinary run' "$race"
+
+# Pages are moved without their words.
+plant src/machine.stet '/copy_frames(edit held.frames/d' \
+  'in 8M with the copy policy, a word was wrong: ' "$race"
