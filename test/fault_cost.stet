@@ -20,14 +20,17 @@ const events_per_check = 1024
 
 // These are taken in order, on twice as many pages as there are frames. Each has an event for each
 // frame.
-type Phase = fill | evict | read_back | discard | scatter
+type Phase = fill | evict | read_back | discard | fill_backward | discard_again | scatter
 
 fn Phase.event(self, number: Int, frames: FrameCount) -> Event {
   match self {
     :fill => :visit(Visit(number, :store))
     :evict => :visit(Visit(frames + number, :store))
     :read_back => :visit(Visit(number, :load))
-    :discard => :discard(u32(number))
+    :discard | :discard_again => :discard(u32(number))
+
+    // Going down leaves the pages out of order, so they have to be copied.
+    :fill_backward => :visit(Visit(frames - 1 - number, :store))
 
     // A stride of 17 starts reservations that never fill, so they have to be broken up.
     :scatter => :visit(Visit(17 * number % (2 * frames), :store))
@@ -68,8 +71,17 @@ fn small_times(policy: Policy?) -> List<Int> {
   times
 }
 
+fn has_done_enough(machine: Machine, policy: Policy) -> Bool {
+  counts = machine.counts
+  counts.promotions >= 1000 and counts.demotions >= 1000 and match policy {
+    :reserve => machine.allocator.counts.breakups >= 1000
+    :eager => counts.zeroed + counts.page_ins >= counts.faults + large_frames
+    :copy => counts.copied >= large_frames
+  }
+}
+
 fn main() -> u8 {
-  for policy in [none, some(Policy.reserve)] {
+  for policy in [none] + Policy.all.map(listed => some(listed)) {
     var machine = new_machine(large_frames, policy)
     for at, small in small_times(policy) {
       phase = Phase.all[at]
@@ -80,9 +92,8 @@ fn main() -> u8 {
 
     // The times would say little if these hadn't happened.
     counts = machine.counts
-    manager_counts = [counts.promotions, counts.demotions, machine.allocator.counts.breakups]
     if counts.page_ins < large_frames / 2
-        or (policy is not none and manager_counts.any(n => n < 1000)) {
+        or (policy is some(managed) and not has_done_enough(machine, managed)) {
       Console.print("too little happened: {counts} and {machine.allocator.counts}")
       return 1
     }
