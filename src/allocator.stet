@@ -3,7 +3,7 @@
 part proofs/allocator
 
 import ./buddy { Buddy }
-import ./pages { Extent, Frame, Page, PageCount, PageSize }
+import ./pages { Extent, Frame, Page, PageCount, PageSize, max_pages }
 import ./placements { Placements, reservations_are_whole }
 
 const superpage_sizes = [PageSize.large, PageSize.medium]
@@ -52,8 +52,37 @@ pub spec fn Allocator.is_exhausted(self) -> Bool {
   }
 }
 
+pub spec fn Allocator.reserves_nothing(self) -> Bool {
+  every page: Page { @placements.reserved_size(page) is none }
+}
+
+// Says whether just the extent's pages have new frames: an aligned block, which no page had before.
+pub spec fn Allocator.has_given_block(
+  self,
+  before: Allocator,
+  extent: Extent,
+  first_frame: Int,
+) -> Bool {
+  first_frame % extent.size.pages == 0
+    and first_frame + extent.size.pages <= @frames
+    and (every page: Page {
+      @frame_of(page)
+        == if extent.has(page) {
+          first_frame + page - extent.first()
+        } else {
+          before.frame_of(page)
+        }
+    })
+    and every page: Page {
+      if before.frame_of(page) is some(frame) {
+        frame < first_frame or frame >= first_frame + extent.size.pages
+      }
+    }
+}
+
 pub fn Allocator.new(pages: PageCount, frames: PageCount) -> Allocator {
   claim result.frames == frames and every page: Page { result.frame_of(page) is none }
+  claim result.reserves_nothing()
 
   Allocator {
     buddy: Buddy.new(frames),
@@ -78,6 +107,8 @@ pub fn Allocator.allocate(edit self, page: Page, largest: PageSize) -> Frame? {
     @is_exhausted()
   }
 
+  claim if largest is :small and (old self).reserves_nothing() { @reserves_nothing() }
+
   if @placements.reservation_of(page) is some(extent) { return @placements.fill(extent, page) }
   if largest is not :small and @reserve(page, largest) is some(frame) { return frame }
 
@@ -91,18 +122,71 @@ pub fn Allocator.allocate(edit self, page: Page, largest: PageSize) -> Frame? {
 // Gives a block to all of an extent's pages at once, and returns its first frame. Returns none if
 // any of them has a frame, or if no block is free.
 pub fn Allocator.allocate_all(edit self, extent: Extent) -> Frame? {
+  proved require extent.size is not :small and @reserves_nothing()
+  claim @reserves_nothing()
+  claim if result is some(first_frame) {
+    @has_given_block(old self, extent, first_frame) and every page: Page {
+      if extent.has(page) { (old self).frame_of(page) is none }
+    }
+  } else {
+    self == old self
+  }
+
   if @placements.unfilled_pages(extent) < extent.size.pages { return none }
   first_frame = try @buddy.allocate(extent.size.order)
+  prove every frame: Frame {
+    if first_frame <= frame < first_frame + extent.size.pages { (old @buddy).is_free(frame) }
+  }
+
+  prove first_frame + extent.size.pages <= @frames
   @placements.place_all(extent, proof_only(first_frame))
+  prove every taken: Frame {
+    if first_frame <= taken < first_frame + extent.size.pages {
+      @placements.frame_for(extent.first() + taken - first_frame) == taken
+    }
+  }
+
   first_frame
 }
 
 // Takes a block for an extent's pages, and then frees their old frames, which are in page order.
 // Returns the block's first frame, or none if no block is free.
 pub fn Allocator.move_all(edit self, extent: Extent, old_frames: [Frame]) -> Frame? {
+  proved require extent.size is not :small and @reserves_nothing()
+  proved require extent.end() <= max_pages and old_frames.size == extent.size.pages
+  proved require every page: Page {
+    if extent.has(page) { @frame_of(page) == old_frames[page - extent.first()] }
+  }
+
+  claim @reserves_nothing()
+  claim if result is some(first_frame) { @has_given_block(old self, extent, first_frame) }
+
   first_frame = try @buddy.allocate(extent.size.order)
-  for frame in old_frames { @buddy.release(frame, 0) }
+  prove every frame: Frame {
+    if first_frame <= frame < first_frame + extent.size.pages { (old @buddy).is_free(frame) }
+  }
+
+  prove first_frame + extent.size.pages <= @frames
+  spec taken_from = @buddy
+  for done, frame in old_frames {
+    invariant every other: Frame {
+      @buddy.is_free(other)
+        == (taken_from.is_free(other) or any page: Page {
+          extent.first() <= page < extent.first() + done and @placements.frame_for(page) == other
+        })
+    }
+
+    prove @placements.frame_for(extent.first() + done) == frame
+    @buddy.release(frame, 0)
+  }
+
   @placements.place_all(extent, proof_only(first_frame))
+  prove every taken: Frame {
+    if first_frame <= taken < first_frame + extent.size.pages {
+      @placements.frame_for(extent.first() + taken - first_frame) == taken
+    }
+  }
+
   first_frame
 }
 
@@ -113,6 +197,8 @@ pub fn Allocator.release(edit self, page: Page, frame: Frame) {
   claim every other: Page {
     @frame_of(other) == if other == page { none } else { (old self).frame_of(other) }
   }
+
+  claim if (old self).reserves_nothing() { @reserves_nothing() }
 
   while @placements.reservation_of(page) is some(extent) {
     invariant @has_only_split(old self)

@@ -8,7 +8,7 @@ import ./allocator { Allocator }
 import ./mmu { Mmu, Scratch, Translation }
 import ./moves
 import ./page_tables { Mapping, PageTables }
-import ./pages { Address, Extent, Frame, Page, PageCount, PageSize, words_per_page }
+import ./pages { Address, Extent, Frame, Page, PageCount, PageSize, max_pages, words_per_page }
 import ./policy { Policy }
 import ./ram { Ram }
 import ./recording { Recording }
@@ -72,6 +72,8 @@ pub type Machine {
   // The allocator and the page tables agree about which frame each page has.
   claim @allocator.frames == @mmu.frames()
   claim every page: Page { @allocator.frame_of(page) == @mmu.tables.frame_of(page) }
+  // Neither rival reserves, and nor does a machine without the manager.
+  claim @policy == :reserve or @allocator.reserves_nothing()
   // The visits have read what they would have in plain memory.
   claim @ram.checksum == @plain.checksum
   // A resident page's frame has what was last written to it.
@@ -376,12 +378,28 @@ fn Machine.handle_fault(edit self, page: Page) {
 
 // Makes a superpage of zeros from the largest extent around the page that can be one, if any can.
 fn Machine.map_superpage_around(edit self, page: Page, largest: PageSize) -> Bool {
+  proved require @policy == :eager
+  claim result == (@mmu.tables.walk(page) is not none) or old @mmu.tables.walk(page) is not none
+  claim result or self == old self
+
   (largest is :large and @map_zeroed(Extent.around(page, :large)))
     or (largest is not :small and @map_zeroed(Extent.around(page, :medium)))
 }
 
 // Returns false if any of the pages is resident or in the backing store, or if no block is free.
 fn Machine.map_zeroed(edit self, extent: Extent) -> Bool {
+  proved require @policy == :eager and extent.size is not :small and extent.end() <= max_pages
+  claim result or self == old self
+  claim every page: Page {
+    if result and extent.has(page) {
+      (old @mmu).tables.walk(page) is none
+        and not @written_out.has(page)
+        and @mmu.tables.walk(page) is not none
+    } else {
+      @mmu.tables.walk(page) == (old @mmu).tables.walk(page)
+    }
+  }
+
   if not @allocator.buddy.has_block(extent.size.order) { return false }
   for page in extent.first()..extent.end() {
     if @written_out.has(page) { return false }
@@ -404,7 +422,12 @@ fn Machine.map_zeroed(edit self, extent: Extent) -> Bool {
 // Promotes the page's medium extent and then its large one, if all that they lack is to lie in
 // order.
 fn Machine.copy_around(edit self, page: Page, largest: PageSize) {
+  proved require @policy == :copy
+  claim @has_same_residents(old self)
+
   for size in [PageSize.medium, PageSize.large] {
+    invariant @has_same_residents(old self)
+
     if size.pages <= @mmu.mapping_of(page).extent.size.pages { continue }
     if size.pages > largest.pages or not @copy_to_block(Extent.around(page, size)) { break }
 
@@ -415,6 +438,15 @@ fn Machine.copy_around(edit self, page: Page, largest: PageSize) {
 
 // Returns false unless the pages are all resident and referenced, and a block is free.
 fn Machine.copy_to_block(edit self, extent: Extent) -> Bool {
+  proved require @policy == :copy and extent.size is not :small
+  proved require every page: Page {
+    if extent.has(page) and @mmu.tables.walk(page) is some(mapping) {
+      mapping.extent.size.pages <= extent.size.pages
+    }
+  }
+
+  claim @has_same_residents(old self)
+
   if not @allocator.buddy.has_block(extent.size.order) { return false }
   old_frames = @mmu.referenced_frames(extent) else return false
   first_frame = @allocator.move_all(extent, old_frames) else panic("a block is free")
@@ -425,7 +457,23 @@ fn Machine.copy_to_block(edit self, extent: Extent) -> Bool {
   true
 }
 
-fn copy_frames<T: Copy>(edit memory: [T], sources: [Frame], first_frame: Frame) {
+spec fn Machine.has_same_residents(self, before: Machine) -> Bool {
+  every page: Page {
+    (@mmu.tables.frame_of(page) is none) == (before.mmu.tables.frame_of(page) is none)
+  }
+}
+
+fn copy_frames<T: Copy + Equal>(edit memory: [T], sources: [Frame], first_frame: Frame) {
+  spec end_frame = first_frame + sources.size
+  proved require every source in sources {
+    source < memory.size and not (first_frame <= source < end_frame)
+  }
+
+  claim every frame in 0..memory.size {
+    source = if first_frame <= frame < end_frame { sources[frame - first_frame] } else { frame }
+    memory[frame] == (old memory)[source]
+  }
+
   for offset, source in sources { memory[first_frame + offset] = memory[source] }
 }
 

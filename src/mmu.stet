@@ -71,6 +71,15 @@ pub inline fn Mmu.mapping_of(self, page: Page) -> Mapping {
   @tables.walk(page) else panic("the page is resident")
 }
 
+// Says whether a run of frames is aligned for its size, and holds no page.
+pub spec fn Mmu.is_unused_block(self, first_frame: Int, size: PageSize) -> Bool {
+  first_frame % size.pages == 0 and every page: Page {
+    if @tables.frame_of(page) is some(frame) {
+      frame < first_frame or frame >= first_frame + size.pages
+    }
+  }
+}
+
 pub data Translation { frame: Frame, is_hit: Bool }
 
 // Translates a resident page, records the access in its entry, and caches that.
@@ -164,12 +173,39 @@ pub fn Mmu.map(edit self, page: Page, frame: Frame) {
 
 // Maps all of an extent's pages by one entry, which is referenced and clean.
 pub fn Mmu.map_all(edit self, extent: Extent, first_frame: Frame) {
+  proved require extent.end() <= max_pages and @is_unused_block(first_frame, extent.size)
+  proved require every page: Page {
+    if extent.has(page) { @tables.walk(page) is none }
+  }
+
+  claim extent.end() <= @tables.pages()
+  claim every page: Page {
+    @tables.walk(page)
+      == if extent.has(page) {
+        Mapping { extent, entry: Entry { first_frame, referenced: true, dirty: false } }
+      } else {
+        (old @tables).walk(page)
+      }
+  }
+
   @tables.set(extent, Entry { first_frame, referenced: true, dirty: false })
   set_owners(edit @owners, extent, first_frame)
 }
 
 fn set_owners(edit owners: [u32], extent: Extent, first_frame: Frame) {
+  claim first_frame + extent.size.pages <= owners.size
+  claim every frame in 0..owners.size {
+    Int(owners[frame])
+      == if first_frame <= frame < first_frame + extent.size.pages {
+        extent.first() + frame - first_frame + 1
+      } else {
+        Int((old owners)[frame])
+      }
+  }
+
   for offset in 0..extent.size.pages {
+    invariant offset == 0 or first_frame + offset <= owners.size
+
     owners[first_frame + offset] = u32(extent.first() + offset + 1)
   }
 }
@@ -265,6 +301,12 @@ fn Mmu.joined_entry(self, extent: Extent) -> Entry? {
 
 // Lists the frames of an extent's pages, if they're all resident and referenced.
 pub fn Mmu.referenced_frames(self, extent: Extent) -> List<Frame>? {
+  claim if result is some(frames) {
+    extent.end() <= max_pages and frames.size == extent.size.pages and every page: Page {
+      if extent.has(page) { @tables.frame_of(page) == frames[page - extent.first()] }
+    }
+  }
+
   var frames = List<Frame>()
   for page in extent.first()..extent.end() {
     mapping = try @tables.walk(page)
@@ -278,8 +320,39 @@ pub fn Mmu.referenced_frames(self, extent: Extent) -> List<Frame>? {
 // Promotes an extent whose pages have been copied to a block, and returns how many were small
 // pages.
 pub fn Mmu.move_all(edit self, extent: Extent, first_frame: Frame) -> Size {
+  proved require extent.end() <= max_pages and @is_unused_block(first_frame, extent.size)
+  proved require every page: Page {
+    if extent.has(page) {
+      @tables.walk(page) is some(mapping) and mapping.extent.size.pages <= extent.size.pages
+    }
+  }
+
+  claim every page: Page {
+    if extent.has(page) {
+      @tables.frame_of(page) == first_frame + page - extent.first()
+        and @tables.order_of(page) == extent.size.order
+        and (@tables.is_dirty(page) or not (old @tables).is_dirty(page))
+    } else {
+      @tables.walk(page) == (old @tables).walk(page)
+    }
+  }
+
   var small_pages: Size = 0, dirty = false
   for page in extent.first()..extent.end() {
+    invariant every done in extent.first()..page {
+      every size: PageSize { not @tlb.caches(Extent.around(done, size)) }
+    }
+
+    invariant every other: Extent {
+      if @tlb.caches(other) { (old @tlb).caches(other) }
+    }
+
+    invariant dirty or every done in extent.first()..page { not @tables.is_dirty(done) }
+    invariant @owners.size == (old @owners).size and every frame in 0..@owners.size {
+      @owners[frame]
+        == if extent.first() < (old @owners)[frame] <= page { 0 } else { (old @owners)[frame] }
+    }
+
     mapping = @tables.walk(page) else panic("the page is resident")
     @tlb.invalidate(mapping.extent)
     @owners[mapping.frame_of(page)] = 0

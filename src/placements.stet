@@ -169,7 +169,23 @@ pub inline fn Placements.clear(edit self, page: Page) {
 
 // Gives a run of frames to all of an unreserved extent's pages, in place of any that they had.
 pub fn Placements.place_all(edit self, extent: Extent, first_frame: ProofOnly<Frame>) {
-  for edit group in @groups_in(extent) { group.filled = u16.max_value() }
+  proved require extent.size is not :small
+  proved require every page: Page {
+    if extent.has(page) { @reserved_size(page) is none }
+  }
+
+  claim extent.end() <= @pages()
+  claim every page: Page {
+    if extent.has(page) {
+      @is_filled(page)
+        and @reserved_size(page) is none
+        and @frame_for(page) == first_frame + page - extent.first()
+    } else {
+      @agrees(old self, page)
+    }
+  }
+
+  mark_filled(edit @groups_in(extent))
   @unreserved_frames = proof_only(with_run(@unreserved_frames, extent, first_frame))
 }
 
@@ -187,6 +203,12 @@ inline fn mark_reserved(edit groups: [Group], size: PageSize?) {
   claim every at, group in groups { group == Group { ..(old groups)[at], reserved: size } }
 
   for edit group in groups { group.reserved = size }
+}
+
+inline fn mark_filled(edit groups: [Group]) {
+  claim every at, group in groups { group == Group { ..(old groups)[at], filled: 0xffff } }
+
+  for edit group in groups { group.filled = u16.max_value() }
 }
 
 pub fn Placements.add(edit self, extent: Extent, first_frame: Frame) {
