@@ -113,6 +113,33 @@ spec fn Machine.last_stored(self, address: Address) -> u32 {
   if page < @plain_pages.size { @plain_pages[page].get(address % words_per_page) } else { 0 }
 }
 
+spec fn Machine.has_frame(self, page: Page) -> Bool { @mmu.tables.frame_of(page) is not none }
+
+spec fn Machine.keeps_residents(self, before: Machine) -> Bool {
+  every page: Page { @has_frame(page) or not before.has_frame(page) }
+}
+
+spec fn Machine.has_same_residents(self, before: Machine) -> Bool {
+  every page: Page { @has_frame(page) == before.has_frame(page) }
+}
+
+// Says whether each page that's still resident is in the frame that it had.
+spec fn Machine.has_moved_nothing(self, before: Machine) -> Bool {
+  every page: Page {
+    if @has_frame(page) and before.has_frame(page) {
+      @mmu.tables.frame_of(page) == before.mmu.tables.frame_of(page)
+    }
+  }
+}
+
+// Says whether the resident pages have kept their frames, and no new one was in the backing store.
+spec fn Machine.has_only_zeroed(self, before: Machine) -> Bool {
+  every page: Page {
+    @mmu.tables.frame_of(page) == before.mmu.tables.frame_of(page)
+      or not (before.has_frame(page) or before.written_out.has(page))
+  }
+}
+
 pub fn Machine.new(
   take space: AddressSpace,
   config: Config,
@@ -302,6 +329,8 @@ pub fn Machine.discard(edit self, page: Page) {
       == if address / words_per_page == page { 0 } else { (old self).last_stored(address) }
   }
 
+  claim @has_moved_nothing(old self)
+
   if @mmu.tables.walk(page) is not none {
     @demote_around(page)
     @allocator.release(page, @mmu.unmap(page).first_frame)
@@ -333,6 +362,9 @@ fn Machine.translate(edit self, page: Page, access: Access) -> Frame {
   // Faults, evictions, promotions and demotions don't change what any page holds.
   claim @plain == old @plain and @plain_pages == old @plain_pages
 
+  // Only a fault moves a page, and only under the copy policy.
+  claim (@policy == :copy and not (old self).has_frame(page)) or @has_moved_nothing(old self)
+
   match @mmu.tables.walk(page) {
     none => @handle_fault(page)
     some(mapping) => if not mapping.entry.referenced { @reference(page) }
@@ -353,11 +385,40 @@ fn Machine.handle_fault(edit self, page: Page) {
   proved require @mmu.tables.walk(page) is none
   claim @mmu.tables.walk(page) is not none and @plain == old @plain
 
+  // Nothing is evicted to make a superpage. One page may be, but only if every frame holds one.
+  claim (old @allocator).is_exhausted() or @keeps_residents(old self)
+  claim Machine.evict.calls.size <= 1
+
+  // Nor is anything read in for one. Only eager maps other pages, and none from the backing store.
+  claim every other: Page {
+    if other != page and @has_frame(other) and not (old self).has_frame(other) {
+      @policy == :eager and not (old @written_out).has(other)
+    }
+  }
+
+  claim @policy == :copy or @has_moved_nothing(old self)
+
   @counts.faults += 1
   largest = @largest_size(page)
   if @policy == :eager and @map_superpage_around(page, largest) { return }
 
-  to_reserve: PageSize = if @policy == :reserve { largest } else { :small }
+  @map_one(page, to_reserve: if @policy == :reserve { largest } else { :small })
+  if largest is not :small { @counts.promotions += @promote_around(page) }
+  if @policy == :copy { @copy_around(page, largest) }
+}
+
+// Gives the page a single frame, which it fills with zeros or from the backing store.
+fn Machine.map_one(edit self, page: Page, to_reserve: PageSize) {
+  proved require not @has_frame(page) and (@policy == :reserve or to_reserve is :small)
+  claim @has_frame(page) and @plain == old @plain and @plain_pages == old @plain_pages
+  claim (old @allocator).is_exhausted() or @keeps_residents(old self)
+  claim Machine.evict.calls.size <= 1
+  claim every other: Page {
+    if other != page and @has_frame(other) {
+      @mmu.tables.frame_of(other) == (old @mmu).tables.frame_of(other)
+    }
+  }
+
   frame = @allocator.allocate(page, to_reserve) else {
     @evict(@choose_victim())
     @allocator.allocate(page, to_reserve) else panic("an eviction frees a frame")
@@ -372,15 +433,13 @@ fn Machine.handle_fault(edit self, page: Page) {
   @counts.page_ins += Int(is_saved)
   @counts.zeroed += Int(not is_saved)
   @mmu.map(page, frame)
-  if largest is not :small { @counts.promotions += @promote_around(page) }
-  if @policy == :copy { @copy_around(page, largest) }
 }
 
 // Makes a superpage of zeros from the largest extent around the page that can be one, if any can.
 fn Machine.map_superpage_around(edit self, page: Page, largest: PageSize) -> Bool {
   proved require @policy == :eager
-  claim result == (@mmu.tables.walk(page) is not none) or old @mmu.tables.walk(page) is not none
-  claim result or self == old self
+  claim if result { @has_frame(page) } else { self == old self }
+  claim @has_only_zeroed(old self)
 
   (largest is :large and @map_zeroed(Extent.around(page, :large)))
     or (largest is not :small and @map_zeroed(Extent.around(page, :medium)))
@@ -390,14 +449,9 @@ fn Machine.map_superpage_around(edit self, page: Page, largest: PageSize) -> Boo
 fn Machine.map_zeroed(edit self, extent: Extent) -> Bool {
   proved require @policy == :eager and extent.size is not :small and extent.end() <= max_pages
   claim result or self == old self
+  claim @has_only_zeroed(old self)
   claim every page: Page {
-    if result and extent.has(page) {
-      (old @mmu).tables.walk(page) is none
-        and not @written_out.has(page)
-        and @mmu.tables.walk(page) is not none
-    } else {
-      @mmu.tables.walk(page) == (old @mmu).tables.walk(page)
-    }
+    if result and extent.has(page) { @has_frame(page) }
   }
 
   if not @allocator.buddy.has_block(extent.size.order) { return false }
@@ -455,12 +509,6 @@ fn Machine.copy_to_block(edit self, extent: Extent) -> Bool {
   @pages_in_superpages += @mmu.move_all(extent, first_frame)
   @counts.copied += extent.size.pages
   true
-}
-
-spec fn Machine.has_same_residents(self, before: Machine) -> Bool {
-  every page: Page {
-    (@mmu.tables.frame_of(page) is none) == (before.mmu.tables.frame_of(page) is none)
-  }
 }
 
 fn copy_frames<T: Copy + Equal>(edit memory: [T], sources: [Frame], first_frame: Frame) {
