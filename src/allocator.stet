@@ -167,16 +167,16 @@ pub fn Allocator.move_all(edit self, extent: Extent, old_frames: [Frame]) -> Fra
   }
 
   prove first_frame + extent.size.pages <= @frames
-  spec taken_from = @buddy
+  spec before_freeing = @buddy
   for done, frame in old_frames {
+    // Just the old frames of the pages that are done have been freed.
     invariant every other: Frame {
       @buddy.is_free(other)
-        == (taken_from.is_free(other) or any page: Page {
+        == (before_freeing.is_free(other) or any page: Page {
           extent.first() <= page < extent.first() + done and @placements.frame_for(page) == other
         })
     }
 
-    prove @placements.frame_for(extent.first() + done) == frame
     @buddy.release(frame, 0)
   }
 

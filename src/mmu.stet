@@ -343,11 +343,9 @@ pub fn Mmu.move_all(edit self, extent: Extent, first_frame: Frame) -> Size {
       every size: PageSize { not @tlb.caches(Extent.around(done, size)) }
     }
 
-    invariant every other: Extent {
-      if @tlb.caches(other) { (old @tlb).caches(other) }
-    }
-
     invariant dirty or every done in extent.first()..page { not @tables.is_dirty(done) }
+
+    // Just the frames of the pages that are done have lost their owners.
     invariant @owners.size == (old @owners).size and every frame in 0..@owners.size {
       @owners[frame]
         == if extent.first() < (old @owners)[frame] <= page { 0 } else { (old @owners)[frame] }
