@@ -400,15 +400,17 @@ fn Machine.handle_fault(edit self, page: Page) {
 
   @counts.faults += 1
   largest = @largest_size(page)
-  if @policy == :eager and @map_superpage_around(page, largest) { return }
+  is_rival = largest is not :small and @policy != :reserve
+  if is_rival and @policy == :eager and @map_superpage_around(page, largest) { return }
 
-  @map_one(page, to_reserve: if @policy == :reserve { largest } else { :small })
-  if largest is not :small { @counts.promotions += @promote_around(page) }
+  @map_one(page, to_reserve: if is_rival { :small } else { largest })
+  if largest is :small { return }
+  @counts.promotions += @promote_around(page)
   if @policy == :copy { @copy_around(page, largest) }
 }
 
 // Gives the page a single frame, which it fills with zeros or from the backing store.
-fn Machine.map_one(edit self, page: Page, to_reserve: PageSize) {
+inline fn Machine.map_one(edit self, page: Page, to_reserve: PageSize) {
   proved require not @has_frame(page) and (@policy == :reserve or to_reserve is :small)
   claim @has_frame(page) and @plain == old @plain and @plain_pages == old @plain_pages
   claim (old @allocator).is_exhausted() or @keeps_residents(old self)
