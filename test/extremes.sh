@@ -10,3 +10,12 @@ grep -q 'the checksum of its pages was right' report
 timeout 120 "$PROGRAM" --memory 256M --chains 16384 --neighbor 64M > report
 sed -n '/^Paging/,/^$/p' report | tr -d , |
   awk '/ (off|on) / && $(NF - 3) > 10000 && $NF == 64 { runs++ } END { exit runs != 2 }'
+
+# The largest workload under every policy, from all of the machine's memory to far too little.
+timeout 300 "$PROGRAM" --chains 65536 --neighbor 1G -m 4G -m 1G -m 12M \
+  --policy reserve --policy eager --policy copy --cost transfer=100000000 > report
+grep -q 'the checksum of its pages was right' report
+
+# In each of those, copy has moved pages and nothing else has.
+sed -n '/^Paging/,/^$/p' report | tr -d , |
+  awk '/ (off|reserve|eager|copy) / && ($NF > 0) == ($1 == "copy") { runs++ } END { exit runs != 12 }'

@@ -26,3 +26,15 @@ check 'What the manager' 22M '$5 > 0 && $6 > 0'
 # Checking every word takes seconds too, and changes only the second line.
 timeout 120 "$PROGRAM" --every-word > checked
 sed '2s/the checksum of its pages/every word that it read/' report | diff - checked
+
+# A race of every policy takes under a second. It has a few tries, since the host may be busy.
+race='--policy reserve --policy eager --policy copy'
+tries=1
+until timeout 1 "$PROGRAM" $race > raced; do
+  [ $? = 124 ] && [ $tries -lt 10 ] || { echo "the race failed, or took over a second"; exit 1; }
+  tries=$((tries + 1))
+  sleep 5
+done
+
+timeout 120 "$PROGRAM" $race --every-word > checked
+sed '2s/the checksum of its pages/every word that it read/' raced | diff - checked
