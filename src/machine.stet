@@ -453,7 +453,12 @@ fn Machine.map_zeroed(edit self, extent: Extent) -> Bool {
   claim result or self == old self
   claim @has_only_zeroed(old self)
   claim every page: Page {
-    if result and extent.has(page) { @has_frame(page) }
+    if result and extent.has(page) {
+      @mmu.tables.walk(page) is some(mapping)
+        and mapping.extent == extent
+        and mapping.entry.referenced
+        and not mapping.entry.dirty
+    }
   }
 
   if not @allocator.buddy.has_block(extent.size.order) { return false }
@@ -502,6 +507,9 @@ fn Machine.copy_to_block(edit self, extent: Extent) -> Bool {
   }
 
   claim @has_same_residents(old self)
+  claim every page: Page {
+    if (old @mmu).tables.is_dirty(page) { @mmu.tables.is_dirty(page) }
+  }
 
   if not @allocator.buddy.has_block(extent.size.order) { return false }
   old_frames = @mmu.referenced_frames(extent) else return false
