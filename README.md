@@ -2,13 +2,14 @@
 
 How much do large pages help, and what happens once memory gets tight? This command folds a toy
 protein on an invented machine, with and without a superpage manager, and compares translation
-misses, fragmentation and paging.
+misses, fragmentation and paging. It can also race rival policies, and say what each one costs.
 
     stet build
     tmp/main                           # four sizes of memory, in a tenth of a second
     tmp/main -m 24M -m 20M --tlb 64    # your own sizes, and a larger cache
     tmp/main --neighbor 0 --seed 2     # the workload has the machine to itself
     tmp/main --every-word              # check every word that's read, in a few seconds
+    tmp/main --policy eager            # another way of making superpages, and what it costs
     tmp/main --help
 
 The first report begins like this, and ends with a drawing of the winning chain's last fold.
@@ -23,12 +24,60 @@ The first report begins like this, and ends with a drawing of the winning chain'
        22M       2,089,746         1,177,095  43.7%
        12M       2,089,756         2,089,725   0.0%
 
+## Racing policies
+`--policy NAME` can be repeated. Each size of memory has a run without the manager, which is called
+`off`, and then one for each policy, in the order given.
+
+| Policy | How it makes a superpage |
+|-|-|
+| `reserve` | The usual manager. It keeps a block for an extent from its first fault, and promotes it once it fills |
+| `eager` | A fault zeroes and maps a whole extent: the largest that fits its region, has no page resident or in the backing store, and has a free block |
+| `copy` | Each fault gets one frame. If that leaves an extent resident and referenced but out of order, it's copied into a free block: 64 KiB first, and then 1 MiB |
+
+They all have the same clock and demotion, and promote pages that already lie in order. These are two
+of the tables from `tmp/main -m 64M -m 22M --policy reserve --policy eager --policy copy`.
+
+    Translation, with a cache of 32 entries
+    memory  manager     misses  saved
+       64M      off  2,089,747      -
+            reserve    305,378  85.4%
+              eager    124,892  94.0%
+               copy    305,378  85.4%
+       22M      off  2,089,746      -
+            reserve  1,177,095  43.7%
+              eager  1,173,495  43.8%
+               copy  1,334,810  36.1%
+
+    Cost in cycles, at miss=30 fault=2000 zero=500 copy=1000 transfer=50000
+    memory  manager      misses      faults     zeroing    copying    transfers        total  saved
+       64M      off  62,692,410  76,848,000  19,212,000          0            0  158,752,410      -
+            reserve   9,161,340  76,848,000  19,212,000          0            0  105,221,340  33.7%
+              eager   3,746,760  66,552,000  20,748,000          0            0   91,046,760  42.6%
+               copy   9,161,340  76,848,000  19,212,000  8,256,000            0  113,477,340  28.5%
+       22M      off  62,692,380  78,262,000  19,212,000          0  102,650,000  262,816,380      -
+            reserve  35,312,850  79,040,000  19,212,000          0  141,700,000  275,264,850  -4.7%
+              eager  35,204,850  71,840,000  19,212,000          0  141,700,000  267,956,850  -2.0%
+               copy  40,044,300  79,018,000  19,212,000  6,960,000  140,600,000  285,834,300  -8.8%
+
+So at these prices every policy pays with plenty of memory, and none does at 22M. **The prices are
+invented,** and weren't measured on any real machine. `--cost NAME=CYCLES` sets one to a whole number
+from 0 to 100000000, and can be repeated. By itself, it implies `--policy reserve`.
+
+| Name | Default | Paid for each |
+|-|-|-|
+| miss | 30 | miss |
+| fault | 2000 | fault |
+| zero | 500 | page that becomes resident without being read in |
+| copy | 1000 | page copied |
+| transfer | 50000 | page read in or written out |
+
 ## The machine
 - **Pages** are 4 KiB, and superpages are 64 KiB or 1 MiB. The page tables have a word for each
   page, and a superpage's entry is repeated in all of its pages' words.
   The translation cache is fully associative, and drops its least recently used entry.
-- **Reserving.** The first touch of an empty, aligned extent reserves the largest run of frames that
-  fits its region and that the buddy allocator has. Each part is **promoted** as it fills.
+- **Reserving** is only done by `reserve`. The first touch of an empty, aligned extent reserves the
+  largest run of frames that fits its region and that the buddy allocator has. Each part is
+  **promoted** as it fills.
 - **Breaking up.** When no block is free, the oldest reservation of the next size up is split (or of
   the size after that, if there's none), and its unused parts are freed. Age counts from its last
   fault, or from the split that made it. Nothing is evicted while a reservation is left.
@@ -44,12 +93,14 @@ The first report begins like this, and ends with a drawing of the winning chain'
 | Column | Meaning |
 |-|-|
 | misses | Accesses that weren't in the translation cache, including those that faulted |
-| in use, reserved, free | These add up to all of memory. Idle reserved frames are internal fragmentation |
+| saved | A share of the same memory's figure without the manager. It's negative for a loss |
+| in use, reserved, free | These add up to all of memory. Idle reserved frames are internal fragmentation. All of an `eager` superpage counts as in use |
 | in superpages | The part of "in use" that superpages map |
 | free, scattered | The part of "free" that's outside any whole 1 MiB block: external fragmentation |
 | read in, written out | Pages moved from and to the backing store. A first touch is just filled with zeros |
 | longest scan | The most entries that the clock passed in one fault |
-| promoted | Superpages made when a fault brought in their last page, even if they'd been made before |
+| zeroed, copied | Pages that became resident without being read in, and pages copied into a block. A page may be copied twice |
+| promoted | Superpages made in a fault, even if they'd been made before |
 | promoted again | Those made without a fault, once their pages had all been used again |
 
 The exit code is 2 for a bad option, 3 if the report or the help couldn't be written, and 1 if a check
@@ -74,14 +125,16 @@ These times are on four cores.
 | Options | Accesses in each run | Time | Memory |
 |-|-|-|-|
 | None | 46 million | 0.08 s | 8 MB |
+| All three policies | 46 million | 0.1 s | 13 MB |
 | `--chains 4096 --moves 2000000 --neighbor 32M`, six sizes from 256M to 48M, `--tlb` 64 or 1536 | 115 million | 0.2 s | 20 MB |
 | `--chains 65536 --neighbor 1G`, the largest workload | 395 million | 3 s | 115 MB |
 | `--every-word` | 46 million | 3 s | 310 MB |
 | `--every-word --chains 65536 --neighbor 1G` | 395 million | 2 minutes | 5.8 GB |
 
 ## What's proved
-These hold for any workload, and any size of memory or cache. They're about runs that don't stop with
-a panic, and that none does is only tested.
+These hold for any workload, and any size of memory or cache, under `reserve`, `eager` and `copy` and
+without the manager. They're about runs that don't stop with a panic, and that none does is only
+tested.
 
 The proofs about frames, superpages and the cache's single translations cover both ways of running.
 "Every word" covers `--every-word`. "Reading back", the checksum and batches are about the ordinary run.
@@ -89,15 +142,15 @@ The proofs about frames, superpages and the cache's single translations cover bo
 **Every word** (src/machine.stet, src/words/checked.stet, src/every_word.stet).
 - On a machine that holds every word, a load gives the last value stored at its address, or zero if
   there's been none since the start or since its page was freed. That's through every fault, eviction,
-  promotion and demotion.
+  promotion, copy and demotion.
 - A checked load only returns a word that's the same as in a plain array.
 - The comparison passes just when every machine's counts, usage, folds and number of accesses are the
   ordinary run's. No report says that every word was right unless that comparison has passed.
 
 **Reading back** (src/machine.stet). Every visit that a machine makes reads what it would have in
-plain memory, through every fault, eviction, promotion, demotion and discard, singly or in a batch.
-A page that isn't dirty can always be read in again. This is about the one word that stands for a
-page, and it doesn't say that the machine makes all of the workload's visits, which each run checks.
+plain memory, through every fault, eviction, promotion, copy, demotion and discard, singly or in a
+batch. A page that isn't dirty can always be read in again. This is about the one word that stands for
+a page, and it doesn't say that the machine makes all of the workload's visits, which each run checks.
 
 **The checksum** (src/ram.stet) is changed by any one visit, by one that finds a wrong word, and by
 two in a row that find each other's. More errors than that could still cancel out by chance.
@@ -111,9 +164,21 @@ two in a row that find each other's. More errors than that could still cancel ou
 
 **Superpages** (src/mmu.stet).
 - Every superpage is aligned and contiguous.
-- Promotion and demotion never move a page to another frame, or make a dirty page clean.
+- Demotion, and the promotion of pages that lie in order, never move a page to another frame, or make a
+  dirty page clean.
 - When the manager asks, an extent is promoted if its pages are all referenced and lie in order in
   aligned frames, unless it's part of a larger superpage. That it asks in time is only tested.
+
+**Each policy** (src/machine.stet, src/mmu.stet). As well as all of the above:
+- None evicts a page, or reads one in, to make a superpage. A fault evicts at most one page, and only
+  if every frame held one. No page but the one that faulted comes back from the backing store.
+- `reserve` never moves a page, and a fault makes no other page resident.
+- `eager` never reserves, and never moves a page. The pages that it maps together are referenced and
+  clean, and none of them was resident or in the backing store.
+- `copy` never reserves, and a fault makes no other page resident. It only moves pages in a fault, to a
+  block that held none, and a dirty page stays dirty.
+
+Which extent `eager` takes, and which faults make `copy` copy, are only tested.
 
 **The cache** (src/mmu.stet, src/tlb.stet).
 - Every translation, whether it hits or misses, gives the frame that a fresh walk of the tables does.
@@ -139,13 +204,15 @@ two in a row that find each other's. More errors than that could still cancel ou
 - That the results are those of the plain simulator, which has all 1,024 words of each page. This
   covers summing up a move's accesses as visits, and that the threads' timing doesn't matter.
 - That the plain array gets every store and discard, and that a wrong word then stops the whole
-  command. test/planted_bugs.sh builds the program with four bugs in turn, and each has to be noticed.
+  command. test/planted_bugs.sh builds the program with six bugs in turn, and each has to be noticed.
 - That `--every-word` passes, and changes only the report's second line. slow/largest.sh tries that on
   the largest workload, and is run by hand, with `PROGRAM=tmp/main`.
 - That only exact sizes are accepted, and that lost output ends with 3.
 - The count of misses, and that the cache holds as many entries as it should, against a plain list.
 - When to reserve, promote, break up and demote, which page to evict, and that free blocks merge.
+- That a run's counts don't depend on the prices or on the other policies, that the costs are right, and
+  that a race of all three takes under a second.
 - That a lasting shortage evicts the cold parts of every superpage.
-- That a fault doesn't sweep memory. test/fault_cost.stet fails if faults take 8 times as long on a
-  machine with 512 times the frames. That leaves out the cache's own upkeep (see NOTES.md).
-- The report's numbers, including the sample above, and the folding model.
+- That a fault doesn't sweep memory, under any policy. test/fault_cost.stet fails if faults take 8 times
+  as long on a machine with 512 times the frames. That leaves out the cache's own upkeep (see NOTES.md).
+- The report's numbers, including the samples above, and the folding model.
