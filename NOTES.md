@@ -1,7 +1,10 @@
 # Notes
 
 ## Open questions
-None.
+- `--promote-at` is meant to zero the pages that an extent lacks, but one of them may be in the backing
+  store. Zeroing it would break rule 1, and reading it in would break rule 11. So that extent isn't
+  promoted until a fault finds it lacking no such page, though its other 64 KiB parts may be. Is that
+  what's wanted, or should rule 11 give way?
 
 ## Rules that must always hold
 These hold under every policy.
@@ -20,6 +23,8 @@ These hold under every policy.
 12. Only `reserve` reserves. Only `copy` moves a page, and only in a fault.
 13. A run's counts never depend on the prices, or on the other policies chosen.
 14. `--policy` and `--cost` change nothing in a run that has neither, not even its speed.
+15. `--promote-at` never changes the rows for `off`, `eager` or `copy`, or the fold.
+16. At `--promote-at 100`, every count is as it is without the option. A run without it pays nothing for it.
 
 ## Other rules that a user would notice
 - The machine has 4 GiB each of physical and virtual addresses. So `--memory` is at most 4G,
@@ -31,9 +36,12 @@ These hold under every policy.
   counts, but it never changes the folds.
 - Every policy needs a free block, so a machine that's always full seldom makes new superpages.
 - Pages that happen to lie in order in aligned frames are promoted too, even with no reservation.
-- A 1 MiB reservation that fills counts as 17 promotions: its 16 parts, and then the whole.
-- A page that was only ever read, or has been freed, isn't in the backing store, so `eager` may zero
-  it again as part of a superpage.
+- A 1 MiB reservation that fills counts as 17 promotions: its 16 parts, and then the whole. If it's
+  promoted early, the parts that were still small aren't counted.
+- Only a fault promotes early. The parts of a reservation that's broken up wait for their next one.
+- If a 64 KiB reservation's early promotion leaves its 1 MiB extent full and in order, that's promoted too.
+- A page that was only ever read, or has been freed, isn't in the backing store, so `eager` or
+  `--promote-at` may zero it again as part of a superpage.
 - If copying 64 KiB leaves its 1 MiB extent in order, that's promoted with no more copying.
 - If `copy` finds no block, it only tries again at the next fault in that extent, and a full extent has
   none until it loses a page.
