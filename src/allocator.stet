@@ -93,6 +93,12 @@ pub fn Allocator.new(pages: PageCount, frames: PageCount) -> Allocator {
 
 pub fn Allocator.idle_frames(self) -> Size { @placements.idle_frames }
 
+pub fn Allocator.reservation_of(self, page: Page) -> Extent? { @placements.reservation_of(page) }
+
+pub fn Allocator.filled_pages(self, extent: Extent) -> Size {
+  extent.size.pages - @placements.unfilled_pages(extent)
+}
+
 // `largest` is the largest reservation to try. Returns none only if every frame holds a page.
 pub fn Allocator.allocate(edit self, page: Page, largest: PageSize) -> Frame? {
   require not @placements.has_frame(page)

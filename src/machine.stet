@@ -9,7 +9,7 @@ import ./mmu { Mmu, Scratch, Translation }
 import ./moves
 import ./page_tables { Mapping, PageTables }
 import ./pages { Address, Extent, Frame, Page, PageCount, PageSize, max_pages, words_per_page }
-import ./policy { Policy }
+import ./policy { Percent, Policy }
 import ./ram { Ram }
 import ./recording { Recording }
 import ./tlb { Capacity }
@@ -29,7 +29,12 @@ const credit_per_eviction = 2
 pub type FrameCount = PageCount where it >= 1
 
 // With no policy there's no manager, so every page is small and nothing is reserved.
-pub data Config { frames: FrameCount, tlb_entries: Capacity, policy: Policy? }
+pub data Config {
+  frames: FrameCount,
+  tlb_entries: Capacity,
+  policy: Policy?,
+  promote_at: Percent = 100,
+}
 
 pub data Counts {
   misses: Int = 0,
@@ -48,6 +53,7 @@ pub data Counts {
 pub type Machine {
   space: AddressSpace,
   policy: Policy?,
+  promote_at: Percent,
   mmu: Mmu,
   pub readonly allocator: Allocator,
   pub readonly ram: Ram,
@@ -150,6 +156,7 @@ pub fn Machine.new(
   Machine {
     mmu: Mmu.new(space.pages(), config.frames, config.tlb_entries),
     policy: config.policy,
+    promote_at: config.promote_at,
     allocator: Allocator.new(space.pages(), config.frames),
     ram: Ram.new(config.frames),
     backing_store: List.filled(space.pages(), 0),
@@ -389,10 +396,12 @@ fn Machine.handle_fault(edit self, page: Page) {
   claim (old @allocator).is_exhausted() or @keeps_residents(old self)
   claim Machine.evict.calls.size <= 1
 
-  // Nor is anything read in for one. Only eager maps other pages, and none from the backing store.
+  // Nor is anything read in for one. Only eager and early promotion map other pages, and none from
+  // the backing store.
   claim every other: Page {
     if other != page and @has_frame(other) and not (old self).has_frame(other) {
-      @policy == :eager and not (old @written_out).has(other)
+      (@policy == :eager or (@policy == :reserve and @promote_at < 100))
+        and not (old @written_out).has(other)
     }
   }
 
@@ -405,6 +414,7 @@ fn Machine.handle_fault(edit self, page: Page) {
 
   @map_one(page, to_reserve: if is_rival { :small } else { largest })
   if largest is :small { return }
+  if @promote_at < 100 { @promote_early(page) }
   @counts.promotions += @promote_around(page)
   if @policy == :copy { @copy_around(page, largest) }
 }
@@ -434,6 +444,38 @@ inline fn Machine.map_one(edit self, page: Page, to_reserve: PageSize) {
 
   @counts.page_ins += Int(is_saved)
   @counts.zeroed += Int(not is_saved)
+  @mmu.map(page, frame)
+}
+
+// Looks at the page's medium extent and then its large one, as far as they're in its reservation.
+// One that this fault has filled is over, and is left to promote_around.
+fn Machine.promote_early(edit self, page: Page) {
+  reservation = @allocator.reservation_of(page) else return
+  @promote_if_full_enough(Extent.around(page, :medium))
+  if reservation.size is :large { @promote_if_full_enough(reservation) }
+}
+
+// Zeroes the pages that a reserved extent lacks, and promotes it. It has to wait while one of those
+// is in the backing store, since that can neither be zeroed nor be read in for a superpage.
+fn Machine.promote_if_full_enough(edit self, extent: Extent) {
+  if 100 * @allocator.filled_pages(extent) < @promote_at * extent.size.pages { return }
+  for page in extent.first()..extent.end() {
+    if @written_out.has(page) and @mmu.tables.walk(page) is none { return }
+  }
+
+  for page in extent.first()..extent.end() {
+    if @mmu.tables.walk(page) is none { @zero_reserved(page) }
+  }
+
+  @pages_in_superpages += @mmu.promote(extent) else panic("reserved pages are referenced, in order")
+  @counts.promotions += 1
+}
+
+fn Machine.zero_reserved(edit self, page: Page) {
+  frame = @allocator.allocate(page, :small) else panic("the page has a frame reserved")
+  @ram.words[frame] = 0
+  if edit @contents is some(held) { held.frames[frame] = PageWords.zeros() }
+  @counts.zeroed += 1
   @mmu.map(page, frame)
 }
 

@@ -4,10 +4,15 @@ import ./recording { Recorder }
 import ./workload { Plan, Workload }
 
 // Makes a machine with one region, which starts at page 0.
-fn machine_with(pages: PageCount, frames: FrameCount, policy: Policy? = none) -> Machine {
+fn machine_with(
+  pages: PageCount,
+  frames: FrameCount,
+  policy: Policy? = none,
+  promote_at: Percent = 100,
+) -> Machine {
   var space = AddressSpace()
   _ = space.add_region(pages)
-  Machine.new(space, Config { frames, tlb_entries: 4, policy })
+  Machine.new(space, Config { frames, tlb_entries: 4, policy, promote_at })
 }
 
 fn Machine.load(edit self, page: Page) -> u32 {
@@ -203,6 +208,120 @@ test "discarding one page of a superpage keeps the others" {
   machine.discard(0)
   machine.read_pages(1, 16)
   expect machine.counts.demotions == 1 and machine.load(0) == 0
+}
+
+test "a reserved extent is promoted at the given percentage, with no rounding" {
+  (promote_at, needed) =
+    each((1, 1), (6, 1), (7, 2), (25, 4), (26, 5), (93, 15), (94, 16), (99, 16))
+  var machine = machine_with(pages: 16, frames: 16, policy: :reserve, promote_at)
+  machine.write_pages(0, needed - 1)
+  expect machine.counts.promotions == 0
+  machine.write_pages(needed - 1, needed)
+  expect machine.size_at(0) == :medium
+  expect machine.usage() == Usage { frames: 16, in_superpages: 16 }
+  expect machine.allocator.reservation_of(0) is none
+
+  machine.read_pages(0, needed)
+  for page in needed..16 { expect machine.load(page) == 0 }
+  expect machine.counts == Counts { misses: needed, faults: needed, zeroed: 16, promotions: 1 }
+}
+
+test "the pages zeroed for a part count toward its large extent, which is one promotion" {
+  var machine = machine_with(pages: 256, frames: 256, policy: :reserve, promote_at: 25)
+  for first in [0, 16, 32] { machine.write_pages(first, first + 4) }
+  machine.write_pages(48, 51)
+  expect machine.counts.promotions == 3 and machine.allocator.idle_frames() == 256 - 51
+  machine.write_pages(51, 52)
+  expect machine.counts == Counts { misses: 16, faults: 16, zeroed: 256, promotions: 5 }
+  expect machine.size_at(255) == :large
+  expect machine.usage() == Usage { frames: 256, in_superpages: 256 }
+}
+
+test "a large extent is promoted early even if the faulting page's part isn't" {
+  var machine = machine_with(pages: 256, frames: 256, policy: :reserve, promote_at: 25)
+  for first in [0, 16, 32] { machine.write_pages(first, first + 4) }
+  for first in 48..128 by 16 { machine.write_pages(first, first + 3) }
+  expect machine.counts.promotions == 3
+  machine.write_pages(200, 201)
+  expect machine.counts.promotions == 4 and machine.size_at(200) == :large
+}
+
+test "a large extent's percentage isn't rounded either" {
+  var machine = machine_with(pages: 256, frames: 256, policy: :reserve, promote_at: 93)
+  for first in 0..256 by 16 { machine.write_pages(first, first + 14) }
+  for first in 0..112 by 16 { machine.write_pages(first + 14, first + 15) }
+
+  // 93 percent is 238.08 pages.
+  expect machine.usage().resident() == 238 and machine.size_at(0) == :medium
+  machine.write_pages(126, 127)
+  expect machine.counts.promotions == 8 + 1 and machine.size_at(0) == :large
+}
+
+test "an early superpage is referenced, and dirty just if one of its pages was" {
+  var machine = machine_with(pages: 256, frames: 256, policy: :reserve, promote_at: 7)
+  was_dirty = each(false, true)
+  if was_dirty { machine.store(200, 1) } else { _ = machine.load(200) }
+  for page in [0, 1, 100] { _ = machine.load(page) }
+  Mapping { extent, entry } = machine.mmu.mapping_of(50)
+  expect extent.size == :large and entry.referenced and entry.dirty == was_dirty
+}
+
+test "nothing outside a reservation is promoted early" {
+  // The medium reservations fill all but two frames, which leaves the last pages with none.
+  var machine = machine_with(pages: 256, frames: 242, policy: :reserve, promote_at: 1)
+  machine.write_pages(0, 242)
+  expect machine.counts == Counts { misses: 17, faults: 17, zeroed: 242, promotions: 15 }
+  expect machine.size_at(0) == :medium and machine.size_at(241) == :small
+}
+
+test "a part that stays reserved after a breakup is promoted early, but not its large extent" {
+  var machine = machine_with(pages: 256, frames: 256, policy: :reserve, promote_at: 25)
+  for first in [0, 16, 32] { machine.write_pages(first, first + 4) }
+  for first in 48..112 by 16 { machine.write_pages(first, first + 3) }
+  machine.discard(98)
+  machine.write_pages(51, 52)
+  expect machine.size_at(48) == :medium and not machine.is_resident(67)
+}
+
+// Leaves every frame free but dirty, and just this one of the pages in the backing store.
+fn machine_with_saved(saved: Page, promote_at: Percent) -> Machine {
+  var space = AddressSpace()
+  _ = space.add_region(1024)
+  config = Config { frames: 256, tlb_entries: 4, policy: :reserve, promote_at }
+  var machine = Machine.new(space, config, holds_every_word: true)
+  for page in 0..1024 {
+    machine.write_pages(page, page + 1)
+    machine.store_word(page * words_per_page + 9, 1)
+  }
+
+  for page in 0..1024 {
+    if page != saved { machine.discard(page) }
+  }
+
+  expect machine.allocator.buddy.free_frames() == 256 and machine.written_out.has(saved)
+  machine.counts = Counts {}
+  machine
+}
+
+test "an extent that lacks a page in the backing store waits until that's read in or freed" {
+  saved = each(0, 21, 255)
+  var machine = machine_with_saved(saved, promote_at: 1)
+  (sibling, cousin) = (saved ^ 1, saved ^ 16)
+  expect machine.load(sibling) == 0 and machine.size_at(sibling) == :small
+  expect machine.load(cousin) == 0 and machine.size_at(cousin) == :medium
+  expect machine.counts == Counts { misses: 2, faults: 2, zeroed: 17, promotions: 1 }
+
+  is_freed = each(false, true)
+  if is_freed { machine.discard(saved) }
+  expect machine.load(saved) == if is_freed { 0 } else { u32(saved + 1) }
+  expect machine.size_at(saved) == :large and machine.counts.page_ins == Int(not is_freed)
+
+  // The other pages are zeros, whatever their frames last held.
+  for page in 0..256 {
+    expect machine.load_word(page * words_per_page + 9)
+      == if page == saved and not is_freed { 1 } else { 0 }
+    if page != saved { expect machine.load(page) == 0 }
+  }
 }
 
 test "eager maps the largest extent that fits its region, in one fault" {
@@ -430,6 +549,13 @@ test "the machine reads back what plain memory does" (
   _ = run_beside_plain_memory(Config { frames, tlb_entries, policy }, steps)
 }
 
+test "so does one that promotes early" (frames: FewFrames, promote_at: Percent, steps: List<Step>) {
+  _ = run_beside_plain_memory(
+    Config { frames, tlb_entries: 4, policy: :reserve, promote_at },
+    steps,
+  )
+}
+
 // Generated runs are short, so these steps make sure that everything happens many times over.
 fn many_steps() -> List<Step> {
   var rng = random.new(1), steps = List<Step>()
@@ -447,7 +573,8 @@ fn many_steps() -> List<Step> {
 }
 
 test "it reads back through a long run of promotions, demotions and evictions" {
-  config = Config { frames: each(100, 280), tlb_entries: 4, policy: :reserve }
+  promote_at = each(100, 25)
+  config = Config { frames: each(100, 280), tlb_entries: 4, policy: :reserve, promote_at }
   counts = run_beside_plain_memory(config, many_steps())
   expect counts.promotions > 50 and counts.demotions > 50
   expect counts.page_ins > 50 and counts.page_outs > 50
