@@ -5,7 +5,7 @@ import parallel
 import ./experiment { Results, Run, machine_name }
 import ./machine { Config, FrameCount, Machine }
 import ./pages { Address, Page, max_pages }
-import ./policy { Policy }
+import ./policy { Percent, Policy }
 import ./recording { accesses_per_sample }
 import ./tlb { Capacity }
 import ./words/checked { Checked }
@@ -35,8 +35,13 @@ pub fn Bug.message(self, is_race: Bool) -> LogLine {
 
 data WordRun { run: Run, outcome: Outcome, accesses: Int }
 
-pub fn run(plan: Plan, memories: [FrameCount], tlb_entries: Capacity, policies: [Policy]) -> Results
-    fails Bug {
+pub fn run(
+  plan: Plan,
+  memories: [FrameCount],
+  tlb_entries: Capacity,
+  policies: [Policy],
+  promote_at: Percent = 100,
+) -> Results fails Bug {
   claim if succeeds { compare returned _ }
 
   workload = Workload.new(plan)
@@ -45,12 +50,13 @@ pub fn run(plan: Plan, memories: [FrameCount], tlb_entries: Capacity, policies: 
   // together to about the size of the largest workload, however many cores there are.
   at_once = max_pages / workload.space.pages()
   var word_runs = List<WordRun>()
-  for configs in experiment.configs_for(memories, tlb_entries, policies).chunks(at_once) {
+  all_configs = experiment.configs_for(memories, tlb_entries, policies, promote_at)
+  for configs in all_configs.chunks(at_once) {
     word_runs.append(parallel.map(configs, config => run_on(config, workload)))
   }
 
   // This goes second, since a wrong word says more about a bug than a wrong checksum does.
-  results = experiment.run(plan, memories, tlb_entries, policies) catch e {
+  results = experiment.run(plan, memories, tlb_entries, policies, promote_at) catch e {
     fail Bug.wrong_checksum(e.config)
   }
 

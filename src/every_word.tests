@@ -24,6 +24,14 @@ test "so does one with large superpages, from ample memory to far too little" {
   expect run(plan, [frames], 16, Policy.all) == experiment.run(plan, [frames], 16, Policy.all)
 }
 
+test "so does one that promotes early" {
+  set_time_limit(120s)
+  plan = Plan { chains: 130, moves: 12_000, neighbor_pages: 200, seed: 7 }
+  memories: [FrameCount] = [1500, 640]
+  expect run(plan, memories, 16, [:reserve], promote_at: 13)
+    == experiment.run(plan, memories, 16, [:reserve], promote_at: 13)
+}
+
 const small_plan = Plan { chains: 2, moves: 100, neighbor_pages: 8, seed: 1 }
 
 fn both_ways() -> (List<WordRun>, Results) {

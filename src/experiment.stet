@@ -5,7 +5,7 @@ import ./allocator
 import ./amount { Amount }
 import ./machine { Config, Counts, FrameCount, Machine }
 import ./pipeline { Finished }
-import ./policy { Policy }
+import ./policy { Percent, Policy }
 import ./tlb { Capacity }
 import ./usage { Usage }
 import ./workload { Outcome, Plan, Workload }
@@ -40,11 +40,14 @@ pub fn configs_for(
   memories: [FrameCount],
   tlb_entries: Capacity,
   policies: [Policy],
+  promote_at: Percent = 100,
 ) -> List<Config> {
   var configs = List<Config>()
   for frames in memories {
-    configs.push(Config { frames, tlb_entries, policy: none })
-    for policy in policies { configs.push(Config { frames, tlb_entries, policy }) }
+    configs.push(Config { frames, tlb_entries, policy: none, promote_at })
+    for policy in policies {
+      configs.push(Config { frames, tlb_entries, policy, promote_at })
+    }
   }
 
   configs
@@ -71,8 +74,9 @@ pub fn run(
   memories: [FrameCount],
   tlb_entries: Capacity,
   policies: [Policy],
+  promote_at: Percent = 100,
 ) -> Results {
-  configs = configs_for(memories, tlb_entries, policies)
+  configs = configs_for(memories, tlb_entries, policies, promote_at)
   unstarted = Workload.new(plan)
   new_machines = parallel.map(configs, config => Machine.new(unstarted.space, config))
   Finished { workload, recorder, machines } = pipeline.run(unstarted, new_machines, part_size)

@@ -34,7 +34,7 @@ test "its message names the policy in a race" {
 }
 
 fn expect_plain_results(workload_plan: Plan, memories: [FrameCount], tlb_entries: Capacity) {
-  expected = plain_experiment.run(workload_plan, memories, tlb_entries, Policy.all)
+  expected = plain_experiment.run(workload_plan, memories, tlb_entries, Policy.all, promote_at: 100)
   expect run(workload_plan, memories, tlb_entries, Policy.all) == expected
 }
 
@@ -71,4 +71,38 @@ test "a run is the same whichever other policies are chosen, and in whatever ord
   policy = each(Policy.all)
   expect run(plan, [40, 100], 4, [policy]).runs
     == together.filter(one => one.config.policy is none or one.config.policy == policy)
+}
+
+test "a small experiment that promotes early has the plain simulator's results" (
+  chains: FewChains,
+  moves: FewMoves,
+  neighbor_pages: u8,
+  seed: u64,
+  frames: FewFrames,
+  promote_at: Percent,
+) {
+  set_time_limit(120s)
+  drawn = Plan { chains, moves, neighbor_pages, seed }
+  expect run(drawn, [frames], 8, [:reserve], promote_at)
+    == plain_experiment.run(drawn, [frames], 8, [:reserve], promote_at)
+}
+
+test "so does one that promotes large extents early" {
+  set_time_limit(120s)
+  larger = Plan { chains: 130, moves: 12_000, neighbor_pages: 200, seed: 7 }
+  promote_at = each(1, 13, 60)
+  expect run(larger, [1500, 740, 500], 16, [:reserve], promote_at)
+    == plain_experiment.run(larger, [1500, 740, 500], 16, [:reserve], promote_at)
+}
+
+test "promoting early changes only reserve's runs" (frames: FewFrames, promote_at: Percent) {
+  set_time_limit(120s)
+  usual = run(plan, [frames], 4, Policy.all)
+  early = run(plan, [frames], 4, Policy.all, promote_at)
+  expect early.outcome == usual.outcome and early.accesses == usual.accesses
+  for at, one in early.runs {
+    if one.config.policy != :reserve {
+      expect Run { ..one, config: usual.runs[at].config } == usual.runs[at]
+    }
+  }
 }

@@ -74,7 +74,7 @@ fn Allocator.of_size(self, size: PageSize) -> edit Reservations {
   }
 }
 
-fn Allocator.reservation_of(self, page: Page) -> Extent? {
+pub fn Allocator.reservation_of(self, page: Page) -> Extent? {
   for size in superpage_sizes {
     extent = Extent.around(page, size)
     if @of_size(size).queue.has(extent.index) { return extent }

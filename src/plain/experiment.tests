@@ -2,7 +2,7 @@
 // have to be. It runs the workload of ../words on each of its own machines, an access at a time.
 import ../experiment { Results, Run }
 import ../machine { Config, FrameCount }
-import ../policy { Policy }
+import ../policy { Percent, Policy }
 import ../workload { Plan }
 import ./machine as plain_machine { Machine }
 import ../words/memory { PlainMemory }
@@ -14,6 +14,7 @@ pub fn run(
   memories: [FrameCount],
   tlb_entries: Capacity,
   policies: [Policy],
+  promote_at: Percent,
 ) -> Results {
   workload = Workload.new(plan)
   var plain = PlainMemory.new(workload.space.pages())
@@ -23,7 +24,7 @@ pub fn run(
   for policy in policies { managers.push(policy) }
   for frames in memories {
     for policy in managers {
-      config = Config { frames, tlb_entries, policy }
+      config = Config { frames, tlb_entries, policy, promote_at }
       var machine = Machine.new(workload.space, config)
       expect workload.run(edit machine) == outcome
       accesses.add(machine.accesses)

@@ -3,7 +3,7 @@
 import ../address_space { AddressSpace }
 import ../machine { Config, Counts }
 import ../pages { Address, Extent, Frame, Page, PageSize, words_per_page }
-import ../policy { Policy }
+import ../policy { Percent, Policy }
 import ../usage { Usage }
 import ./allocator { Allocator }
 import ../words/memory { Memory }
@@ -24,6 +24,7 @@ const accesses_per_sample = 1 << 16
 pub type Machine {
   space: AddressSpace,
   policy: Policy?,
+  promote_at: Percent,
   mmu: Mmu,
   pub readonly allocator: Allocator,
   ram: List<u32>,
@@ -39,6 +40,7 @@ pub fn Machine.new(take space: AddressSpace, config: Config) -> Machine {
   Machine {
     mmu: Mmu.new(space.pages(), config.frames, config.tlb_entries),
     policy: config.policy,
+    promote_at: config.promote_at,
     allocator: Allocator.new(space.pages(), config.frames),
     ram: List.filled(config.frames * words_per_page, 0),
     backing_store: List.filled(space.pages(), none),
@@ -104,6 +106,7 @@ fn Machine.handle_fault(edit self, page: Page) {
   if @policy == :eager and @fault_eagerly(page) { return }
 
   largest: PageSize = if @policy == :reserve { @largest_size(page) } else { :small }
+  earlier_reservation = @allocator.reservation_of(page)
   frame = @allocator.allocate(page, largest) else {
     @evict(@choose_victim())
     @allocator.allocate(page, largest) else panic("an eviction frees a frame")
@@ -119,7 +122,33 @@ fn Machine.handle_fault(edit self, page: Page) {
   }
 
   @mmu.map(page, frame)
+  if (earlier_reservation else @allocator.reservation_of(page)) is some(reservation) {
+    @promote_reserved(Extent.around(page, :medium), page)
+    if reservation.size is :large { @promote_reserved(Extent.around(page, :large), page) }
+  }
+
   @counts.promotions += @promote_around(page, may_copy: @policy == :copy)
+}
+
+// Promotes an extent of the reservation that `page` has faulted in, if enough of it is resident and
+// none of the rest is in the backing store.
+fn Machine.promote_reserved(edit self, extent: Extent, page: Page) {
+  lacking = pages_of(extent).filter(member => @mmu.tables.walk(member) is none)
+  needed = (@promote_at * extent.size.pages).ceil_div(100)
+  if extent.size.pages - lacking.size < needed { return }
+  if lacking.any(member => @backing_store[member] is not none) { return }
+
+  for member in lacking {
+    frame = @mmu.mapping_of(page).frame_of(page) + member - page
+    expect @allocator.reservation_of(member) is not none
+    expect @allocator.allocate(member, :small) == frame
+    @ram[frame * words_per_page..(frame + 1) * words_per_page].fill(0)
+    @mmu.map(member, frame)
+    @counts.zeroed += 1
+  }
+
+  expect @mmu.promote(extent)
+  @counts.promotions += 1
 }
 
 fn pages_of(extent: Extent) -> List<Page> {
