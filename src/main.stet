@@ -8,7 +8,7 @@ import ./amount { Amount }
 import ./every_word
 import ./experiment
 import ./machine { FrameCount }
-import ./policy { Policy }
+import ./policy { Percent, Policy }
 import ./prices { Charge, Price, Prices }
 import ./report
 import ./tlb { Capacity }
@@ -30,22 +30,28 @@ data Options {
 
   // a price, in place of miss=30, fault=2000, zero=500, copy=1000 or transfer=50000
   cost: List<(Charge, Price)>,
+
+  // promote a reserved extent once it's this full (100 by default)
+  promote_at: Percent?,
 }
   where memory.all(amount => amount.pages > 0), "--memory must be at least 4K",
     neighbor.pages <= max_neighbor_pages, "--neighbor must be at most 1G",
     Set.of(policy).size == policy.size, "--policy can't name a policy twice",
-    Set.of(cost.map(chosen => chosen.0)).size == cost.size, "--cost can't set a price twice"
+    Set.of(cost.map(chosen => chosen.0)).size == cost.size, "--cost can't set a price twice",
+    promote_at is none or policy.is_empty() or policy.has(:reserve),
+    "--promote-at needs reserve among the policies"
 
 Options is cli.Cli {
   memory as "-m --memory SIZE",
   neighbor as "--neighbor SIZE",
   policy as "--policy NAME",
-  cost as "--cost NAME=CYCLES"
+  cost as "--cost NAME=CYCLES",
+  promote_at as "--promote-at PERCENT"
 }
 
 fn main() -> u8 {
   // A report only says that every word was right if that check passed.
-  claim before report.text(_, check, _) { check is :checksum or every_word.run returned _ }
+  claim before report.text(_, check, _, _) { check is :checksum or every_word.run returned _ }
 
   options = cli.read<Options>("superpages", prints_help: false) catch e {
     if e.reason is not :help { return cli.report(e) }
@@ -64,19 +70,20 @@ fn main() -> u8 {
   policies: [Policy] = if options.policy.is_empty() { [:reserve] } else { options.policy }
   is_race = not (options.policy.is_empty() and options.cost.is_empty())
   race_prices: Prices? = if is_race { Prices { chosen: options.cost } } else { none }
+  promote_at = options.promote_at else 100
   if options.every_word {
-    results = every_word.run(plan, frame_counts, options.tlb, policies) catch bug {
+    results = every_word.run(plan, frame_counts, options.tlb, policies, promote_at) catch bug {
       return io.report(1, "superpages: bug: {bug.message(is_race)}")
     }
 
-    return print(report.text(results, :every_word, race_prices))
+    return print(report.text(results, :every_word, race_prices, options.promote_at))
   }
 
-  results = experiment.run(plan, frame_counts, options.tlb, policies) catch bug {
+  results = experiment.run(plan, frame_counts, options.tlb, policies, promote_at) catch bug {
     return io.report(1, "superpages: bug: {bug.message(is_race)}")
   }
 
-  print(report.text(results, :checksum, race_prices))
+  print(report.text(results, :checksum, race_prices, options.promote_at))
 }
 
 // All of standard output goes through here. It returns the exit code.

@@ -84,6 +84,41 @@ test "the prices change only the Cost table" with scenarios {
   })
 }
 
+test "the help lists --promote-at" with scenarios {
+  with_tool(() => {
+    expect run_command("--help").stdout.contains("\n  --promote-at PERCENT  ")
+  })
+}
+
+test "--promote-at 100 only adds the report's third line" with scenarios {
+  options = each("", "--every-word", "--cost miss=1", "--policy copy --policy reserve")
+  with_tool(() => {
+    arguments = "-m 96K -m 1M --chains 4 --moves 200 --neighbor 64K {options}"
+    var lines = run_command(arguments).stdout.lines()
+    lines.insert(2, "Reserved extents were promoted once 100% full.")
+    expect run_command("{arguments} --promote-at 100")
+      == CommandResult { exit_code: 0, stdout: "{lines.join("\n")}\n" }
+  })
+}
+
+test "--promote-at saves reserve's faults, with either check" with scenarios {
+  check = each("", "--every-word")
+  with_tool(() => {
+    arguments = "{tiny_race} --policy reserve --policy eager --promote-at 25 {check}"
+    printed = run_command(arguments).stdout
+    expect printed.contains("""
+      was right.
+      Reserved extents were promoted once 25% full.
+
+      Translation, with a cache of 32 entries
+      memory  manager  misses  saved
+          1M      off      17      -
+              reserve       5  70.6%
+                eager       2  88.2%
+      """)
+  })
+}
+
 // The chain has had better folds than its last, as the average shows.
 test "the winner's last fold isn't called the best" with scenarios {
   with_tool(() => {
@@ -93,29 +128,36 @@ test "the winner's last fold isn't called the best" with scenarios {
   })
 }
 
-table Mistake    | arguments: Str                                | option: Str {
-  no_memory      | "-m 0"                                        | "--memory"
-  part_page      | "-m 5000"                                     | "--memory"
-  part_byte      | "-m 4.0001K"                                  | "--memory must be a multiple of 4K"
-  odd_neighbor   | "--neighbor 8.0000001M"                       | "--neighbor must be a multiple of 4K"
-  flag_value     | "--every-word=yes"                            | "--every-word"
-  huge_memory    | "-m 5G"                                       | "--memory"
-  no_cache       | "--tlb 0"                                     | "--tlb"
-  no_chains      | "--chains 0"                                  | "--chains"
-  many_chains    | "--chains 65537"                              | "--chains"
-  huge_neighbor  | "--neighbor 2G"                               | "--neighbor"
-  negative       | "--moves=-1"                                  | "--moves"
-  no_such_policy | "--policy lazy"                               | "--policy"
-  off_as_policy  | "--policy off"                                | "--policy"
-  policy_twice   | "--policy eager --policy copy --policy eager" | "--policy"
-  no_such_price  | "--cost hit=1"                                | "--cost"
-  price_twice    | "--cost miss=1 --cost zero=1 --cost miss=1"   | "--cost"
-  high_price     | "--cost miss=100000001"                       | "--cost"
-  huge_price     | "--cost miss=99999999999999999999"            | "--cost"
-  negative_price | "--cost miss=-1"                              | "--cost"
-  part_cycle     | "--cost miss=1.5"                             | "--cost"
-  empty_price    | "--cost miss="                                | "--cost"
-  no_price       | "--cost miss"                                 | "--cost"
+table Mistake    | arguments: Str                                 | option: Str {
+  no_memory      | "-m 0"                                         | "--memory"
+  part_page      | "-m 5000"                                      | "--memory"
+  part_byte      | "-m 4.0001K"                                   | "--memory must be a multiple of 4K"
+  odd_neighbor   | "--neighbor 8.0000001M"                        | "--neighbor must be a multiple of 4K"
+  flag_value     | "--every-word=yes"                             | "--every-word"
+  huge_memory    | "-m 5G"                                        | "--memory"
+  no_cache       | "--tlb 0"                                      | "--tlb"
+  no_chains      | "--chains 0"                                   | "--chains"
+  many_chains    | "--chains 65537"                               | "--chains"
+  huge_neighbor  | "--neighbor 2G"                                | "--neighbor"
+  negative       | "--moves=-1"                                   | "--moves"
+  no_such_policy | "--policy lazy"                                | "--policy"
+  off_as_policy  | "--policy off"                                 | "--policy"
+  policy_twice   | "--policy eager --policy copy --policy eager"  | "--policy"
+  no_such_price  | "--cost hit=1"                                 | "--cost"
+  price_twice    | "--cost miss=1 --cost zero=1 --cost miss=1"    | "--cost"
+  high_price     | "--cost miss=100000001"                        | "--cost"
+  huge_price     | "--cost miss=99999999999999999999"             | "--cost"
+  negative_price | "--cost miss=-1"                               | "--cost"
+  part_cycle     | "--cost miss=1.5"                              | "--cost"
+  empty_price    | "--cost miss="                                 | "--cost"
+  no_price       | "--cost miss"                                  | "--cost"
+  zero_percent   | "--promote-at 0"                               | "--promote-at"
+  high_percent   | "--promote-at 101"                             | "--promote-at"
+  part_percent   | "--promote-at 12.5"                            | "--promote-at"
+  percent_sign   | "--promote-at 25%"                             | "--promote-at"
+  no_percent     | "--promote-at"                                 | "--promote-at"
+  no_reserve     | "--policy eager --policy copy --promote-at 50" | "--promote-at"
+  even_at_100    | "--policy eager --promote-at 100"              | "--promote-at"
 }
 
 test "a bad option is refused by name" with scenarios {

@@ -4,6 +4,7 @@ import ./allocator
 import ./amount { Amount }
 import ./experiment { Comparison, Results, Run }
 import ./machine { Counts }
+import ./policy { Percent }
 import ./prices { Charge, Prices }
 import ./protein
 import ./workload { Outcome }
@@ -15,11 +16,11 @@ pub table Check | finding: Str {
 }
 
 // With prices, it's the report of a race, which names each policy and says what it cost.
-pub fn text(results: Results, check: Check, prices: Prices?) -> Text {
+pub fn text(results: Results, check: Check, prices: Prices?, promote_at: Percent?) -> Text {
   comparisons = results.comparisons()
   is_race = prices is not none
   var sections: List<Text> = [
-    introduction(results, check),
+    introduction(results, check, promote_at),
     translation(comparisons, is_race),
     fragmentation(comparisons, is_race),
     paging(comparisons, is_race),
@@ -31,12 +32,17 @@ pub fn text(results: Results, check: Check, prices: Prices?) -> Text {
   sections.join("\n")
 }
 
-fn introduction(results: Results, check: Check) -> Text {
+fn introduction(results: Results, check: Check, promote_at: Percent?) -> Text {
   chains = results.plan.chains.with_noun("chain")
   moves = results.plan.moves.with_noun("move")
   accesses = results.accesses.with_commas()
-  "Folded {chains} in {moves}, with seed {results.plan.seed}.\n"
-    + "Each run made {accesses} accesses, and {check.finding}.\n"
+  var lines = "Folded {chains} in {moves}, with seed {results.plan.seed}.\n"
+  lines.add("Each run made {accesses} accesses, and {check.finding}.\n")
+  if promote_at is some(share) {
+    lines.add("Reserved extents were promoted once {share}% full.\n")
+  }
+
+  lines
 }
 
 fn translation(comparisons: [Comparison], is_race: Bool) -> Text {

@@ -46,3 +46,18 @@ check '1131091740 2457' \
 check '3680817736 2330' \
   --chains 256 --moves 3000 --neighbor 0 --seed 2 --tlb 8 -m 4480K -m 3136K \
   --policy copy
+
+# So did these, which promote early.
+check '4241068366 1795' \
+  --chains 4 --moves 0 --neighbor 0 -m 1M --policy reserve --policy eager --promote-at 25
+check '3308650401 1458' \
+  --chains 64 --moves 0 --neighbor 0 -m 4M --policy reserve --promote-at 26
+check '1426003864 1863' \
+  --chains 64 --moves 5000 --neighbor 64K -m 4M -m 1536K --tlb 8 --promote-at 100
+check '3643352389 6653' \
+  --chains 130 --moves 30000 --neighbor 256K -m 8M -m 3M -m 2560K -m 1M --tlb 8 \
+  --policy reserve --policy eager --policy copy --promote-at 13 --every-word
+check '2574205160 2445' \
+  --chains 130 --moves 30000 --neighbor 2M -m 8M -m 3520K --seed 3 --cost miss=200 --promote-at 1
+check '2879958086 1710' \
+  -m 64M -m 22M --promote-at 25
