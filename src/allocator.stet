@@ -93,7 +93,14 @@ pub fn Allocator.new(pages: PageCount, frames: PageCount) -> Allocator {
 
 pub fn Allocator.idle_frames(self) -> Size { @placements.idle_frames }
 
-pub fn Allocator.reservation_of(self, page: Page) -> Extent? { @placements.reservation_of(page) }
+pub fn Allocator.reservation_of(self, page: Page) -> Extent? {
+  claim if result is some(extent) {
+    extent.has(page) and not @reserves_nothing() and not @is_exhausted()
+  }
+
+  proof a_reservation_leaves_room(self, page)
+  @placements.reservation_of(page)
+}
 
 pub fn Allocator.filled_pages(self, extent: Extent) -> Size {
   extent.size.pages - @placements.unfilled_pages(extent)

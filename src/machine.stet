@@ -4,7 +4,7 @@ part proofs/machine
 
 import bitset { BitSet }
 import ./address_space { AddressSpace }
-import ./allocator { Allocator }
+import ./allocator { Allocator, stays_exhausted }
 import ./mmu { Mmu, Scratch, Translation }
 import ./moves
 import ./page_tables { Mapping, PageTables }
@@ -425,6 +425,10 @@ inline fn Machine.map_one(edit self, page: Page, to_reserve: PageSize) {
   claim @has_frame(page) and @plain == old @plain and @plain_pages == old @plain_pages
   claim (old @allocator).is_exhausted() or @keeps_residents(old self)
   claim Machine.evict.calls.size <= 1
+
+  // The page takes the frame that an eviction frees, so none is left to reserve.
+  claim @allocator.is_exhausted()
+    or (@keeps_residents(old self) and @written_out == old @written_out)
   claim every other: Page {
     if other != page and @has_frame(other) {
       @mmu.tables.frame_of(other) == (old @mmu).tables.frame_of(other)
@@ -432,8 +436,12 @@ inline fn Machine.map_one(edit self, page: Page, to_reserve: PageSize) {
   }
 
   frame = @allocator.allocate(page, to_reserve) else {
-    @evict(@choose_victim())
-    @allocator.allocate(page, to_reserve) else panic("an eviction frees a frame")
+    spec full = @allocator
+    victim = @choose_victim()
+    @evict(victim)
+    freed = @allocator.allocate(page, to_reserve) else panic("an eviction frees a frame")
+    proof stays_exhausted(full, @allocator, victim, page)
+    freed
   }
 
   is_saved = @written_out.has(page)
@@ -450,6 +458,15 @@ inline fn Machine.map_one(edit self, page: Page, to_reserve: PageSize) {
 // Looks at the page's medium extent and then its large one, as far as they're in its reservation.
 // One that this fault has filled is over, and is left to promote_around.
 fn Machine.promote_early(edit self, page: Page) {
+  claim @has_only_zeroed(old self)
+  claim (@policy == :reserve and not (old @allocator).is_exhausted()) or self == old self
+
+  // No page outside the reservation becomes resident.
+  claim every other: Page {
+    @has_frame(other) == (old self).has_frame(other)
+      or ((old @allocator).reservation_of(page) is some(reserved) and reserved.has(other))
+  }
+
   reservation = @allocator.reservation_of(page) else return
   @promote_if_full_enough(Extent.around(page, :medium))
   if reservation.size is :large { @promote_if_full_enough(reservation) }
@@ -458,12 +475,30 @@ fn Machine.promote_early(edit self, page: Page) {
 // Zeroes the pages that a reserved extent lacks, and promotes it. It has to wait while one of those
 // is in the backing store, since that can neither be zeroed nor be read in for a superpage.
 fn Machine.promote_if_full_enough(edit self, extent: Extent) {
+  claim @has_only_zeroed(old self)
+  claim every page: Page {
+    extent.has(page) or @has_frame(page) == (old self).has_frame(page)
+  }
+
+  claim if (old self).is_due(extent) {
+    @mmu.tables.walk(extent.first()) is some(mapping) and mapping.extent == extent
+  } else {
+    self == old self
+  }
+
   if 100 * @allocator.filled_pages(extent) < @promote_at * extent.size.pages { return }
   for page in extent.first()..extent.end() {
+    invariant every done in extent.first()..page { @has_frame(done) or not @written_out.has(done) }
+
     if @written_out.has(page) and @mmu.tables.walk(page) is none { return }
   }
 
   for page in extent.first()..extent.end() {
+    invariant @has_only_zeroed(old self) and @written_out == old @written_out
+    invariant every other: Page {
+      extent.has(other) or @has_frame(other) == (old self).has_frame(other)
+    }
+
     if @mmu.tables.walk(page) is none { @zero_reserved(page) }
   }
 
@@ -471,7 +506,19 @@ fn Machine.promote_if_full_enough(edit self, extent: Extent) {
   @counts.promotions += 1
 }
 
+spec fn Machine.is_due(self, extent: Extent) -> Bool {
+  100 * @allocator.filled_pages(extent) >= @promote_at * extent.size.pages and every page: Page {
+    if extent.has(page) and @written_out.has(page) { @has_frame(page) }
+  }
+}
+
 fn Machine.zero_reserved(edit self, page: Page) {
+  proved require not @has_frame(page) and not @written_out.has(page)
+  claim @has_frame(page) and not @mmu.tables.is_dirty(page)
+  claim every other: Page {
+    other == page or @mmu.tables.walk(other) == (old @mmu).tables.walk(other)
+  }
+
   frame = @allocator.allocate(page, :small) else panic("the page has a frame reserved")
   @ram.words[frame] = 0
   if edit @contents is some(held) { held.frames[frame] = PageWords.zeros() }

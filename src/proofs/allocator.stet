@@ -1,4 +1,4 @@
-// What's true while reservations are being broken up.
+// What's true while reservations are being broken up, and once every frame holds a page.
 part of allocator
 
 // Says whether the same pages have the same frames, and no other page has become reserved.
@@ -54,4 +54,44 @@ spec fn is_split_to(
       first_frame <= frame < first_frame + extent.size.pages
         or buddy.is_free(frame) == before.buddy.is_free(frame)
     }
+}
+
+proof fn frame_holds_a_page(allocator: Allocator, frame: Frame) {
+  require allocator.is_exhausted(), frame < allocator.frames
+  claim any page: Page { allocator.frame_of(page) == frame }
+}
+
+// A reservation lacks a page, whose frame holds no other.
+proof fn a_reservation_leaves_room(allocator: Allocator, page: Page) {
+  claim allocator.placements.reserved_size(page) is none or not allocator.is_exhausted()
+
+  reservations_are_whole(allocator.placements)
+  prove every other: Page {
+    if allocator.is_exhausted() and allocator.placements.frame_for(other) is not none {
+      allocator.placements.is_filled(other)
+    }
+  } by {
+    frame_holds_a_page(allocator, allocator.placements.frame_for(other) else 0)
+  }
+}
+
+// If a page comes in for one that's evicted, the only frame that it can have is the victim's.
+pub proof fn stays_exhausted(before: Allocator, after: Allocator, victim: Page, page: Page) {
+  require before.is_exhausted(), after.frames == before.frames
+  require before.frame_of(page) is none, after.frame_of(page) is not none
+  require every other: Page {
+    other == page or other == victim or after.frame_of(other) == before.frame_of(other)
+  }
+
+  claim after.is_exhausted()
+
+  frame_holds_a_page(before, after.frame_of(page) else 0)
+  prove after.frame_of(page) == before.frame_of(victim)
+  prove every frame: Frame {
+    if frame < after.frames {
+      any other: Page { after.frame_of(other) == frame }
+    }
+  } by {
+    frame_holds_a_page(before, frame)
+  }
 }
