@@ -19,3 +19,8 @@ grep -q 'the checksum of its pages was right' report
 # In each of those, copy has moved pages and nothing else has.
 sed -n '/^Paging/,/^$/p' report | tr -d , |
   awk '/ (off|reserve|eager|copy) / && ($NF > 0) == ($1 == "copy") { runs++ } END { exit runs != 12 }'
+
+# The largest workload again, promoting at the first fault. With memory to spare, that saves faults.
+timeout 300 "$PROGRAM" --chains 65536 --neighbor 1G -m 4G -m 1G -m 12M --promote-at 1 > report
+sed -n '/^Paging/,/^$/p' report | tr -d , |
+  awk '$1 == "4096M" { without = $3; getline; saved = $2 < without } END { exit !saved }'

@@ -4,7 +4,7 @@ import unix { Process }
 import /src/address_space { AddressSpace }
 import /src/machine { Config, FrameCount, Machine }
 import /src/moves { Layout }
-import /src/policy { Policy }
+import /src/policy { Percent, Policy }
 import /src/recording { Event, Recording }
 import /src/visit { Visit }
 
@@ -37,10 +37,13 @@ fn Phase.event(self, number: Int, frames: FrameCount) -> Event {
   }
 }
 
-fn new_machine(frames: FrameCount, policy: Policy?) -> Machine {
+data Manager { policy: Policy?, promote_at: Percent = 100 }
+
+fn new_machine(frames: FrameCount, manager: Manager) -> Machine {
   var space = AddressSpace()
   _ = space.add_region(2 * frames)
-  Machine.new(space, Config { frames, tlb_entries: 32, policy })
+  Manager { policy, promote_at } = manager
+  Machine.new(space, Config { frames, tlb_entries: 32, policy, promote_at })
 }
 
 // Returns the nanoseconds that the phase took, or stops early once they're over the limit.
@@ -59,10 +62,10 @@ fn time_phase(edit machine: Machine, frames: FrameCount, phase: Phase, limit: In
 }
 
 // Returns the time of each phase on enough small machines to have as many events as a large one.
-fn small_times(policy: Policy?) -> List<Int> {
+fn small_times(manager: Manager) -> List<Int> {
   var times = List.filled(Phase.all.size, 0)
   for _ in 0..large_frames / small_frames {
-    var machine = new_machine(small_frames, policy)
+    var machine = new_machine(small_frames, manager)
     for at, phase in Phase.all {
       times[at] += time_phase(edit machine, small_frames, phase, limit: Int.max_value())
     }
@@ -81,9 +84,12 @@ fn has_done_enough(machine: Machine, policy: Policy) -> Bool {
 }
 
 fn main() -> u8 {
-  for policy in [none] + Policy.all.map(listed => some(listed)) {
-    var machine = new_machine(large_frames, policy)
-    for at, small in small_times(policy) {
+  var managers: List<Manager> = [Manager { policy: none }]
+  for policy in Policy.all { managers.push(Manager { policy }) }
+  managers.push(Manager { policy: :reserve, promote_at: 25 })
+  for manager in managers {
+    var machine = new_machine(large_frames, manager)
+    for at, small in small_times(manager) {
       phase = Phase.all[at]
       large = time_phase(edit machine, large_frames, phase, limit: allowed_ratio * small)
       Console.print("{phase.name}: {small} ns on the small machines, and {large} on the large one")
@@ -93,7 +99,9 @@ fn main() -> u8 {
     // The times would say little if these hadn't happened.
     counts = machine.counts
     if counts.page_ins < large_frames / 2
-        or (policy is some(managed) and not has_done_enough(machine, managed)) {
+        or (manager.promote_at < 100
+          and counts.zeroed + counts.page_ins < counts.faults + large_frames)
+        or (manager.policy is some(managed) and not has_done_enough(machine, managed)) {
       Console.print("too little happened: {counts} and {machine.allocator.counts}")
       return 1
     }

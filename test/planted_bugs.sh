@@ -47,3 +47,7 @@ plant src/machine.stet 's|end_frame].fill(0)|end_frame].fill(1)|' \
 # Pages are moved without their words.
 plant src/machine.stet '/copy_frames(edit held.frames/d' \
   'in 8M with the copy policy, a word was wrong: ' "$race"
+
+# The pages that an early promotion adds don't start as zeros.
+plant src/machine.stet 's|@ram.words\[frame\] = 0$|@ram.words[frame] = 1|' \
+  'in 8M with the manager, a word was wrong in the ordinary run' '--promote-at 13'
