@@ -10,6 +10,7 @@ misses, fragmentation and paging. It can also race rival policies, and say what 
     tmp/main --neighbor 0 --seed 2     # the workload has the machine to itself
     tmp/main --every-word              # check every word that's read, in a few seconds
     tmp/main --policy eager            # another way of making superpages, and what it costs
+    tmp/main --promote-at 25           # promote a reservation before it's full
     tmp/main --help
 
 The first report begins like this, and ends with a drawing of the winning chain's last fold.
@@ -24,13 +25,33 @@ The first report begins like this, and ends with a drawing of the winning chain'
        22M       2,089,746         1,177,095  43.7%
        12M       2,089,756         2,089,725   0.0%
 
+## Promoting early
+`--promote-at PERCENT` takes a whole number from 1 to 100, and is 100 by default. After a fault in a
+reservation, `reserve` looks at the 64 KiB around the page, and then at the whole reservation if that's
+1 MiB. Each is promoted if at least that percentage of its pages are resident, so 25 takes 4 pages of
+16, and 26 takes 5. The pages that it lacks are zeroed in their reserved frames. They count as zeroed
+and in use, and not as faults. An extent has to wait while it lacks a page that's in the backing store,
+since zeroing that would lose it, and nothing is read in to make a superpage.
+
+This is from `tmp/main -m 64M -m 22M --promote-at 25`, whose third line gives the percentage.
+
+    Reserved extents were promoted once 25% full.
+
+    Translation, with a cache of 32 entries
+    memory  misses without  with the manager  saved
+       64M       2,089,747           126,132  94.0%
+       22M       2,089,746         1,173,747  43.8%
+
+That's nearly as few misses as `eager` has. It works with `--policy`, `--cost` and `--every-word`, and
+only changes the rows for `reserve`. It's refused if policies are chosen and that isn't one of them.
+
 ## Racing policies
 `--policy NAME` can be repeated. Each size of memory has a run without the manager, which is called
 `off`, and then one for each policy, in the order given.
 
 | Policy | How it makes a superpage |
 |-|-|
-| `reserve` | The usual manager. It keeps a block for an extent from its first fault, and promotes it once it fills |
+| `reserve` | The usual manager. It keeps a block for an extent from its first fault, and promotes it once it fills, or reaches `--promote-at` |
 | `eager` | A fault zeroes and maps a whole extent: the largest that fits its region, has no page resident or in the backing store, and has a free block |
 | `copy` | Each fault gets one frame. If that leaves an extent resident and referenced but out of order, it's copied into a free block: 64 KiB first, and then 1 MiB |
 
@@ -77,7 +98,7 @@ from 0 to 100000000, and can be repeated. By itself, it implies `--policy reserv
   The translation cache is fully associative, and drops its least recently used entry.
 - **Reserving** is only done by `reserve`. The first touch of an empty, aligned extent reserves the
   largest run of frames that fits its region and that the buddy allocator has. Each part is
-  **promoted** as it fills.
+  **promoted** as it fills, or sooner with `--promote-at`.
 - **Breaking up.** When no block is free, the oldest reservation of the next size up is split (or of
   the size after that, if there's none), and its unused parts are freed. Age counts from its last
   fault, or from the split that made it. Nothing is evicted while a reservation is left.
@@ -94,7 +115,7 @@ from 0 to 100000000, and can be repeated. By itself, it implies `--policy reserv
 |-|-|
 | misses | Accesses that weren't in the translation cache, including those that faulted |
 | saved | A share of the same memory's figure without the manager. It's negative for a loss |
-| in use, reserved, free | These add up to all of memory. Idle reserved frames are internal fragmentation. All of an `eager` superpage counts as in use |
+| in use, reserved, free | These add up to all of memory. Idle reserved frames are internal fragmentation. All of a superpage counts as in use, even pages that were never touched |
 | in superpages | The part of "in use" that superpages map |
 | free, scattered | The part of "free" that's outside any whole 1 MiB block: external fragmentation |
 | read in, written out | Pages moved from and to the backing store. A first touch is just filled with zeros |
@@ -132,9 +153,9 @@ These times are on four cores.
 | `--every-word --chains 65536 --neighbor 1G` | 395 million | 2 minutes | 5.8 GB |
 
 ## What's proved
-These hold for any workload, and any size of memory or cache, under `reserve`, `eager` and `copy` and
-without the manager. They're about runs that don't stop with a panic, and that none does is only
-tested.
+These hold for any workload, and any size of memory or cache, under `reserve` at any `--promote-at`,
+under `eager` and `copy`, and without the manager. They're about runs that don't stop with a panic,
+and that none does is only tested.
 
 The proofs about frames, superpages and the cache's single translations cover both ways of running.
 "Every word" covers `--every-word`. "Reading back", the checksum and batches are about the ordinary run.
@@ -172,13 +193,17 @@ two in a row that find each other's. More errors than that could still cancel ou
 **Each policy** (src/machine.stet, src/mmu.stet). As well as all of the above:
 - None evicts a page, or reads one in, to make a superpage. A fault evicts at most one page, and only
   if every frame held one. No page but the one that faulted comes back from the backing store.
-- `reserve` never moves a page, and a fault makes no other page resident.
+- `reserve` never moves a page. At 100 percent, a fault makes no other page resident.
+- Early promotion only adds pages of the faulting page's reservation, and none that's in the backing
+  store. An extent that it looks at is promoted if it's full enough and lacks no such page, and is
+  otherwise left alone.
 - `eager` never reserves, and never moves a page. The pages that it maps together are referenced and
   clean, and none of them was resident or in the backing store.
 - `copy` never reserves, and a fault makes no other page resident. It only moves pages in a fault, to a
   block that held none, and a dirty page stays dirty.
 
-Which extent `eager` takes, and which faults make `copy` copy, are only tested.
+Which extent `eager` takes, and which faults make `copy` copy, are only tested. So are which extents
+early promotion looks at, and the count of their resident pages.
 
 **The cache** (src/mmu.stet, src/tlb.stet).
 - Every translation, whether it hits or misses, gives the frame that a fresh walk of the tables does.
@@ -199,12 +224,13 @@ Which extent `eager` takes, and which faults make `copy` copy, are only tested.
   That names the first machine that differed, unless it's the folds or the number of accesses that do.
 - Each batch checks that its visits get separate places in the cache's order, and that it hasn't
   dropped more entries than there were. The cache's proofs rest on that, and a failure is a panic.
+- Each early promotion checks that its pages are all referenced and lie in order, and panics if not.
 
 ## What's only tested
 - That the results are those of the plain simulator, which has all 1,024 words of each page. This
   covers summing up a move's accesses as visits, and that the threads' timing doesn't matter.
 - That the plain array gets every store and discard, and that a wrong word then stops the whole
-  command. test/planted_bugs.sh builds the program with six bugs in turn, and each has to be noticed.
+  command. test/planted_bugs.sh builds the program with seven bugs in turn, and each has to be noticed.
 - That `--every-word` passes, and changes only the report's second line. slow/largest.sh tries that on
   the largest workload, and is run by hand, with `PROGRAM=tmp/main`.
 - That only exact sizes are accepted, and that lost output ends with 3.
@@ -212,6 +238,7 @@ Which extent `eager` takes, and which faults make `copy` copy, are only tested.
 - When to reserve, promote, break up and demote, which page to evict, and that free blocks merge.
 - That a run's counts don't depend on the prices or on the other policies, that the costs are right, and
   that a race of all three takes under a second.
+- That `--promote-at` changes only `reserve`'s rows, and no count at 100.
 - That a lasting shortage evicts the cold parts of every superpage.
 - That a fault doesn't sweep memory, under any policy. test/fault_cost.stet fails if faults take 8 times
   as long on a machine with 512 times the frames. That leaves out the cache's own upkeep (see NOTES.md).

@@ -17,3 +17,10 @@ grep -q '^Cost' sample
 
 timeout 60 "$PROGRAM" -m 64M -m 22M --policy reserve --policy eager --policy copy > report
 sed -n '/^Translation/,/^$/p; /^Cost/,/^$/p' report | grep . | diff sample -
+
+# The sample of early promotion starts at the report's third line.
+sed -n '/^## Promoting/,/^## Racing/s/^    //p' "$(dirname "$0")/../README.md" > sample
+grep -q '^Reserved' sample
+
+timeout 60 "$PROGRAM" -m 64M -m 22M --promote-at 25 > report
+sed -n '3,/^Fragmentation/p' report | sed '$d' | grep . | diff sample -
