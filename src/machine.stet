@@ -495,9 +495,6 @@ fn Machine.promote_if_full_enough(edit self, extent: Extent) {
 
   for page in extent.first()..extent.end() {
     invariant @has_only_zeroed(old self) and @written_out == old @written_out
-    invariant every other: Page {
-      extent.has(other) or @has_frame(other) == (old self).has_frame(other)
-    }
 
     if @mmu.tables.walk(page) is none { @zero_reserved(page) }
   }

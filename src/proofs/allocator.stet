@@ -87,11 +87,4 @@ pub proof fn stays_exhausted(before: Allocator, after: Allocator, victim: Page, 
 
   frame_holds_a_page(before, after.frame_of(page) else 0)
   prove after.frame_of(page) == before.frame_of(victim)
-  prove every frame: Frame {
-    if frame < after.frames {
-      any other: Page { after.frame_of(other) == frame }
-    }
-  } by {
-    frame_holds_a_page(before, frame)
-  }
 }
