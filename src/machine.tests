@@ -283,7 +283,21 @@ test "a part that stays reserved after a breakup is promoted early, but not its 
   expect machine.size_at(48) == :medium and not machine.is_resident(67)
 }
 
-// Leaves every frame free but dirty, and just this one of the pages in the backing store.
+test "an unreserved large extent is still promoted once early parts put it in order" {
+  var machine = machine_with(pages: 256, frames: 256, policy: :reserve, promote_at: 25)
+
+  // This gives up the large reservation, so each later part gets a block of its own.
+  machine.write_pages(0, 4)
+  machine.discard(15)
+  machine.write_pages(15, 16)
+  for first in 16..240 by 16 { machine.write_pages(first, first + 4) }
+  machine.write_pages(240, 243)
+  expect machine.size_at(0) == :medium
+  machine.write_pages(243, 244)
+  expect machine.size_at(0) == :large and machine.allocator.counts.reservations == 1 + 15
+}
+
+// Leaves old words in the frames, which are all free, and just this page in the backing store.
 fn machine_with_saved(saved: Page, promote_at: Percent) -> Machine {
   var space = AddressSpace()
   _ = space.add_region(1024)
