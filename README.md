@@ -153,52 +153,52 @@ These times are on four cores.
 | `--every-word --chains 65536 --neighbor 1G` | 395 million | 2 minutes | 5.8 GB |
 
 ## What's proved
-These hold for any workload, and any size of memory or cache, under `reserve` at any `--promote-at`,
-under `eager` and `copy`, and without the manager. They're about runs that don't stop with a panic,
-and that none does is only tested.
+These rules hold for any workload, any size of memory or cache, and any `--promote-at`, under every
+policy and without the manager. They hold with and without `--every-word`, except where one is named.
+They share two gaps:
+- No number in the report is proved. The counts of misses, faults and the rest are only tested.
+- They say nothing of a run that crashes (a panic). That none does is only tested.
 
-The proofs about frames, superpages and the cache's single translations cover both ways of running.
-"Every word" covers `--every-word`. "Reading back", the checksum and batches are about the ordinary run.
+An *extent* is an aligned 4 KiB, 64 KiB or 1 MiB of virtual memory. A *visit* stands for one or more
+accesses to a page, and an ordinary run translates most visits many at a time, in a *batch*.
 
-**Every word** (src/machine.stet, src/words/checked.stet, src/every_word.stet).
-- On a machine that holds every word, a load gives the last value stored at its address, or zero if
-  there's been none since the start or since its page was freed. That's through every fault, eviction,
-  promotion, copy and demotion.
-- A checked load only returns a word that's the same as in a plain array.
-- The comparison passes just when every machine's counts, usage, folds and number of accesses are the
-  ordinary run's. No report says that every word was right unless that comparison has passed.
+**Reading back, with `--every-word`** (src/machine.stet, src/words/checked.stet, src/every_word.stet).
+- A load gives the last value stored at its address, or zero if there's been none since the start or
+  since its page was freed. That's through every fault, eviction, promotion, copy and demotion.
+- The check on each load lets no word through that differs from the one in a plain array.
+- A report only says that every word was right if each machine's counts, use of memory, folds and
+  number of accesses were the ordinary run's. That comparison never fails when they are.
 
-**Reading back** (src/machine.stet). Every visit that a machine makes reads what it would have in
-plain memory, through every fault, eviction, promotion, copy, demotion and discard, singly or in a
-batch. A page that isn't dirty can always be read in again. This is about the one word that stands for
-a page, and it doesn't say that the machine makes all of the workload's visits, which each run checks.
-
-**The checksum** (src/ram.stet) is changed by any one visit, by one that finds a wrong word, and by
-two in a row that find each other's. More errors than that could still cancel out by chance.
+**Reading back, in an ordinary run** (src/machine.stet, src/ram.stet). Here one word stands for a page.
+- A visit reads what it would have in a plain array, through every fault, eviction, promotion, copy,
+  demotion and freeing of a page. Evicting a clean page without writing it out loses nothing.
+- That a machine makes all of the workload's visits isn't proved, but each run checks it by a checksum.
+- The checksum shows one missing visit, one wrong word, or two visits in a row that find each other's
+  words. More errors than that could still cancel out by chance.
 
 **Frames** (src/allocator.stet, src/buddy.stet, src/mmu.stet).
 - Each frame is free, or holds one page, or is reserved for one page, and is only one of those. So
   none has two owners, and none is lost. The allocator and the page tables agree on who has which.
 - No page is evicted while a frame is free or only reserved.
-- The clock looks up the owners of at most 130 frames to choose a victim. The rest of a fault's cost
-  is only tested.
+- The clock's hand stops at no more than 130 frames to choose a page to evict. That the rest of a
+  fault is quick is only tested.
 
 **Superpages** (src/mmu.stet).
 - Every superpage is aligned and contiguous.
 - Demotion, and the promotion of pages that lie in order, never move a page to another frame, or make a
   dirty page clean.
-- When the manager asks, an extent is promoted if its pages are all referenced and lie in order in
-  aligned frames, unless it's part of a larger superpage. That it asks in time is only tested.
+- A try at promoting an extent succeeds if its pages are all referenced and lie in order in aligned
+  frames, unless it's part of a larger superpage. That the manager tries when it should is only tested.
 
 **Each policy** (src/machine.stet, src/mmu.stet). As well as all of the above:
 - None evicts a page, or reads one in, to make a superpage. A fault evicts at most one page, and only
   if every frame held one. No page but the one that faulted comes back from the backing store.
-- `reserve` never moves a page. At 100 percent, a fault makes no other page resident.
+- `reserve` never moves a resident page. At `--promote-at 100`, a fault makes no other page resident.
 - Early promotion only adds pages of the faulting page's reservation, and none that's in the backing
-  store. An extent that it looks at is promoted if it's full enough and lacks no such page, and is
-  otherwise left alone.
-- `eager` never reserves, and never moves a page. The pages that it maps together are referenced and
-  clean, and none of them was resident or in the backing store.
+  store. It leaves an extent alone if that isn't full enough, or lacks a page that's in the backing
+  store. Any other that it looks at is promoted, which rests on a check made each time (see below).
+- `eager` never reserves, and never moves a resident page. The pages that it maps together are
+  referenced and clean, and none of them was resident or in the backing store.
 - `copy` never reserves, and a fault makes no other page resident. It only moves pages in a fault, to a
   block that held none, and a dirty page stays dirty.
 
@@ -208,12 +208,13 @@ early promotion looks at, and the count of their resident pages.
 **The cache** (src/mmu.stet, src/tlb.stet).
 - Every translation, whether it hits or misses, gives the frame that a fresh walk of the tables does.
   That's because the simulated cache only lists extents, and frames always come from the tables.
-- No entry goes stale. Each is for an extent that a fresh walk finds, at that size, with its
-  referenced bit set, and no page changes frames while it's cached.
-- A single translation hits just when its extent is cached. Using an entry makes it the newest, and
+- No entry goes stale. The tables still map its extent at that size, with the referenced bit set, and
+  no page changes frames while it's cached.
+- Outside a batch, a translation hits just when its extent is cached. Its entry becomes the newest, and
   the others keep their order. A hit drops nothing, and a miss drops at most the oldest entry.
-- Using a batch of entries adds no others, and makes them newer than the rest, which are dropped
-  oldest first. How many are dropped, and how many misses the batch counts, are only tested.
+- A batch caches only the extents that it uses, and makes them newer than the rest, which are dropped
+  oldest first. Which of its visits miss, the order of its own entries, and how many entries it drops
+  are only tested.
 
 ## What's checked on every run
 - The workload's visits are also made to a plain array, with a word for each page. A checksum of all
