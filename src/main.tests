@@ -162,10 +162,55 @@ table Mistake    | arguments: Str                                 | option: Str 
 
 test "a bad option is refused by name" with scenarios {
   with_tool(() => {
-    for mistake in Mistake.all {
-      result = run_command(mistake.arguments)
-      expect result == CommandResult { exit_code: 2, stderr: result.stderr }
-      expect result.stderr.contains(mistake.option)
-    }
+    for mistake in Mistake.all { expect_refused(mistake.arguments, mistake.option) }
+  })
+}
+
+// Expects status 2 and no output, with a message that names the option.
+fn expect_refused(arguments: Str, option: Str) {
+  result = run_command(arguments)
+  expect result == CommandResult { exit_code: 2, stderr: result.stderr }
+  expect result.stderr.contains(option)
+}
+
+table Repeat      | arguments: Str                                  | option: Str {
+  bad_percent     | "--promote-at 0 --promote-at 50"                | "--promote-at"
+  two_caches      | "--tlb 16 --tlb 64 -m 64M"                      | "--tlb"
+  bad_neighbor    | "--neighbor 2G --neighbor 0"                    | "--neighbor"
+  same_seed       | "--seed=2 --chains 4 --seed 2"                  | "--seed"
+  around_a_flag   | "--chains 4 --every-word --moves 10 --chains 8" | "--chains"
+  around_a_policy | "--moves 100 --policy copy --moves 200"         | "--moves"
+}
+
+test "an option's second value doesn't silently replace its first" with scenarios {
+  repeat = each(Repeat.all)
+  with_tool(() => expect_refused(repeat.arguments, repeat.option))
+}
+
+// Each value is valid, and keeps the run short.
+const single_options: [(Str, Str)] = [
+  ("--tlb", "32"),
+  ("--chains", "1"),
+  ("--moves", "0"),
+  ("--neighbor", "0"),
+  ("--seed", "1"),
+  ("--promote-at", "100"),
+]
+
+test "an option that has one value can't be repeated, however it's written" with scenarios {
+  (option, value) = each(single_options)
+  (first_joiner, second_joiner) = (each(" ", "="), each(" ", "="))
+  with_tool(() => {
+    once = single_options.map(((name, given)) => "{name}{first_joiner}{given}").join(" ")
+    expect run_command(once).exit_code == 0
+    expect_refused("{once} {option}{second_joiner}{value}", option)
+  })
+}
+
+test "-m, --policy, --cost and --every-word can be repeated" with scenarios {
+  with_tool(() => {
+    arguments = "{tiny_race} --memory 1M --policy copy --policy eager --cost miss=1 --cost zero=2"
+    once = run_command("{arguments} --every-word")
+    expect once.exit_code == 0 and run_command("--every-word {arguments} --every-word") == once
   })
 }
