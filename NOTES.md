@@ -25,12 +25,14 @@ These hold under every policy.
 14. `--policy` and `--cost` change nothing in a run that has neither, not even its speed.
 15. `--promote-at` never changes the rows for `off`, `eager` or `copy`, or the fold.
 16. At `--promote-at 100`, every count is as it is without the option. A run without it pays nothing for it.
+17. No value on a command line that gives a report is ignored: each is checked, and used.
 
 ## Other rules that a user would notice
 - The machine has 4 GiB each of physical and virtual addresses. So `--memory` is at most 4G,
   `--chains` at most 65,536 and `--neighbor` at most 1G.
 - A size has to be exactly a multiple of 4K, however it's written, and K is 1,024. One whose
   significant digits, times its unit, come to more than about 38 digits is refused too.
+- A command line that has both a repeat and `--help` may get either the help or the refusal.
 - The default sizes of memory suit the default workload, and don't change with `--chains`.
 - The neighbor's size is rounded up to 32K. Its accesses, misses and faults are in the report's
   counts, but it never changes the folds.

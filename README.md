@@ -13,6 +13,10 @@ misses, fragmentation and paging. It can also race rival policies, and say what 
     tmp/main --promote-at 25           # promote a reservation before it's full
     tmp/main --help
 
+Each of `--tlb`, `--chains`, `--moves`, `--neighbor`, `--seed` and `--promote-at` may be given only once.
+A repeat is refused with status 2, even if the values are equal, so comparing two caches takes two runs.
+`-m`, `--policy`, `--cost` and `--every-word` can be repeated, but not to name a policy or a price twice.
+
 The first report begins like this, and ends with a drawing of the winning chain's last fold.
 
     Folded 1,024 chains in 1,000,000 moves, with seed 1.
@@ -234,7 +238,7 @@ early promotion looks at, and the count of their resident pages.
   command. test/planted_bugs.sh builds the program with seven bugs in turn, and each has to be noticed.
 - That `--every-word` passes, and changes only the report's second line. slow/largest.sh tries that on
   the largest workload, and is run by hand, with `PROGRAM=tmp/main`.
-- That only exact sizes are accepted, and that lost output ends with 3.
+- That only exact sizes are accepted, that repeats are refused as above, and that lost output ends with 3.
 - The count of misses, and that the cache holds as many entries as it should, against a plain list.
 - When to reserve, promote, break up and demote, which page to evict, and that free blocks merge.
 - That a run's counts don't depend on the prices or on the other policies, that the costs are right, and

@@ -53,7 +53,7 @@ fn main() -> u8 {
   // A report only says that every word was right if that check passed.
   claim before report.text(_, check, _, _) { check is :checksum or every_word.run returned _ }
 
-  options = cli.read<Options>("superpages", prints_help: false) catch e {
+  options = cli.read<Options>("superpages", reject_repeats: true, prints_help: false) catch e {
     if e.reason is not :help { return cli.report(e) }
     return print(e.help.map(line => "{line}\n").join(""))
   }

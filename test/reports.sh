@@ -61,3 +61,8 @@ check '2574205160 2445' \
   --chains 130 --moves 30000 --neighbor 2M -m 8M -m 3520K --seed 3 --cost miss=200 --promote-at 1
 check '2879958086 1710' \
   -m 64M -m 22M --promote-at 25
+
+# So did this one, which repeats every option that can be repeated.
+check '3850948053 4030' \
+  --chains 16 --moves 2000 --neighbor 64K -m 1M --memory 320K -m 1M --policy copy --policy reserve \
+  --cost miss=100 --cost zero=0 --every-word --every-word
