@@ -1,10 +1,7 @@
 # Notes
 
 ## Open questions
-- `--promote-at` is meant to zero the pages that an extent lacks, but one of them may be in the backing
-  store. Zeroing it would break rule 1, and reading it in would break rule 11. So that extent isn't
-  promoted until a fault finds it lacking no such page, though its other 64 KiB parts may be. Is that
-  what's wanted, or should rule 11 give way?
+None.
 
 ## Rules that must always hold
 These hold under every policy.

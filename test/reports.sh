@@ -66,3 +66,7 @@ check '2879958086 1710' \
 check '3850948053 4030' \
   --chains 16 --moves 2000 --neighbor 64K -m 1M --memory 320K -m 1M --policy copy --policy reserve \
   --cost miss=100 --cost zero=0 --every-word --every-word
+
+# In this one, an extent waits to be promoted, since it lacks a page that's in the backing store.
+check '4215787145 1439' \
+  --chains 12 --moves 30000 --neighbor 384K --seed 1787 -m 256K --promote-at 1 --every-word
