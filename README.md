@@ -131,6 +131,12 @@ from 0 to 100000000, and can be repeated. By itself, it implies `--policy reserv
 The exit code is 2 for a bad option, 3 if the report or the help couldn't be written, and 1 if a check
 found a bug in the simulator. A closed pipe ends it quietly, with 141.
 
+## Before you draw a conclusion
+**When memory is tight, chance can look like a trend.** `tmp/main -m 24704K` saves 49.5% of misses, and
+`tmp/main -m 24708K`, with one more frame, saves 73.2%. With seeds 1 to 6, `tmp/main -m 24M --seed N`
+saves from 40.2% to 77.0%, while `tmp/main -m 64M --seed N` only goes from 85.1% to 85.4%. So try
+several seeds before you compare sizes or policies where memory is tight.
+
 ## How it's simulated
 The counts are exactly those of running the workload on each machine, an access at a time. That
 plain simulator is kept for the tests, in src/plain. An ordinary run does less:

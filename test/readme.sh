@@ -1,5 +1,5 @@
 #!/bin/sh
-# Checks that README.md's samples are from the reports of the built program, $PROGRAM.
+# Checks that README.md's samples and figures are from the reports of the built program, $PROGRAM.
 set -eu
 
 # The first sample is the indented block that starts with "Folded".
@@ -24,3 +24,26 @@ grep -q '^Reserved' sample
 
 timeout 60 "$PROGRAM" -m 64M -m 22M --promote-at 25 > report
 sed -n '3,/^Fragmentation/p' report | sed '$d' | grep . | diff sample -
+
+# The other figures are in sentences, which may be wrapped anywhere.
+tr -s '\n ' ' ' < "$(dirname "$0")/../README.md" > prose
+says() { grep -qF -- "$1" prose || { echo "README.md doesn't say: $1"; exit 1; }; }
+
+# Takes a table's title and any options, and prints that table's last row, which is the manager's.
+last_row() {
+  title=$1
+  shift
+  timeout 120 "$PROGRAM" "$@" | sed -n "/^$title/,/^\$/p" | grep . | tail -n 1
+}
+
+misses_saved() { last_row Translation "$@" | awk '{ print $NF }'; }
+
+range_over_seeds() {
+  for seed in 1 2 3 4 5 6; do misses_saved "$@" --seed $seed; done | sort -n > shares
+  echo "from $(head -n 1 shares) to $(tail -n 1 shares)"
+}
+
+says "-m 24704K\` saves $(misses_saved -m 24704K) of misses"
+says "-m 24708K\`, with one more frame, saves $(misses_saved -m 24708K)."
+says "-m 24M --seed N\` saves $(range_over_seeds -m 24M),"
+says "-m 64M --seed N\` only goes $(range_over_seeds -m 64M)."
