@@ -84,9 +84,15 @@ of the tables from `tmp/main -m 64M -m 22M --policy reserve --policy eager --pol
               eager  35,204,850  71,840,000  19,212,000          0  141,700,000  267,956,850  -2.0%
                copy  40,044,300  79,018,000  19,212,000  6,960,000  140,600,000  285,834,300  -8.8%
 
-So at these prices every policy pays with plenty of memory, and none does at 22M. **The prices are
-invented,** and weren't measured on any real machine. `--cost NAME=CYCLES` sets one to a whole number
-from 0 to 100000000, and can be repeated. By itself, it implies `--policy reserve`.
+So at these prices every policy pays with plenty of memory, and none does at 22M.
+
+**The costs include the neighbor's faults,** which superpages can't save, since its buffers are too
+small for one. To see the folding program alone, add `--neighbor 0`. `tmp/main -m 64M --policy reserve`
+saves 33.7% of the cost, but 72.4% with `--neighbor 0`. A smaller neighbor refills its buffers just as
+often, so with `--neighbor 32K` the saving is still only 34.8%.
+
+**The prices are invented,** and weren't measured on any real machine. `--cost NAME=CYCLES` sets one to
+a whole number from 0 to 100000000, and can be repeated. By itself, it implies `--policy reserve`.
 
 | Name | Default | Paid for each |
 |-|-|-|

@@ -47,3 +47,9 @@ says "-m 24704K\` saves $(misses_saved -m 24704K) of misses"
 says "-m 24708K\`, with one more frame, saves $(misses_saved -m 24708K)."
 says "-m 24M --seed N\` saves $(range_over_seeds -m 24M),"
 says "-m 64M --seed N\` only goes $(range_over_seeds -m 64M)."
+
+cost_saved() { last_row Cost -m 64M --policy reserve "$@" | awk '{ print $NF }'; }
+
+says "-m 64M --policy reserve\` saves $(cost_saved) of the cost"
+says "but $(cost_saved --neighbor 0) with \`--neighbor 0\`"
+says "\`--neighbor 32K\` the saving is still only $(cost_saved --neighbor 32K)."
