@@ -143,6 +143,13 @@ found a bug in the simulator. A closed pipe ends it quietly, with 141.
 saves from 40.2% to 77.0%, while `tmp/main -m 64M --seed N` only goes from 85.1% to 85.4%. So try
 several seeds before you compare sizes or policies where memory is tight.
 
+**The default table isn't a steady state.** `tmp/main -m 22M` saves 43.7% of misses in its million moves,
+38.6% with `--moves 10000000`, and 13.3% with `--moves 100000000`. Superpages are made early, while
+there are free blocks. But each chain keeps a trace of its moves, which grows, so memory fills and the
+clock demotes superpages to find pages to evict. A full machine seldom has a free block to make another.
+So a longer run spends more of its time with fewer superpages: they map 28.4% of memory on average in
+the shortest of those runs, and 2.2% in the longest.
+
 ## How it's simulated
 The counts are exactly those of running the workload on each machine, an access at a time. That
 plain simulator is kept for the tests, in src/plain. An ordinary run does less:

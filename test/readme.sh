@@ -53,3 +53,11 @@ cost_saved() { last_row Cost -m 64M --policy reserve "$@" | awk '{ print $NF }';
 says "-m 64M --policy reserve\` saves $(cost_saved) of the cost"
 says "but $(cost_saved --neighbor 0) with \`--neighbor 0\`"
 says "\`--neighbor 32K\` the saving is still only $(cost_saved --neighbor 32K)."
+
+in_superpages() { last_row Fragmentation "$@" | awk '{ print $3 }'; }
+
+says "-m 22M\` saves $(misses_saved -m 22M) of misses in its million moves"
+says ", $(misses_saved -m 22M --moves 10000000) with \`--moves 10000000\`"
+says "and $(misses_saved -m 22M --moves 100000000) with \`--moves 100000000\`"
+says "they map $(in_superpages -m 22M) of memory"
+says "and $(in_superpages -m 22M --moves 100000000) in the longest"
