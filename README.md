@@ -129,7 +129,7 @@ a whole number from 0 to 100000000, and can be repeated. By itself, it implies `
 | in superpages | The part of "in use" that superpages map |
 | free, scattered | The part of "free" that's outside any whole 1 MiB block: external fragmentation |
 | read in, written out | Pages moved from and to the backing store. A first touch is just filled with zeros |
-| longest scan | The most entries that the clock passed in one fault |
+| longest scan | The most entries that the clock passed in one fault. 64 means that it reached its limit (see below) |
 | zeroed, copied | Pages that became resident without being read in, and pages copied into a block. A page may be copied twice |
 | promoted | Superpages made in a fault, even if they'd been made before |
 | promoted again | Those made without a fault, once their pages had all been used again |
@@ -149,6 +149,12 @@ there are free blocks. But each chain keeps a trace of its moves, which grows, s
 clock demotes superpages to find pages to evict. A full machine seldom has a free block to make another.
 So a longer run spends more of its time with fewer superpages: they map 28.4% of memory on average in
 the shortest of those runs, and 2.2% in the longest.
+
+**The clock can evict a page that's in use.** Once it has passed 64 entries in one fault, it takes the
+next page, even if that's referenced and a cold one is resident. Otherwise a fault could sweep all of
+memory. A "longest scan" of 64 means that this limit was reached, as it is in `tmp/main -m 22M`. There,
+90 of `reserve`'s 1,738 evictions took a referenced page while a cold one was resident. The report
+doesn't count those, so the 90 is from a copy of the program that did.
 
 ## How it's simulated
 The counts are exactly those of running the workload on each machine, an access at a time. That

@@ -72,6 +72,17 @@ test "a fault doesn't sweep memory, even if every page is in use" {
   expect machine.counts.longest_scan == 64 and machine.counts.demotions <= 1
 }
 
+test "after 64 entries, the clock takes a page that's in use, though the next is cold" {
+  var machine = machine_with(pages: 67, frames: 66)
+  machine.write_pages(0, 66)
+  in_use = machine.mmu.owner_of(64) else panic("memory is full")
+  cold = machine.mmu.owner_of(65) else panic("memory is full")
+  machine.mmu.set_referenced(cold, false)
+  machine.write_pages(66, 67)
+  expect machine.counts.longest_scan == 64
+  expect not machine.is_resident(in_use) and machine.is_resident(cold)
+}
+
 fn Machine.size_at(self, page: Page) -> PageSize { @mmu.mapping_of(page).extent.size }
 
 test "a reservation is promoted as it fills, and then seldom misses" {

@@ -61,3 +61,8 @@ says ", $(misses_saved -m 22M --moves 10000000) with \`--moves 10000000\`"
 says "and $(misses_saved -m 22M --moves 100000000) with \`--moves 100000000\`"
 says "they map $(in_superpages -m 22M) of memory"
 says "and $(in_superpages -m 22M --moves 100000000) in the longest"
+
+last_row Paging -m 22M > row
+read -r _ _ evictions _ _ longest_scan < row
+says "A \"longest scan\" of $longest_scan means"
+says "of \`reserve\`'s $evictions evictions"
