@@ -30,10 +30,12 @@ tr -s '\n ' ' ' < "$(dirname "$0")/../README.md" > prose
 says() { grep -qF -- "$1" prose || { echo "README.md doesn't say: $1"; exit 1; }; }
 
 # Takes a table's title and any options, and prints that table's last row, which is the manager's.
+# Each report is kept, since the longest takes seconds.
 last_row() {
   title=$1
   shift
-  timeout 120 "$PROGRAM" "$@" | sed -n "/^$title/,/^\$/p" | grep . | tail -n 1
+  [ -e "report $*" ] || timeout 120 "$PROGRAM" "$@" > "report $*"
+  sed -n "/^$title/,/^\$/p" "report $*" | grep . | tail -n 1
 }
 
 misses_saved() { last_row Translation "$@" | awk '{ print $NF }'; }
