@@ -5,24 +5,21 @@ None.
 
 ## Rules that must always hold
 These hold under every policy.
-1. The workload reads back what it wrote, through every promotion, copy, demotion and eviction.
+1. The workload reads back what it wrote, through every promotion, copy, demotion and eviction. A word
+   is zero if nothing has been written there since the start, or since its page was freed. With
+   `--every-word`, there's a report only if every load on every machine kept this rule.
 2. No frame is ever given to two owners, and none is lost.
 3. Every superpage is aligned and contiguous, in virtual and in physical memory.
 4. A cached translation always agrees with a fresh walk of the tables.
-5. A reservation that fills is promoted, and no page is evicted while a frame is free or only reserved.
-6. A fault does a bounded amount of work, however large the memory is.
-7. The comparison is fair: every run makes the same accesses, and a seed always gives the same report.
-8. With `--every-word`, there's a report only if every load on every machine gave what was last
-   written there, or zero if nothing has been since the start or since its page was freed.
-9. `--every-word` changes nothing in a report but its second line, which says which check was made.
-10. A run without `--every-word` pays nothing for it, in time or memory. One word stands for each page.
-11. No page is evicted, or read in, to make a superpage.
-12. Only `reserve` reserves. Only `copy` moves a page, and only in a fault.
-13. A run's counts never depend on the prices, or on the other policies chosen.
-14. `--policy` and `--cost` change nothing in a run that has neither, not even its speed.
-15. `--promote-at` never changes the rows for `off`, `eager` or `copy`, or the fold.
-16. At `--promote-at 100`, every count is as it is without the option. A run without it pays nothing for it.
-17. No value on a command line that gives a report is ignored: each is checked, and used.
+5. Only `reserve` reserves, and a reservation that fills is promoted.
+6. Only `copy` moves a page, and only in a fault.
+7. No page is evicted while a frame is free or only reserved, and none is evicted or read in to make a
+   superpage.
+8. A fault does a bounded amount of work, however large the memory is.
+9. The comparison is fair. Every run makes the same accesses and folds, and a seed always gives the same
+   report. A run's counts never depend on the prices, the other policies chosen or `--every-word`, and
+   only those of `reserve` depend on `--promote-at`.
+10. No value on a command line that gives a report is ignored: each is checked, and used.
 
 ## Other rules that a user would notice
 - The machine has 4 GiB each of physical and virtual addresses. So `--memory` is at most 4G,
@@ -31,13 +28,11 @@ These hold under every policy.
   significant digits, times its unit, come to more than about 38 digits is refused too.
 - A command line that has both a repeat and `--help` may get either the help or the refusal.
 - The default sizes of memory suit the default workload, and don't change with `--chains`.
-- The neighbor's size is rounded up to 32K. Its accesses, misses and faults are in the report's
-  counts, but it never changes the folds.
-- Every policy needs a free block, so a machine that's always full seldom makes new superpages.
-- Pages that happen to lie in order in aligned frames are promoted too, even with no reservation.
+- The neighbor's size is rounded up to 32K. Its accesses and misses are in the report's counts, but it
+  never changes the folds.
 - A 1 MiB reservation that fills counts as 17 promotions: its 16 parts, and then the whole. If it's
   promoted early, the parts that were still small aren't counted.
-- Only a fault promotes early. The parts of a reservation that's broken up wait for their next one.
+- The parts of a reservation that's broken up aren't promoted early until their next fault.
 - If a 64 KiB reservation's early promotion leaves its 1 MiB extent full and in order, that's promoted too.
 - A page that was only ever read, or has been freed, isn't in the backing store, so `eager` or
   `--promote-at` may zero it again as part of a superpage.
@@ -45,11 +40,8 @@ These hold under every policy.
 - If `copy` finds no block, it only tries again at the next fault in that extent, and a full extent has
   none until it loses a page.
 - Copying a 64 KiB superpage into a 1 MiB one doesn't count as a demotion.
-- A demoted superpage comes back once all of its pages have been used again.
 - A 1 MiB superpage is demoted straight to small pages, and a part comes back only after the clock has
   passed it. So if the shortage ends first, the other parts stay small however much they're used.
-- A reservation of the next size up is broken up first, even if a larger one is older. The parts of a
-  split count as new.
 - "No sweep of all memory on a fault" doesn't cover the simulated cache's own upkeep. Any translation
   may tidy the cache's log, in time that grows with `--tlb`, and about one in 2 billion clears a word
   for each page.
