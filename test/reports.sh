@@ -1,72 +1,75 @@
 #!/bin/sh
-# Runs the built program, $PROGRAM, with its threads and vector code, on loads that are too large for
-# the tests. The checksums are of the reports that the plain simulator (src/plain) gave.
+# Runs the built program, $PROGRAM, with its threads and vector code, and compares each whole report
+# with a file in test/reports. A file's folder says where its numbers came from: those in plain/ are
+# the plain simulator's (src/plain), and those in owner/ came with the owner's tickets.
 set -eu
 
+reports=$(dirname "$0")/reports
+
+# Takes the name of the expected report, and then the options.
 check() {
-  expected=$1
+  name=$1
   shift
   timeout 120 "$PROGRAM" "$@" > report
-  [ "$(cksum < report)" = "$expected" ] || { echo "wrong report for $*"; cat report; exit 1; }
+  diff -u "$reports/$name.txt" report || { echo "wrong report for $*"; exit 1; }
 }
 
+# Workloads that are too large for the tests in src.
 sweep='--chains 4096 --moves 2000000 --neighbor 32M -m 256M -m 112M -m 96M -m 88M -m 72M -m 48M'
-check '4064931912 3292' $sweep --tlb 64
-check '536968387 3295' $sweep --tlb 1536
+check plain/sweep_small_cache $sweep --tlb 64
+check plain/sweep_large_cache $sweep --tlb 1536
+check plain/largest --chains 65536 --neighbor 1G
 
 # A few chains fold for long enough to fill their traces, with a cache that barely holds a move.
-check '2335543253 2056' --chains 3 --moves 400000 --neighbor 64K -m 64K -m 96K -m 1M --tlb 5
+check plain/full_traces --chains 3 --moves 400000 --neighbor 64K -m 64K -m 96K -m 1M --tlb 5
 
-# This is the largest workload.
-check '2147422021 2617' --chains 65536 --neighbor 1G
-
-# These reports came from the owner: exact sizes, and runs with and without --every-word.
-check '2296510252 3008' \
+# Ways of writing the options.
+check owner/exact_sizes \
   --chains 3 --moves 500 --neighbor 0 -m 1.5M -m 4.000K -m 0.00390625M -m 24MiB -m 8192
-check '3379724493 2131' \
-  --chains 130 --moves 30000 --neighbor 256K -m 8M -m 2560K -m 1M
-check '4250176267 2129' \
-  --chains 130 --moves 30000 --neighbor 256K -m 8M -m 2560K -m 1M --every-word
-check '1816687981 2163' \
-  --every-word --chains 5 --moves 2000 --neighbor 36K -m 4K -m 64K -m 4G --tlb 1 --seed 7
-
-# So did these races.
-check '836926385 2099' \
-  --chains 4 --moves 0 --neighbor 0 -m 1M \
-  --policy reserve --policy eager --policy copy
-check '3571549627 6576' \
-  --chains 130 --moves 30000 --neighbor 256K -m 8M -m 3M -m 2560K -m 1M \
-  --policy reserve --policy eager --policy copy
-check '1730505489 3185' \
-  --chains 130 --moves 30000 --neighbor 2M -m 5M -m 3520K --tlb 8 --seed 3 --every-word \
-  --policy copy --policy eager --cost transfer=100000000 --cost miss=200
-check '1131091740 2457' \
-  --chains 64 --moves 5000 --neighbor 64K -m 4M -m 4K \
-  --cost fault=0 --cost miss=0 --cost zero=0
-check '3680817736 2330' \
-  --chains 256 --moves 3000 --neighbor 0 --seed 2 --tlb 8 -m 4480K -m 3136K \
-  --policy copy
-
-# So did these, which promote early.
-check '4241068366 1795' \
-  --chains 4 --moves 0 --neighbor 0 -m 1M --policy reserve --policy eager --promote-at 25
-check '3308650401 1458' \
-  --chains 64 --moves 0 --neighbor 0 -m 4M --policy reserve --promote-at 26
-check '1426003864 1863' \
-  --chains 64 --moves 5000 --neighbor 64K -m 4M -m 1536K --tlb 8 --promote-at 100
-check '3643352389 6653' \
-  --chains 130 --moves 30000 --neighbor 256K -m 8M -m 3M -m 2560K -m 1M --tlb 8 \
-  --policy reserve --policy eager --policy copy --promote-at 13 --every-word
-check '2574205160 2445' \
-  --chains 130 --moves 30000 --neighbor 2M -m 8M -m 3520K --seed 3 --cost miss=200 --promote-at 1
-check '2879958086 1710' \
-  -m 64M -m 22M --promote-at 25
-
-# So did this one, which repeats every option that can be repeated.
-check '3850948053 4030' \
+check owner/repeated_options \
   --chains 16 --moves 2000 --neighbor 64K -m 1M --memory 320K -m 1M --policy copy --policy reserve \
   --cost miss=100 --cost zero=0 --every-word --every-word
 
-# In this one, an extent waits to be promoted, since it lacks a page that's in the backing store.
-check '4215787145 1439' \
+# The usual report, with and without --every-word.
+check owner/three_sizes \
+  --chains 130 --moves 30000 --neighbor 256K -m 8M -m 2560K -m 1M
+check owner/every_word \
+  --chains 130 --moves 30000 --neighbor 256K -m 8M -m 2560K -m 1M --every-word
+check owner/every_word_extremes \
+  --every-word --chains 5 --moves 2000 --neighbor 36K -m 4K -m 64K -m 4G --tlb 1 --seed 7
+
+# Races.
+check owner/race_no_moves \
+  --chains 4 --moves 0 --neighbor 0 -m 1M \
+  --policy reserve --policy eager --policy copy
+check owner/race_four_sizes \
+  --chains 130 --moves 30000 --neighbor 256K -m 8M -m 3M -m 2560K -m 1M \
+  --policy reserve --policy eager --policy copy
+check owner/race_every_word \
+  --chains 130 --moves 30000 --neighbor 2M -m 5M -m 3520K --tlb 8 --seed 3 --every-word \
+  --policy copy --policy eager --cost transfer=100000000 --cost miss=200
+check owner/cost_alone \
+  --chains 64 --moves 5000 --neighbor 64K -m 4M -m 4K \
+  --cost fault=0 --cost miss=0 --cost zero=0
+check owner/copy_alone \
+  --chains 256 --moves 3000 --neighbor 0 --seed 2 --tlb 8 -m 4480K -m 3136K \
+  --policy copy
+
+# Promoting early.
+check owner/early_beside_eager \
+  --chains 4 --moves 0 --neighbor 0 -m 1M --policy reserve --policy eager --promote-at 25
+check owner/early_rounding \
+  --chains 64 --moves 0 --neighbor 0 -m 4M --policy reserve --promote-at 26
+check owner/early_at_100 \
+  --chains 64 --moves 5000 --neighbor 64K -m 4M -m 1536K --tlb 8 --promote-at 100
+check owner/early_every_word \
+  --chains 130 --moves 30000 --neighbor 256K -m 8M -m 3M -m 2560K -m 1M --tlb 8 \
+  --policy reserve --policy eager --policy copy --promote-at 13 --every-word
+check owner/early_at_1 \
+  --chains 130 --moves 30000 --neighbor 2M -m 8M -m 3520K --seed 3 --cost miss=200 --promote-at 1
+check owner/early_default_workload \
+  -m 64M -m 22M --promote-at 25
+
+# An extent waits to be promoted, since it lacks a page that's in the backing store.
+check owner/early_waits \
   --chains 12 --moves 30000 --neighbor 384K --seed 1787 -m 256K --promote-at 1 --every-word
