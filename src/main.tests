@@ -32,21 +32,31 @@ test "--every-word changes only the report's second line" with scenarios {
   })
 }
 
-test "the help lists --every-word" with scenarios {
-  with_tool(() => {
-    result = run_command("--help")
-    expect result.exit_code == 0 and result.stdout.contains("\n  --every-word  ")
-  })
-}
+const help = """
+  usage: superpages [options]
+  Measures how many translation misses superpages save, as memory gets tight.
+    -m, --memory SIZE     physical memory (64M, 28M, 22M and 12M by default) (can be repeated)
+    --tlb N               entries in the translation cache (at least 1) (32 by default)
+    --chains N            proteins to fold, at about 20K of memory each (1 to 65536) (1024 by default)
+    --moves N             moves to try in all, at about 40 accesses each (at least 0) (1000000 by default)
+    --neighbor SIZE       another program's size, about half of it in use (8M by default)
+    --seed N              the same seed gives the same report (1 by default)
+    --every-word          check every word that's read (slower)
+    --policy NAME         a way of making superpages to race and price (one of reserve, eager, copy) (can be repeated)
+    --cost NAME=CYCLES    a price, in place of miss=30, fault=2000, zero=500, copy=1000 or transfer=50000 (can be repeated)
+    --promote-at PERCENT  promote a reserved extent once it's this full (100 by default) (1 to 100)
+    -h, --help
+  """
 
-test "the help lists the policies, and the prices with their defaults" with scenarios {
+test "the help lists every option, with the policies and the default prices" with scenarios {
   with_tool(() => {
-    help = run_command("--help").stdout
-    expect help.contains("one of reserve, eager, copy")
-    for charge in Charge.all {
-      expect help.replace(",", " ").contains(" {charge.name}={charge.default_price} ")
-    }
+    expect run_command("--help") == CommandResult { exit_code: 0, stdout: "{help}\n" }
   })
+
+  // The help's prices are written by hand.
+  for charge in Charge.all {
+    expect help.replace(",", " ").contains(" {charge.name}={charge.default_price} ")
+  }
 }
 
 const tiny_race = "--chains 4 --moves 0 --neighbor 0 -m 1M"
@@ -81,12 +91,6 @@ test "the prices change only the Cost table" with scenarios {
     (other, other_costs) = run_command("{arguments} --cost copy=100000000 --cost zero=0").stdout
       .cut_text("Cost in cycles")
     expect usual == other and usual_costs != other_costs
-  })
-}
-
-test "the help lists --promote-at" with scenarios {
-  with_tool(() => {
-    expect run_command("--help").stdout.contains("\n  --promote-at PERCENT  ")
   })
 }
 
@@ -128,42 +132,50 @@ test "the winner's last fold isn't called the best" with scenarios {
   })
 }
 
-table Mistake    | arguments: Str                                 | option: Str {
-  no_memory      | "-m 0"                                         | "--memory"
-  part_page      | "-m 5000"                                      | "--memory"
-  part_byte      | "-m 4.0001K"                                   | "--memory must be a multiple of 4K"
-  odd_neighbor   | "--neighbor 8.0000001M"                        | "--neighbor must be a multiple of 4K"
-  flag_value     | "--every-word=yes"                             | "--every-word"
-  huge_memory    | "-m 5G"                                        | "--memory"
-  no_cache       | "--tlb 0"                                      | "--tlb"
-  no_chains      | "--chains 0"                                   | "--chains"
-  many_chains    | "--chains 65537"                               | "--chains"
-  huge_neighbor  | "--neighbor 2G"                                | "--neighbor"
-  negative       | "--moves=-1"                                   | "--moves"
-  no_such_policy | "--policy lazy"                                | "--policy"
-  off_as_policy  | "--policy off"                                 | "--policy"
-  policy_twice   | "--policy eager --policy copy --policy eager"  | "--policy"
-  no_such_price  | "--cost hit=1"                                 | "--cost"
-  price_twice    | "--cost miss=1 --cost zero=1 --cost miss=1"    | "--cost"
-  high_price     | "--cost miss=100000001"                        | "--cost"
-  huge_price     | "--cost miss=99999999999999999999"             | "--cost"
-  negative_price | "--cost miss=-1"                               | "--cost"
-  part_cycle     | "--cost miss=1.5"                              | "--cost"
-  empty_price    | "--cost miss="                                 | "--cost"
-  no_price       | "--cost miss"                                  | "--cost"
-  zero_percent   | "--promote-at 0"                               | "--promote-at"
-  high_percent   | "--promote-at 101"                             | "--promote-at"
-  part_percent   | "--promote-at 12.5"                            | "--promote-at"
-  percent_sign   | "--promote-at 25%"                             | "--promote-at"
-  no_percent     | "--promote-at"                                 | "--promote-at"
-  no_reserve     | "--policy eager --policy copy --promote-at 50" | "--promote-at"
-  even_at_100    | "--policy eager --promote-at 100"              | "--promote-at"
+table Mistake         | arguments: Str                                 | option: Str {
+  no_memory           | "-m 0"                                         | "--memory"
+  later_no_memory     | "-m 1M -m 0"                                   | "--memory"
+  part_page           | "-m 5000"                                      | "--memory"
+  part_byte           | "-m 4.0001K"                                   | "--memory must be a multiple of 4K"
+  odd_neighbor        | "--neighbor 8.0000001M"                        | "--neighbor must be a multiple of 4K"
+  flag_value          | "--every-word=yes"                             | "--every-word"
+  huge_memory         | "-m 5G"                                        | "--memory"
+  no_cache            | "--tlb 0"                                      | "--tlb"
+  no_chains           | "--chains 0"                                   | "--chains"
+  many_chains         | "--chains 65537"                               | "--chains"
+  huge_neighbor       | "--neighbor 2G"                                | "--neighbor"
+  neighbor_page_over  | "--neighbor 1048580K"                          | "--neighbor"
+  negative            | "--moves=-1"                                   | "--moves"
+  no_such_policy      | "--policy lazy"                                | "--policy"
+  off_as_policy       | "--policy off"                                 | "--policy"
+  policy_twice        | "--policy eager --policy copy --policy eager"  | "--policy"
+  no_such_price       | "--cost hit=1"                                 | "--cost"
+  price_twice         | "--cost miss=1 --cost zero=1 --cost miss=1"    | "--cost"
+  same_price_twice    | "--cost zero=1 --cost miss=2 --cost zero=1"    | "--cost"
+  high_price          | "--cost miss=100000001"                        | "--cost"
+  huge_price          | "--cost miss=99999999999999999999"             | "--cost"
+  negative_price      | "--cost miss=-1"                               | "--cost"
+  part_cycle          | "--cost miss=1.5"                              | "--cost"
+  empty_price         | "--cost miss="                                 | "--cost"
+  no_price            | "--cost miss"                                  | "--cost"
+  zero_percent        | "--promote-at 0"                               | "--promote-at"
+  high_percent        | "--promote-at 101"                             | "--promote-at"
+  part_percent        | "--promote-at 12.5"                            | "--promote-at"
+  percent_sign        | "--promote-at 25%"                             | "--promote-at"
+  no_percent          | "--promote-at"                                 | "--promote-at"
+  no_reserve          | "--policy eager --policy copy --promote-at 50" | "--promote-at"
+  even_at_100         | "--policy eager --promote-at 100"              | "--promote-at"
+  percent_twice       | "--promote-at 0 --promote-at 50"               | "--promote-at"
+  cache_twice         | "--tlb 16 --tlb 64 -m 64M"                     | "--tlb"
+  neighbor_twice      | "--neighbor 2G --neighbor 0"                   | "--neighbor"
+  same_seed_twice     | "--seed=2 --chains 4 --seed 2"                 | "--seed"
+  twice_around_flag   | "--chains 4 --every-word --moves 10 --chains 8" | "--chains"
+  twice_around_policy | "--moves 100 --policy copy --moves 200"        | "--moves"
 }
 
-test "a bad option is refused by name" with scenarios {
-  with_tool(() => {
-    for mistake in Mistake.all { expect_refused(mistake.arguments, mistake.option) }
-  })
+test "a bad or repeated option is refused by name" with scenarios {
+  mistake = each(Mistake.all)
+  with_tool(() => expect_refused(mistake.arguments, mistake.option))
 }
 
 // Expects status 2 and no output, with a message that names the option.
@@ -171,20 +183,6 @@ fn expect_refused(arguments: Str, option: Str) {
   result = run_command(arguments)
   expect result == CommandResult { exit_code: 2, stderr: result.stderr }
   expect result.stderr.contains(option)
-}
-
-table Repeat      | arguments: Str                                  | option: Str {
-  bad_percent     | "--promote-at 0 --promote-at 50"                | "--promote-at"
-  two_caches      | "--tlb 16 --tlb 64 -m 64M"                      | "--tlb"
-  bad_neighbor    | "--neighbor 2G --neighbor 0"                    | "--neighbor"
-  same_seed       | "--seed=2 --chains 4 --seed 2"                  | "--seed"
-  around_a_flag   | "--chains 4 --every-word --moves 10 --chains 8" | "--chains"
-  around_a_policy | "--moves 100 --policy copy --moves 200"         | "--moves"
-}
-
-test "an option's second value doesn't silently replace its first" with scenarios {
-  repeat = each(Repeat.all)
-  with_tool(() => expect_refused(repeat.arguments, repeat.option))
 }
 
 // Each value is valid, and keeps the run short.

@@ -24,6 +24,10 @@ check plain/largest --chains 65536 --neighbor 1G
 check plain/full_traces --chains 3 --moves 400000 --neighbor 64K -m 64K -m 96K -m 1M --tlb 5
 
 # Ways of writing the options.
+check owner/options_with_equals \
+  --chains=70 --moves=4000 --neighbor=128K --memory=1200K --tlb=1000000000000 \
+  --seed=18446744073709551615 --policy=copy \
+  --cost=transfer=5 --cost=copy=4 --cost=zero=3 --cost=fault=2 --cost=miss=1
 check owner/exact_sizes \
   --chains 3 --moves 500 --neighbor 0 -m 1.5M -m 4.000K -m 0.00390625M -m 24MiB -m 8192
 check owner/repeated_options \
@@ -31,6 +35,8 @@ check owner/repeated_options \
   --cost miss=100 --cost zero=0 --every-word --every-word
 
 # The usual report, with and without --every-word.
+check owner/defaults_and_singulars \
+  --chains 1 --moves 1 --neighbor 0 --tlb 1
 check owner/three_sizes \
   --chains 130 --moves 30000 --neighbor 256K -m 8M -m 2560K -m 1M
 check owner/every_word \
@@ -48,6 +54,9 @@ check owner/race_four_sizes \
 check owner/race_every_word \
   --chains 130 --moves 30000 --neighbor 2M -m 5M -m 3520K --tlb 8 --seed 3 --every-word \
   --policy copy --policy eager --cost transfer=100000000 --cost miss=200
+check owner/race_promoted_again \
+  --chains 256 --moves 20000 --neighbor 512K --seed 21 -m 4592K \
+  --policy eager --policy copy --policy reserve
 check owner/cost_alone \
   --chains 64 --moves 5000 --neighbor 64K -m 4M -m 4K \
   --cost fault=0 --cost miss=0 --cost zero=0
@@ -67,6 +76,9 @@ check owner/early_every_word \
   --policy reserve --policy eager --policy copy --promote-at 13 --every-word
 check owner/early_at_1 \
   --chains 130 --moves 30000 --neighbor 2M -m 8M -m 3520K --seed 3 --cost miss=200 --promote-at 1
+check owner/early_wrapped_traces \
+  --chains 4 --moves 120000 --neighbor 0 -m 96K -m 1M --tlb 3 \
+  --policy eager --policy reserve --promote-at 50 --every-word
 check owner/early_default_workload \
   -m 64M -m 22M --promote-at 25
 
