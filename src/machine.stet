@@ -1,6 +1,6 @@
-// The invented machine and its kernel: loads and stores, page faults, eviction, and the
-// superpage manager's promotions and demotions.
-part proofs/machine
+// The invented machine and its kernel: loads and stores, page faults, and the promotion and
+// demotion that all of the manager's policies share.
+part machine/replay, machine/clock, proofs/machine
 
 import bitset { BitSet }
 import ./address_space { AddressSpace }
@@ -16,15 +16,6 @@ import ./tlb { Capacity }
 import ./usage { Usage }
 import ./visit { Access, Visit, first_burst }
 import ./words/contents { Contents, PageWords }
-
-// After passing this many entries in one fault, the clock takes the next page even if it's in use.
-// Otherwise, a fault would sweep all of memory whenever every page had been referenced.
-const scan_limit = 64
-
-// Each eviction lets the clock demote this many pages' worth of superpages that are in use. So a
-// small shortage costs few superpages, and a lasting one goes on until it has found their cold
-// parts.
-const credit_per_eviction = 2
 
 pub type FrameCount = PageCount where it >= 1
 
@@ -119,33 +110,6 @@ spec fn Machine.last_stored(self, address: Address) -> u32 {
   if page < @plain_pages.size { @plain_pages[page].get(address % words_per_page) } else { 0 }
 }
 
-spec fn Machine.has_frame(self, page: Page) -> Bool { @mmu.tables.frame_of(page) is not none }
-
-spec fn Machine.keeps_residents(self, before: Machine) -> Bool {
-  every page: Page { @has_frame(page) or not before.has_frame(page) }
-}
-
-spec fn Machine.has_same_residents(self, before: Machine) -> Bool {
-  every page: Page { @has_frame(page) == before.has_frame(page) }
-}
-
-// Says whether each page that's still resident is in the frame that it had.
-spec fn Machine.has_moved_nothing(self, before: Machine) -> Bool {
-  every page: Page {
-    if @has_frame(page) and before.has_frame(page) {
-      @mmu.tables.frame_of(page) == before.mmu.tables.frame_of(page)
-    }
-  }
-}
-
-// Says whether the resident pages have kept their frames, and no new one was in the backing store.
-spec fn Machine.has_only_zeroed(self, before: Machine) -> Bool {
-  every page: Page {
-    @mmu.tables.frame_of(page) == before.mmu.tables.frame_of(page)
-      or not (before.has_frame(page) or before.written_out.has(page))
-  }
-}
-
 pub fn Machine.new(
   take space: AddressSpace,
   config: Config,
@@ -186,146 +150,6 @@ pub fn Machine.store_word(edit self, address: Address, value: u32) {
   edit held = @contents else panic("the machine holds every word")
   held.frames[frame].set(address % words_per_page, value)
   @plain_pages = proof_only(@plain_pages.with_item_at(page, held.frames[frame]))
-}
-
-pub fn Machine.replay(edit self, recording: Recording) {
-  var scratch = Scratch {}
-  for event in recording.events {
-    match event {
-      :visit(visit) => @visit(visit)
-      :discard(page) => @discard(page)
-      :moves(first, end) => @replay_moves(recording, first, end, edit scratch)
-      :sample => @take_sample()
-      :sampled_move(number, accesses_before) => {
-        visits = recording.visits_of(number, Int(number) + 1)
-        if @prepare(visits) {
-          @replay_moves(recording, number, Int(number) + 1, edit scratch)
-          @take_sample()
-        } else {
-          @replay_accesses(recording, number, sample_at: accesses_before)
-        }
-      }
-    }
-  }
-}
-
-fn Machine.visit(edit self, visit: Visit) {
-  claim @plain == (old @plain).after(visit.page(), visit)
-
-  frame = @translate(visit.page(), visit.access())
-  @visit_frame(frame, visit)
-}
-
-// These two are the only ways for a visit to reach memory.
-inline fn Machine.visit_frame(edit self, frame: Frame, visit: Visit) {
-  proved require @mmu.tables.frame_of(visit.page()) == frame and @mmu.tables.is_marked_for(visit)
-  claim @plain == (old @plain).after(visit.page(), visit)
-
-  @ram.visit(frame, visit)
-  @plain = proof_only(@plain.after(visit.page(), visit))
-}
-
-inline fn Machine.visit_frames(edit self, frames: [u32], visits: [Visit]) {
-  spec pages = visits.map(visit => Int(visit.page()))
-  proved require are_translated(@mmu.tables, visits, frames)
-  claim @plain == (old @plain).after_all(pages, visits, visits.size)
-
-  spec places = range_list(0, visits.size).map(at => Int(frames[at]))
-  proof batch_matches_plain(self, places, pages, visits, visits.size)
-  @ram.visit_all(visits, (place, _) => frames[place])
-  @plain = proof_only(@plain.after_all(pages, visits, visits.size))
-}
-
-fn Machine.replay_moves(
-  edit self,
-  recording: Recording,
-  first: Int,
-  end: Int,
-  edit scratch: Scratch,
-) {
-  starts = recording.first_visits
-  visits = recording.visits[..]
-  var at = Int(starts[first]), number = first
-  while at < starts[end] {
-    batch = @mmu.translate_batch(visits[at..], Int(starts[end]) - at, edit scratch)
-    @counts.misses += batch.misses
-    @visit_frames(scratch.walks.frames[..batch.visits], visits[at..at + batch.visits])
-    at += batch.visits
-    if batch.visits > 0 { continue }
-
-    burst = first_burst(visits[at..])
-    if burst is [only] {
-      @visit(only)
-      at += 1
-    } else if not @prepare(burst) {
-      while starts[number] < at { number += 1 }
-      @replay_accesses(recording, number)
-      at = starts[number + 1]
-    }
-  }
-}
-
-// Sets the visits' referenced and dirty bits ahead of time, so that they can join a batch. Returns
-// false if the order of their accesses may matter. Bits that are set early then do no harm, since
-// none of the pages faults, and those up to the first promotion would have been referenced by then.
-fn Machine.prepare(edit self, visits: [Visit]) -> Bool {
-  if visits.size > @mmu.tlb.capacity { return false }
-  if visits.any(visit => @mmu.tables.walk(visit.page()) is none) { return false }
-  for visit in visits {
-    if @may_promote(visit.page()) { return false }
-    @mmu.mark_used(visit.page(), visit.access())
-  }
-
-  true
-}
-
-// Referencing a page can only lead to a promotion if it's the last of a larger extent to be used.
-fn Machine.may_promote(self, page: Page) -> Bool {
-  Mapping { extent, entry } = @mmu.mapping_of(page)
-  if entry.referenced or @policy is none { return false }
-  if extent.size is not :small { return true }
-
-  around = Extent.around(page, :medium)
-  for other in around.first()..around.end() {
-    mapping = @mmu.tables.walk(other) else return false
-    if mapping.frame_of(other) - other != entry.first_frame - page { return false }
-    if other != page and not mapping.entry.referenced { return false }
-  }
-
-  true
-}
-
-// Makes a move's accesses one by one. Each of its visits reaches memory with the first that's like
-// it.
-fn Machine.replay_accesses(edit self, recording: Recording, number: Int, sample_at: Int? = none) {
-  move = recording.activity.log.moves[number]
-  visits = recording.visits_of(number, number + 1)
-  var pending: [Visit?; moves.part_count] = [none; moves.part_count], accesses = 0, last_part = -1
-  for part in 0..moves.part_count {
-    pending[part] =
-      visits.first_where(visit => visit.page() == recording.layout.page(move.chain, part))
-  }
-
-  moves.each_access(move, recording.activity.log.cells, (part, access) => {
-    if accesses == sample_at { @take_sample() }
-    accesses += 1
-
-    // The page of the last access is already the cache's newest entry.
-    if part == last_part and access is :load { return }
-    last_part = part
-    page = recording.layout.page(move.chain, part)
-    frame = @translate(page, access)
-    if pending[part] is some(visit) and visit.access() == access {
-      if visit.page() != page { panic("a part's visit is to its page") }
-      @visit_frame(frame, visit)
-      pending[part] = none
-    }
-  })
-
-  if move.fate is :kept {
-    if accesses == sample_at { @take_sample() }
-    @visit(visits[visits.size - 1])
-  }
 }
 
 // Gives a page back to the system. It's all zeros again.
@@ -503,12 +327,6 @@ fn Machine.promote_if_full_enough(edit self, extent: Extent) {
   @counts.promotions += 1
 }
 
-spec fn Machine.is_due(self, extent: Extent) -> Bool {
-  100 * @allocator.filled_pages(extent) >= @promote_at * extent.size.pages and every page: Page {
-    if extent.has(page) and @written_out.has(page) { @has_frame(page) }
-  }
-}
-
 fn Machine.zero_reserved(edit self, page: Page) {
   proved require not @has_frame(page) and not @written_out.has(page)
   claim @has_frame(page) and not @mmu.tables.is_dirty(page)
@@ -652,80 +470,4 @@ fn Machine.demote_around(edit self, page: Page) {
   @mmu.demote(page)
   @pages_in_superpages -= size.pages
   @counts.demotions += 1
-}
-
-// The clock algorithm: the hand goes around the frames, and a page that has been referenced since
-// its last visit gets another turn.
-fn Machine.choose_victim(edit self) -> Page {
-  // It looks at a frame at most twice for each entry that it reaches, however many frames there
-  // are.
-  claim Mmu.owner_of.calls.size <= 2 * (scan_limit + 1)
-  claim every page: Page {
-    @mmu.tables.frame_of(page) == (old @mmu).tables.frame_of(page)
-  }
-
-  var scanned = 0
-  loop {
-    // Each pass either scans an entry, or demotes the one at the hand so that the next pass can.
-    invariant 0 <= scanned <= scan_limit
-    invariant Mmu.owner_of.calls.size <= 2 * scanned + Int(@is_small_at_hand())
-
-    page = @mmu.owner_of(@hand) else panic("a page is only evicted when every frame has one")
-    Mapping { extent, entry } = @mmu.mapping_of(page)
-    is_victim = not entry.referenced or scanned == scan_limit
-
-    // A superpage's one bit can't say which of its pages are cold. Only demoting it can show that.
-    if extent.size is not :small and (is_victim or @demotion_credit >= extent.size.pages) {
-      @demotion_credit = max(@demotion_credit - extent.size.pages, 0)
-      @demote_around(page)
-      continue
-    }
-
-    next = entry.first_frame + extent.size.pages
-    @hand = if next == @mmu.frames() { 0 } else { next }
-    if is_victim {
-      @counts.longest_scan = max(@counts.longest_scan, scanned)
-      return page
-    }
-
-    @mmu.set_referenced(page, false)
-    scanned += 1
-  }
-}
-
-spec fn Machine.is_small_at_hand(self) -> Bool {
-  any page: Page {
-    @mmu.tables.frame_of(page) == @hand and @mmu.tables.order_of(page) == 0
-  }
-}
-
-// A clean page isn't written, since it's still all zeros or the same as in the backing store.
-fn Machine.evict(edit self, page: Page) {
-  // No page is evicted while a frame is free or only reserved.
-  proved require @allocator.is_exhausted()
-  claim @plain == old @plain
-  claim every other: Page {
-    @mmu.tables.frame_of(other)
-      == if other == page { none } else { (old @mmu).tables.frame_of(other) }
-  }
-
-  @counts.evictions += 1
-  @demotion_credit += credit_per_eviction
-
-  // Superpages that keep coming back could spend all of that. So each time that a whole memory's
-  // worth has been evicted, the clock gets enough to demote them all.
-  if @counts.evictions % @mmu.frames() == 0 {
-    @demotion_credit = max(@demotion_credit, @mmu.frames())
-  }
-
-  entry = @mmu.unmap(page)
-  frame = entry.first_frame
-  if entry.dirty {
-    @backing_store[page] = @ram.words[frame]
-    if edit @contents is some(held) { held.backing_store[page] = held.frames[frame] }
-    @written_out.add(page)
-    @counts.page_outs += 1
-  }
-
-  @allocator.release(page, frame)
 }

@@ -35,7 +35,7 @@ plant src/machine.stet '/@written_out.remove(page)/d' \
   'in 2560K with the manager, a word was wrong: .*, not 0$'
 
 # The ordinary run's machines lose the one word that stands for a page.
-plant src/machine.stet '/@backing_store\[page\] = @ram/d' \
+plant src/machine/clock.stet '/@backing_store\[page\] = @ram/d' \
   'in 2560K without the manager, a word was wrong in the ordinary run'
 
 race='--policy reserve --policy eager --policy copy'

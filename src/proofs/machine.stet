@@ -1,5 +1,44 @@
-// Why a batch of visits to frames does what the same visits do to plain memory.
+// The terms that the machine's claims use, and a lemma.
 part of machine
+
+spec fn Machine.has_frame(self, page: Page) -> Bool { @mmu.tables.frame_of(page) is not none }
+
+spec fn Machine.keeps_residents(self, before: Machine) -> Bool {
+  every page: Page { @has_frame(page) or not before.has_frame(page) }
+}
+
+spec fn Machine.has_same_residents(self, before: Machine) -> Bool {
+  every page: Page { @has_frame(page) == before.has_frame(page) }
+}
+
+// Says whether each page that's still resident is in the frame that it had.
+spec fn Machine.has_moved_nothing(self, before: Machine) -> Bool {
+  every page: Page {
+    if @has_frame(page) and before.has_frame(page) {
+      @mmu.tables.frame_of(page) == before.mmu.tables.frame_of(page)
+    }
+  }
+}
+
+// Says whether the resident pages have kept their frames, and no new one was in the backing store.
+spec fn Machine.has_only_zeroed(self, before: Machine) -> Bool {
+  every page: Page {
+    @mmu.tables.frame_of(page) == before.mmu.tables.frame_of(page)
+      or not (before.has_frame(page) or before.written_out.has(page))
+  }
+}
+
+spec fn Machine.is_due(self, extent: Extent) -> Bool {
+  100 * @allocator.filled_pages(extent) >= @promote_at * extent.size.pages and every page: Page {
+    if extent.has(page) and @written_out.has(page) { @has_frame(page) }
+  }
+}
+
+spec fn Machine.is_small_at_hand(self) -> Bool {
+  any page: Page {
+    @mmu.tables.frame_of(page) == @hand and @mmu.tables.order_of(page) == 0
+  }
+}
 
 spec fn are_translated(tables: PageTables, visits: [Visit], frames: [u32]) -> Bool {
   frames.size == visits.size and every at in 0..visits.size {
@@ -7,6 +46,7 @@ spec fn are_translated(tables: PageTables, visits: [Visit], frames: [u32]) -> Bo
   }
 }
 
+// A batch of visits to frames does what the same visits do to plain memory.
 proof fn batch_matches_plain(
   machine: Machine,
   frames: [Int],
