@@ -1,6 +1,6 @@
 // The invented machine and its kernel: loads and stores, page faults, and the promotion and
-// demotion that all of the manager's policies share.
-part machine/replay, machine/clock, proofs/machine
+// demotion that the manager's policies share. Each policy's fault is in a part of its own.
+part machine/reserve, machine/eager, machine/copying, machine/clock, machine/replay, proofs/machine
 
 import bitset { BitSet }
 import ./address_space { AddressSpace }
@@ -232,15 +232,16 @@ fn Machine.handle_fault(edit self, page: Page) {
   claim @policy == :copy or @has_moved_nothing(old self)
 
   @counts.faults += 1
-  largest = @largest_size(page)
-  is_rival = largest is not :small and @policy != :reserve
-  if is_rival and @policy == :eager and @map_superpage_around(page, largest) { return }
 
-  @map_one(page, to_reserve: if is_rival { :small } else { largest })
-  if largest is :small { return }
-  if @promote_at < 100 { @promote_early(page) }
-  @counts.promotions += @promote_around(page)
-  if @policy == :copy { @copy_around(page, largest) }
+  // With no manager, or no room for a superpage in the page's region, there's nothing to decide.
+  largest = @space.largest_size(page)
+  policy: Policy? = if largest is :small { none } else { @policy }
+  match policy {
+    none => @map_one(page, to_reserve: :small)
+    some(:reserve) => @fault_under_reserve(page, largest)
+    some(:eager) => @fault_under_eager(page, largest)
+    some(:copy) => @fault_under_copy(page, largest)
+  }
 }
 
 // Gives the page a single frame, which it fills with zeros or from the backing store.
@@ -277,166 +278,6 @@ inline fn Machine.map_one(edit self, page: Page, to_reserve: PageSize) {
   @counts.page_ins += Int(is_saved)
   @counts.zeroed += Int(not is_saved)
   @mmu.map(page, frame)
-}
-
-// Looks at the page's medium extent and then its large one, as far as they're in its reservation.
-// One that this fault has filled is over, and is left to promote_around.
-fn Machine.promote_early(edit self, page: Page) {
-  claim @has_only_zeroed(old self)
-  claim (@policy == :reserve and not (old @allocator).is_exhausted()) or self == old self
-
-  // No page outside the reservation becomes resident.
-  claim every other: Page {
-    @has_frame(other) == (old self).has_frame(other)
-      or ((old @allocator).reservation_of(page) is some(reserved) and reserved.has(other))
-  }
-
-  reservation = @allocator.reservation_of(page) else return
-  @promote_if_full_enough(Extent.around(page, :medium))
-  if reservation.size is :large { @promote_if_full_enough(reservation) }
-}
-
-// Zeroes the pages that a reserved extent lacks, and promotes it. It has to wait while one of those
-// is in the backing store, since that can neither be zeroed nor be read in for a superpage.
-fn Machine.promote_if_full_enough(edit self, extent: Extent) {
-  claim @has_only_zeroed(old self)
-  claim every page: Page {
-    extent.has(page) or @has_frame(page) == (old self).has_frame(page)
-  }
-
-  claim if (old self).is_due(extent) {
-    @mmu.tables.walk(extent.first()) is some(mapping) and mapping.extent == extent
-  } else {
-    self == old self
-  }
-
-  if 100 * @allocator.filled_pages(extent) < @promote_at * extent.size.pages { return }
-  for page in extent.first()..extent.end() {
-    invariant every done in extent.first()..page { @has_frame(done) or not @written_out.has(done) }
-
-    if @written_out.has(page) and @mmu.tables.walk(page) is none { return }
-  }
-
-  for page in extent.first()..extent.end() {
-    invariant @has_only_zeroed(old self) and @written_out == old @written_out
-
-    if @mmu.tables.walk(page) is none { @zero_reserved(page) }
-  }
-
-  @pages_in_superpages += @mmu.promote(extent) else panic("reserved pages are referenced, in order")
-  @counts.promotions += 1
-}
-
-fn Machine.zero_reserved(edit self, page: Page) {
-  proved require not @has_frame(page) and not @written_out.has(page)
-  claim @has_frame(page) and not @mmu.tables.is_dirty(page)
-  claim every other: Page {
-    other == page or @mmu.tables.walk(other) == (old @mmu).tables.walk(other)
-  }
-
-  frame = @allocator.allocate(page, :small) else panic("the page has a frame reserved")
-  @ram.words[frame] = 0
-  if edit @contents is some(held) { held.frames[frame] = PageWords.zeros() }
-  @counts.zeroed += 1
-  @mmu.map(page, frame)
-}
-
-// Makes a superpage of zeros from the largest extent around the page that can be one, if any can.
-fn Machine.map_superpage_around(edit self, page: Page, largest: PageSize) -> Bool {
-  proved require @policy == :eager
-  claim if result { @has_frame(page) } else { self == old self }
-  claim @has_only_zeroed(old self)
-
-  (largest is :large and @map_zeroed(Extent.around(page, :large)))
-    or (largest is not :small and @map_zeroed(Extent.around(page, :medium)))
-}
-
-// Returns false if any of the pages is resident or in the backing store, or if no block is free.
-fn Machine.map_zeroed(edit self, extent: Extent) -> Bool {
-  proved require @policy == :eager and extent.size is not :small and extent.end() <= max_pages
-  claim result or self == old self
-  claim @has_only_zeroed(old self)
-  claim every page: Page {
-    if result and extent.has(page) {
-      @mmu.tables.walk(page) is some(mapping)
-        and mapping.extent == extent
-        and mapping.entry.referenced
-        and not mapping.entry.dirty
-    }
-  }
-
-  if not @allocator.buddy.has_block(extent.size.order) { return false }
-  for page in extent.first()..extent.end() {
-    if @written_out.has(page) { return false }
-  }
-
-  first_frame = @allocator.allocate_all(extent) else return false
-  end_frame = first_frame + extent.size.pages
-  @ram.words[first_frame..end_frame].fill(0)
-  if edit @contents is some(held) {
-    for frame in first_frame..end_frame { held.frames[frame] = PageWords.zeros() }
-  }
-
-  @mmu.map_all(extent, first_frame)
-  @pages_in_superpages += extent.size.pages
-  @counts.zeroed += extent.size.pages
-  @counts.promotions += 1
-  true
-}
-
-// Promotes the page's medium extent and then its large one, if all that they lack is to lie in
-// order.
-fn Machine.copy_around(edit self, page: Page, largest: PageSize) {
-  proved require @policy == :copy
-  claim @has_same_residents(old self)
-
-  for size in [PageSize.medium, PageSize.large] {
-    invariant @has_same_residents(old self)
-
-    if size.pages <= @mmu.mapping_of(page).extent.size.pages { continue }
-    if size.pages > largest.pages or not @copy_to_block(Extent.around(page, size)) { break }
-
-    // That block may be just the one that puts the large extent in order.
-    @counts.promotions += 1 + @promote_around(page)
-  }
-}
-
-// Returns false unless the pages are all resident and referenced, and a block is free.
-fn Machine.copy_to_block(edit self, extent: Extent) -> Bool {
-  proved require @policy == :copy and extent.size is not :small
-  proved require every page: Page {
-    if extent.has(page) and @mmu.tables.walk(page) is some(mapping) {
-      mapping.extent.size.pages <= extent.size.pages
-    }
-  }
-
-  claim @has_same_residents(old self)
-  claim every page: Page {
-    if (old @mmu).tables.is_dirty(page) { @mmu.tables.is_dirty(page) }
-  }
-
-  if not @allocator.buddy.has_block(extent.size.order) { return false }
-  old_frames = @mmu.referenced_frames(extent) else return false
-  first_frame = @allocator.move_all(extent, old_frames) else panic("a block is free")
-  copy_frames(edit @ram.words, old_frames, first_frame)
-  if edit @contents is some(held) { copy_frames(edit held.frames, old_frames, first_frame) }
-  @pages_in_superpages += @mmu.move_all(extent, first_frame)
-  @counts.copied += extent.size.pages
-  true
-}
-
-fn copy_frames<T: Copy + Equal>(edit memory: [T], sources: [Frame], first_frame: Frame) {
-  spec end_frame = first_frame + sources.size
-  proved require every source in sources {
-    source < memory.size and not (first_frame <= source < end_frame)
-  }
-
-  claim every frame in 0..memory.size {
-    source = if first_frame <= frame < end_frame { sources[frame - first_frame] } else { frame }
-    memory[frame] == (old memory)[source]
-  }
-
-  for offset, source in sources { memory[first_frame + offset] = memory[source] }
 }
 
 fn Machine.largest_size(self, page: Page) -> PageSize {
