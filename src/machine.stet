@@ -269,15 +269,24 @@ inline fn Machine.map_one(edit self, page: Page, to_reserve: PageSize) {
     freed
   }
 
-  is_saved = @written_out.has(page)
-  @ram.words[frame] = if is_saved { @backing_store[page] } else { 0 }
-  if edit @contents is some(held) {
-    held.frames[frame] = if is_saved { held.backing_store[page] } else { PageWords.zeros() }
+  if @written_out.has(page) {
+    @ram.words[frame] = @backing_store[page]
+    if edit @contents is some(held) { held.frames[frame] = held.backing_store[page] }
+    @counts.page_ins += 1
+  } else {
+    zero_frames(edit @ram, edit @contents, frame, 1)
+    @counts.zeroed += 1
   }
 
-  @counts.page_ins += Int(is_saved)
-  @counts.zeroed += Int(not is_saved)
   @mmu.map(page, frame)
+}
+
+// This can't be a method, since the machine's claims don't hold until the frames have been mapped.
+inline fn zero_frames(edit ram: Ram, edit contents: Contents?, first: Frame, count: Int) {
+  ram.words[first..first + count].fill(0)
+  if edit contents is some(held) {
+    for frame in first..first + count { held.frames[frame] = PageWords.zeros() }
+  }
 }
 
 fn Machine.largest_size(self, page: Page) -> PageSize {

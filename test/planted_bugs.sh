@@ -41,7 +41,8 @@ plant src/machine/clock.stet '/@backing_store\[page\] = @ram/d' \
 race='--policy reserve --policy eager --policy copy'
 
 # An eager superpage doesn't start as zeros.
-plant src/machine/eager.stet 's|end_frame].fill(0)|end_frame].fill(1)|' \
+plant src/machine/eager.stet \
+  's|zero_frames(.*|&; @ram.words[first_frame..first_frame + extent.size.pages].fill(1)|' \
   'in 8M with the eager policy, a word was wrong in the ordinary run' "$race"
 
 # Pages are moved without their words.
@@ -49,5 +50,5 @@ plant src/machine/copying.stet '/copy_frames(edit held.frames/d' \
   'in 8M with the copy policy, a word was wrong: ' "$race"
 
 # The pages that an early promotion adds don't start as zeros.
-plant src/machine/reserve.stet 's|@ram.words\[frame\] = 0$|@ram.words[frame] = 1|' \
+plant src/machine/reserve.stet 's|zero_frames(.*|&; @ram.words[frame] = 1|' \
   'in 8M with the manager, a word was wrong in the ordinary run' '--promote-at 13'

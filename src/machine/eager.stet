@@ -39,12 +39,7 @@ fn Machine.map_zeroed(edit self, extent: Extent) -> Bool {
   }
 
   first_frame = @allocator.allocate_all(extent) else return false
-  end_frame = first_frame + extent.size.pages
-  @ram.words[first_frame..end_frame].fill(0)
-  if edit @contents is some(held) {
-    for frame in first_frame..end_frame { held.frames[frame] = PageWords.zeros() }
-  }
-
+  zero_frames(edit @ram, edit @contents, first_frame, extent.size.pages)
   @mmu.map_all(extent, first_frame)
   @pages_in_superpages += extent.size.pages
   @counts.zeroed += extent.size.pages

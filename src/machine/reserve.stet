@@ -66,8 +66,7 @@ fn Machine.zero_reserved(edit self, page: Page) {
   }
 
   frame = @allocator.allocate(page, :small) else panic("the page has a frame reserved")
-  @ram.words[frame] = 0
-  if edit @contents is some(held) { held.frames[frame] = PageWords.zeros() }
+  zero_frames(edit @ram, edit @contents, frame, 1)
   @counts.zeroed += 1
   @mmu.map(page, frame)
 }
