@@ -2,16 +2,14 @@
 // own data in the machine's memory. Every load has to be right, and the results have to be those of
 // the ordinary run.
 import parallel
-import ./experiment { Results, Run, machine_name }
-import ./machine { Config, FrameCount, Machine }
+import ./experiment { Results, Run, Settings, machine_name }
+import ./machine { Config, Machine }
 import ./pages { Address, Page, max_pages }
-import ./policy { Percent, Policy }
 import ./recording { accesses_per_sample }
-import ./tlb { Capacity }
 import ./words/checked { Checked }
 import ./words/memory { Memory, WrongWord }
 import ./words/workload as word_workload { Workload }
-import ./workload { Outcome, Plan }
+import ./workload { Outcome }
 
 pub type Bug =
   | wrong_word(Config, WrongWord)
@@ -35,31 +33,21 @@ pub fn Bug.message(self, is_race: Bool) -> LogLine {
 
 data WordRun { run: Run, outcome: Outcome, accesses: Int }
 
-pub fn run(
-  plan: Plan,
-  memories: [FrameCount],
-  tlb_entries: Capacity,
-  policies: [Policy],
-  promote_at: Percent = 100,
-) -> Results fails Bug {
+pub fn run(settings: Settings) -> Results fails Bug {
   claim if succeeds { compare returned _ }
 
-  workload = Workload.new(plan)
+  workload = Workload.new(settings.plan)
 
   // A run may hold each of the workload's pages several times over. This keeps those that run
   // together to about the size of the largest workload, however many cores there are.
   at_once = max_pages / workload.space.pages()
   var word_runs = List<WordRun>()
-  all_configs = experiment.configs_for(memories, tlb_entries, policies, promote_at)
-  for configs in all_configs.chunks(at_once) {
+  for configs in settings.configs().chunks(at_once) {
     word_runs.append(parallel.map(configs, config => run_on(config, workload)))
   }
 
   // This goes second, since a wrong word says more about a bug than a wrong checksum does.
-  results = experiment.run(plan, memories, tlb_entries, policies, promote_at) catch e {
-    fail Bug.wrong_checksum(e.config)
-  }
-
+  results = experiment.run(settings) catch e { fail Bug.wrong_checksum(e.config) }
   compare(word_runs, results)
   results
 }

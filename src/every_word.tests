@@ -1,3 +1,8 @@
+import ./policy { Policy }
+import ./workload { Plan }
+
+fn expect_ordinary_results(settings: Settings) { expect run(settings) == experiment.run(settings) }
+
 type FewChains = Int where 1 <= it <= 8
 type FewMoves = Int where 0 <= it <= 400
 type FewFrames = Int where 1 <= it <= 80
@@ -13,32 +18,38 @@ test "a small experiment passes, with the ordinary run's results" (
 ) {
   set_time_limit(120s)
   plan = Plan { chains, moves, neighbor_pages, seed }
-  expect run(plan, [frames], tlb_entries, Policy.all)
-    == experiment.run(plan, [frames], tlb_entries, Policy.all)
+  expect_ordinary_results(Settings { plan, memories: [frames], tlb_entries, policies: Policy.all })
 }
+
+// This is enough for large superpages.
+const larger_plan = Plan { chains: 130, moves: 12_000, neighbor_pages: 200, seed: 7 }
 
 test "so does one with large superpages, from ample memory to far too little" {
   set_time_limit(120s)
-  plan = Plan { chains: 130, moves: 12_000, neighbor_pages: 200, seed: 7 }
-  frames = each(1500, 640, 90)
-  expect run(plan, [frames], 16, Policy.all) == experiment.run(plan, [frames], 16, Policy.all)
+  expect_ordinary_results(Settings {
+    plan: larger_plan,
+    memories: [each(1500, 640, 90)],
+    tlb_entries: 16,
+    policies: Policy.all,
+  })
 }
 
 test "so does one that promotes early" {
   set_time_limit(120s)
-  plan = Plan { chains: 130, moves: 12_000, neighbor_pages: 200, seed: 7 }
-  memories: [FrameCount] = [1500, 640]
-  expect run(plan, memories, 16, [:reserve], promote_at: 13)
-    == experiment.run(plan, memories, 16, [:reserve], promote_at: 13)
+  expect_ordinary_results(Settings {
+    plan: larger_plan,
+    memories: [1500, 640],
+    tlb_entries: 16,
+    policies: [:reserve],
+    promote_at: 13,
+  })
 }
 
-const small_plan = Plan { chains: 2, moves: 100, neighbor_pages: 8, seed: 1 }
-
 fn both_ways() -> (List<WordRun>, Results) {
-  workload = Workload.new(small_plan)
-  word_runs =
-    experiment.configs_for([4, 256], 4, Policy.all).map(config => run_on(config, workload))
-  (word_runs, experiment.run(small_plan, [4, 256], 4, Policy.all))
+  plan = Plan { chains: 2, moves: 100, neighbor_pages: 8, seed: 1 }
+  settings = Settings { plan, memories: [4, 256], tlb_entries: 4, policies: Policy.all }
+  workload = Workload.new(plan)
+  (settings.configs().map(config => run_on(config, workload)), experiment.run(settings))
 }
 
 test "a difference in any machine's results is noticed, and that machine is named" {

@@ -5,7 +5,7 @@ import ./allocator
 import ./amount { Amount }
 import ./machine { Config, Counts, FrameCount, Machine }
 import ./pipeline { Finished }
-import ./policy { Percent, Policy }
+import ./policy { Percent, Policy, default_promote_at }
 import ./tlb { Capacity }
 import ./usage { Usage }
 import ./workload { Outcome, Plan, Workload }
@@ -13,8 +13,29 @@ import ./workload { Outcome, Plan, Workload }
 // The workload runs in parts of about this many moves.
 const part_size = 8192
 
+pub data Settings {
+  plan: Plan,
+  memories: List<FrameCount>,
+  tlb_entries: Capacity,
+  policies: List<Policy>,
+  promote_at: Percent? = none,  // A report only mentions this if it was chosen.
+}
+
+// Each size of memory has a machine without the manager, and then one for each policy.
+pub fn Settings.configs(self) -> List<Config> {
+  promote_at = @promote_at else default_promote_at
+  var configs = List<Config>()
+  for frames in @memories {
+    unmanaged = Config { frames, tlb_entries: @tlb_entries, policy: none, promote_at }
+    configs.push(unmanaged)
+    for policy in @policies { configs.push(Config { ..unmanaged, policy }) }
+  }
+
+  configs
+}
+
 pub data Run { config: Config, counts: Counts, allocator_counts: allocator.Counts, usage: Usage }
-pub data Results { plan: Plan, outcome: Outcome, accesses: Int, runs: List<Run> }
+pub data Results { settings: Settings, outcome: Outcome, accesses: Int, runs: List<Run> }
 
 // A machine returned something other than what was stored, which is a bug in the simulator.
 pub data Corrupted { config: Config }
@@ -35,24 +56,6 @@ pub fn machine_name(config: Config, is_race: Bool) -> LogLine {
   "in {Amount { pages: config.frames }} {manager}"
 }
 
-// Each size of memory has a machine without the manager, and then one for each policy.
-pub fn configs_for(
-  memories: [FrameCount],
-  tlb_entries: Capacity,
-  policies: [Policy],
-  promote_at: Percent = 100,
-) -> List<Config> {
-  var configs = List<Config>()
-  for frames in memories {
-    configs.push(Config { frames, tlb_entries, policy: none, promote_at })
-    for policy in policies {
-      configs.push(Config { frames, tlb_entries, policy, promote_at })
-    }
-  }
-
-  configs
-}
-
 // The runs in one size of memory.
 pub data Comparison { unmanaged: Run, managed: List<Run> }
 
@@ -69,21 +72,15 @@ pub fn Results.comparisons(self) -> List<Comparison> {
   comparisons
 }
 
-pub fn run(
-  plan: Plan,
-  memories: [FrameCount],
-  tlb_entries: Capacity,
-  policies: [Policy],
-  promote_at: Percent = 100,
-) -> Results {
-  configs = configs_for(memories, tlb_entries, policies, promote_at)
-  unstarted = Workload.new(plan)
+pub fn run(settings: Settings) -> Results {
+  configs = settings.configs()
+  unstarted = Workload.new(settings.plan)
   new_machines = parallel.map(configs, config => Machine.new(unstarted.space, config))
   Finished { workload, recorder, machines } = pipeline.run(unstarted, new_machines, part_size)
 
   checksum = recorder.plain.checksum
   runs = List.filled_by(configs.size, at => checked_run(configs[at], machines[at], checksum))
-  Results { plan, outcome: workload.outcome(), accesses: recorder.accesses, runs }
+  Results { settings, outcome: workload.outcome(), accesses: recorder.accesses, runs }
 }
 
 fn checked_run(config: Config, machine: Machine, expected_checksum: u64) -> Run {

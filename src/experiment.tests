@@ -1,18 +1,27 @@
 import ./plain/experiment as plain_experiment
 
-const plan = Plan { chains: 8, moves: 300, neighbor_pages: 16, seed: 1 }
+const small = Settings {
+  plan: Plan { chains: 8, moves: 300, neighbor_pages: 16, seed: 1 },
+  memories: [100],
+  tlb_entries: 4,
+  policies: Policy.all,
+}
+
+// This is enough for large superpages.
+const larger_plan = Plan { chains: 130, moves: 12_000, neighbor_pages: 200, seed: 7 }
 
 test "every machine sees the same accesses, down to one with a single frame" {
   set_time_limit(120s)
-  expect_plain_results(plan, [1, 20, 100], tlb_entries: 4)
+  settings = Settings { ..small, memories: [1, 20, 100] }
+  expect_plain_results(settings)
   policy: Policy? = if each(false, true) { each(Policy.all) } else { none }
-  runs = run(plan, [1, 20, 100], 4, Policy.all).runs.filter(one => one.config.policy == policy)
+  runs = run(settings).runs.filter(one => one.config.policy == policy)
   expect runs[0].counts.page_ins > runs[1].counts.page_ins > 0
   expect runs[2].counts.evictions == 0
 }
 
 test "with memory to spare, the manager saves misses and costs no faults" {
-  runs = run(plan, [100], 4, [:reserve]).runs
+  runs = run(Settings { ..small, policies: [:reserve] }).runs
   (unmanaged, managed) = (runs[0], runs[1])
   expect unmanaged.counts.promotions == 0 and unmanaged.allocator_counts.reservations == 0
   expect managed.counts.misses < unmanaged.counts.misses
@@ -21,7 +30,7 @@ test "with memory to spare, the manager saves misses and costs no faults" {
 
 test "a run that reads anything else is refused" {
   config = Config { frames: 100, tlb_entries: 4, policy: :reserve }
-  machine = Machine.new(Workload.new(plan).space, config)
+  machine = Machine.new(Workload.new(small.plan).space, config)
   expect checked_run(config, machine, expected_checksum: 1) fails Corrupted { .. }
 }
 
@@ -33,9 +42,8 @@ test "its message names the policy in a race" {
     == "in 1M with the reserve policy, the workload didn't read back what it wrote"
 }
 
-fn expect_plain_results(workload_plan: Plan, memories: [FrameCount], tlb_entries: Capacity) {
-  expected = plain_experiment.run(workload_plan, memories, tlb_entries, Policy.all, promote_at: 100)
-  expect run(workload_plan, memories, tlb_entries, Policy.all) == expected
+fn expect_plain_results(settings: Settings) {
+  expect run(settings) == plain_experiment.run(settings)
 }
 
 type FewChains = Int where 1 <= it <= 20
@@ -52,24 +60,31 @@ test "a small experiment has the plain simulator's results" (
   tlb_entries: FewEntries,
 ) {
   set_time_limit(120s)
-  expect_plain_results(Plan { chains, moves, neighbor_pages, seed }, [frames], tlb_entries)
+  plan = Plan { chains, moves, neighbor_pages, seed }
+  expect_plain_results(Settings { plan, memories: [frames], tlb_entries, policies: Policy.all })
 }
 
 test "so does one with large superpages, from ample memory to far too little" {
   set_time_limit(120s)
-  larger = Plan { chains: 130, moves: 12_000, neighbor_pages: 200, seed: 7 }
-  expect_plain_results(larger, [1500, 740, 640, 500, 90], tlb_entries: each(4, 16, 100))
+  expect_plain_results(Settings {
+    plan: larger_plan,
+    memories: [1500, 740, 640, 500, 90],
+    tlb_entries: each(4, 16, 100),
+    policies: Policy.all,
+  })
 }
 
 test "so does one with the smallest cache or the largest" {
   set_time_limit(120s)
-  expect_plain_results(plan, [3, 30, 100], tlb_entries: each(1, 2, 3, Int.max_value()))
+  tlb_entries = each(1, 2, 3, Int.max_value())
+  expect_plain_results(Settings { ..small, memories: [3, 30, 100], tlb_entries })
 }
 
 test "a run is the same whichever other policies are chosen, and in whatever order" {
-  together = run(plan, [40, 100], 4, [:copy, :reserve, :eager]).runs
+  settings = Settings { ..small, memories: [40, 100], policies: [:copy, :reserve, :eager] }
+  together = run(settings).runs
   policy = each(Policy.all)
-  expect run(plan, [40, 100], 4, [policy]).runs
+  expect run(Settings { ..settings, policies: [policy] }).runs
     == together.filter(one => one.config.policy is none or one.config.policy == policy)
 }
 
@@ -82,23 +97,30 @@ test "a small experiment that promotes early has the plain simulator's results" 
   promote_at: Percent,
 ) {
   set_time_limit(120s)
-  drawn = Plan { chains, moves, neighbor_pages, seed }
-  expect run(drawn, [frames], 8, [:reserve], promote_at)
-    == plain_experiment.run(drawn, [frames], 8, [:reserve], promote_at)
+  expect_plain_results(Settings {
+    plan: Plan { chains, moves, neighbor_pages, seed },
+    memories: [frames],
+    tlb_entries: 8,
+    policies: [:reserve],
+    promote_at,
+  })
 }
 
 test "so does one that promotes large extents early" {
   set_time_limit(120s)
-  larger = Plan { chains: 130, moves: 12_000, neighbor_pages: 200, seed: 7 }
-  promote_at = each(1, 13, 60)
-  expect run(larger, [1500, 740, 500], 16, [:reserve], promote_at)
-    == plain_experiment.run(larger, [1500, 740, 500], 16, [:reserve], promote_at)
+  expect_plain_results(Settings {
+    plan: larger_plan,
+    memories: [1500, 740, 500],
+    tlb_entries: 16,
+    policies: [:reserve],
+    promote_at: each(1, 13, 60),
+  })
 }
 
 test "promoting early changes only reserve's runs" (frames: FewFrames, promote_at: Percent) {
   set_time_limit(120s)
-  usual = run(plan, [frames], 4, Policy.all)
-  early = run(plan, [frames], 4, Policy.all, promote_at)
+  usual = run(Settings { ..small, memories: [frames] })
+  early = run(Settings { ..small, memories: [frames], promote_at })
   expect early.outcome == usual.outcome and early.accesses == usual.accesses
   for at, one in early.runs {
     if one.config.policy != :reserve {

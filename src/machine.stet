@@ -9,7 +9,7 @@ import ./mmu { Mmu, Scratch, Translation }
 import ./moves
 import ./page_tables { Mapping, PageTables }
 import ./pages { Address, Extent, Frame, Page, PageCount, PageSize, max_pages, words_per_page }
-import ./policy { Percent, Policy }
+import ./policy { Percent, Policy, default_promote_at }
 import ./ram { Ram }
 import ./recording { Recording }
 import ./tlb { Capacity }
@@ -24,7 +24,7 @@ pub data Config {
   frames: FrameCount,
   tlb_entries: Capacity,
   policy: Policy?,
-  promote_at: Percent = 100,
+  promote_at: Percent = default_promote_at,
 }
 
 pub data Counts {

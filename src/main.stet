@@ -6,11 +6,11 @@ import cli
 import io
 import ./amount { Amount }
 import ./every_word
-import ./experiment
+import ./experiment { Settings }
 import ./machine { FrameCount }
 import ./policy { Percent, Policy }
 import ./prices { Charge, Price, Prices }
-import ./report
+import ./report { Check }
 import ./tlb { Capacity }
 import ./workload { ChainCount, Plan, max_neighbor_pages }
 
@@ -49,41 +49,42 @@ Options is cli.Cli {
   promote_at as "--promote-at PERCENT"
 }
 
+fn Options.settings(self) -> Settings {
+  memories = if @memory.is_empty() { default_memories } else { @memory }
+  Settings {
+    plan: Plan { chains: @chains, moves: @moves, neighbor_pages: @neighbor.pages, seed: @seed },
+    memories: memories.map(amount => FrameCount(amount.pages)),
+    tlb_entries: @tlb,
+    policies: if @policy.is_empty() { [:reserve] } else { @policy },
+    promote_at: @promote_at,
+  }
+}
+
 fn main() -> u8 {
   // A report only says that every word was right if that check passed.
-  claim before report.text(_, check, _, _) { check is :checksum or every_word.run returned _ }
+  claim before report.text(_, check, _) { check is :checksum or every_word.run returned _ }
 
   options = cli.read<Options>("superpages", reject_repeats: true, prints_help: false) catch e {
     if e.reason is not :help { return cli.report(e) }
     return print(e.help.map(line => "{line}\n").join(""))
   }
 
-  plan = Plan {
-    chains: options.chains,
-    moves: options.moves,
-    neighbor_pages: options.neighbor.pages,
-    seed: options.seed,
-  }
-
-  memories = if options.memory.is_empty() { default_memories } else { options.memory }
-  frame_counts = memories.map(amount => FrameCount(amount.pages))
-  policies: [Policy] = if options.policy.is_empty() { [:reserve] } else { options.policy }
   is_race = not (options.policy.is_empty() and options.cost.is_empty())
   race_prices: Prices? = if is_race { Prices { chosen: options.cost } } else { none }
-  promote_at = options.promote_at else 100
-  if options.every_word {
-    results = every_word.run(plan, frame_counts, options.tlb, policies, promote_at) catch bug {
-      return io.report(1, "superpages: bug: {bug.message(is_race)}")
+  check: Check = if options.every_word { :every_word } else { :checksum }
+  results = match check {
+    :checksum => experiment.run(options.settings())
+    :every_word => every_word.run(options.settings())
+  } catch e {
+    message = match e {
+      experiment.Corrupted(bug) => bug.message(is_race)
+      every_word.Bug(bug) => bug.message(is_race)
     }
 
-    return print(report.text(results, :every_word, race_prices, options.promote_at))
+    return io.report(1, "superpages: bug: {message}")
   }
 
-  results = experiment.run(plan, frame_counts, options.tlb, policies, promote_at) catch bug {
-    return io.report(1, "superpages: bug: {bug.message(is_race)}")
-  }
-
-  print(report.text(results, :checksum, race_prices, options.promote_at))
+  print(report.text(results, check, race_prices))
 }
 
 // All of standard output goes through here. It returns the exit code.

@@ -7,3 +7,6 @@ pub type Policy =
 
 // How much of a reserved extent has to be resident for it to be promoted.
 pub type Percent = Int where 1 <= it <= 100
+
+// By default, it has to be full.
+pub const default_promote_at: Percent = 100

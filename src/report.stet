@@ -4,7 +4,6 @@ import ./allocator
 import ./amount { Amount }
 import ./experiment { Comparison, Results, Run }
 import ./machine { Counts }
-import ./policy { Percent }
 import ./prices { Charge, Prices }
 import ./protein
 import ./workload { Outcome }
@@ -16,11 +15,11 @@ pub table Check | finding: Str {
 }
 
 // With prices, it's the report of a race, which names each policy and says what it cost.
-pub fn text(results: Results, check: Check, prices: Prices?, promote_at: Percent?) -> Text {
+pub fn text(results: Results, check: Check, prices: Prices?) -> Text {
   comparisons = results.comparisons()
   is_race = prices is not none
   var sections: List<Text> = [
-    introduction(results, check, promote_at),
+    introduction(results, check),
     translation(comparisons, is_race),
     fragmentation(comparisons, is_race),
     paging(comparisons, is_race),
@@ -32,13 +31,14 @@ pub fn text(results: Results, check: Check, prices: Prices?, promote_at: Percent
   sections.join("\n")
 }
 
-fn introduction(results: Results, check: Check, promote_at: Percent?) -> Text {
-  chains = results.plan.chains.with_noun("chain")
-  moves = results.plan.moves.with_noun("move")
+fn introduction(results: Results, check: Check) -> Text {
+  plan = results.settings.plan
+  chains = plan.chains.with_noun("chain")
+  moves = plan.moves.with_noun("move")
   accesses = results.accesses.with_commas()
-  var lines = "Folded {chains} in {moves}, with seed {results.plan.seed}.\n"
+  var lines = "Folded {chains} in {moves}, with seed {plan.seed}.\n"
   lines.add("Each run made {accesses} accesses, and {check.finding}.\n")
-  if promote_at is some(share) {
+  if results.settings.promote_at is some(share) {
     lines.add("Reserved extents were promoted once {share}% full.\n")
   }
 

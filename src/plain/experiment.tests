@@ -1,21 +1,15 @@
 // This folder is the simulator as it was before it was tuned, and says what the fast one's results
 // have to be. It runs the workload of ../words on each of its own machines, an access at a time.
-import ../experiment { Results, Run }
-import ../machine { Config, FrameCount }
-import ../policy { Percent, Policy }
-import ../workload { Plan }
+import ../experiment { Results, Run, Settings }
+import ../machine { Config }
+import ../policy { Policy }
 import ./machine as plain_machine { Machine }
 import ../words/memory { PlainMemory }
-import ./tlb { Capacity }
 import ../words/workload as plain_workload { Workload }
 
-pub fn run(
-  plan: Plan,
-  memories: [FrameCount],
-  tlb_entries: Capacity,
-  policies: [Policy],
-  promote_at: Percent,
-) -> Results {
+pub fn run(settings: Settings) -> Results {
+  Settings { plan, memories, tlb_entries, policies, .. } = settings
+  promote_at = settings.promote_at else 100
   workload = Workload.new(plan)
   var plain = PlainMemory.new(workload.space.pages())
   outcome = workload.run(edit plain)
@@ -38,5 +32,5 @@ pub fn run(
   }
 
   expect accesses.size == 1
-  Results { plan, outcome, accesses: accesses.keys()[0], runs }
+  Results { settings, outcome, accesses: accesses.keys()[0], runs }
 }
