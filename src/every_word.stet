@@ -66,11 +66,11 @@ fn run_on(config: Config, workload: Workload) -> WordRun {
 }
 
 fn compare(word_runs: [WordRun], results: Results) {
-  require word_runs.size == results.runs.size
+  require word_runs.size == results.runs().size
   claim succeeds
-    == every at in 0..results.runs.size { agrees(word_runs[at], results.runs[at], results) }
+    == every at in 0..results.runs().size { agrees(word_runs[at], results.runs()[at], results) }
 
-  for at, ordinary in results.runs { compare_one(word_runs[at], ordinary, results) }
+  for at, ordinary in results.runs() { compare_one(word_runs[at], ordinary, results) }
 }
 
 spec fn agrees(found: WordRun, ordinary: Run, results: Results) -> Bool {

@@ -35,7 +35,26 @@ pub fn Settings.configs(self) -> List<Config> {
 }
 
 pub data Run { config: Config, counts: Counts, allocator_counts: allocator.Counts, usage: Usage }
-pub data Results { settings: Settings, outcome: Outcome, accesses: Int, runs: List<Run> }
+
+// The runs in one size of memory.
+pub data Comparison { unmanaged: Run, managed: List<Run> }
+
+pub data Results {
+  settings: Settings,
+  outcome: Outcome,
+  accesses: Int,
+  comparisons: List<Comparison>,
+}
+
+// Lists the runs in the order of their settings' configs.
+pub fn Results.runs(self) -> List<Run> {
+  // None is left out, or --every-word wouldn't check all that's reported.
+  claim every comparison in @comparisons {
+    result.has(comparison.unmanaged) and every managed in comparison.managed { result.has(managed) }
+  }
+
+  @comparisons.flat_map(comparison => [comparison.unmanaged] + comparison.managed)
+}
 
 // A machine returned something other than what was stored, which is a bug in the simulator.
 pub data Corrupted { config: Config }
@@ -56,22 +75,6 @@ pub fn machine_name(config: Config, is_race: Bool) -> LogLine {
   "in {Amount { pages: config.frames }} {manager}"
 }
 
-// The runs in one size of memory.
-pub data Comparison { unmanaged: Run, managed: List<Run> }
-
-pub fn Results.comparisons(self) -> List<Comparison> {
-  var comparisons = List<Comparison>()
-  for next in @runs {
-    if next.config.policy is none {
-      comparisons.push(Comparison { unmanaged: next, managed: [] })
-    } else {
-      comparisons[comparisons.size - 1].managed.push(next)
-    }
-  }
-
-  comparisons
-}
-
 pub fn run(settings: Settings) -> Results {
   configs = settings.configs()
   unstarted = Workload.new(settings.plan)
@@ -80,7 +83,11 @@ pub fn run(settings: Settings) -> Results {
 
   checksum = recorder.plain.checksum
   runs = List.filled_by(configs.size, at => checked_run(configs[at], machines[at], checksum))
-  Results { settings, outcome: workload.outcome(), accesses: recorder.accesses, runs }
+  comparisons = runs.chunks(1 + settings.policies.size).map(in_one_size => {
+    Comparison { unmanaged: in_one_size[0], managed: in_one_size[1..] }
+  })
+
+  Results { settings, outcome: workload.outcome(), accesses: recorder.accesses, comparisons }
 }
 
 fn checked_run(config: Config, machine: Machine, expected_checksum: u64) -> Run {

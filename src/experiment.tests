@@ -15,14 +15,14 @@ test "every machine sees the same accesses, down to one with a single frame" {
   settings = Settings { ..small, memories: [1, 20, 100] }
   expect_plain_results(settings)
   policy: Policy? = if each(false, true) { each(Policy.all) } else { none }
-  runs = run(settings).runs.filter(one => one.config.policy == policy)
+  runs = run(settings).runs().filter(one => one.config.policy == policy)
   expect runs[0].counts.page_ins > runs[1].counts.page_ins > 0
   expect runs[2].counts.evictions == 0
 }
 
 test "with memory to spare, the manager saves misses and costs no faults" {
-  runs = run(Settings { ..small, policies: [:reserve] }).runs
-  (unmanaged, managed) = (runs[0], runs[1])
+  comparison = run(Settings { ..small, policies: [:reserve] }).comparisons[0]
+  (unmanaged, managed) = (comparison.unmanaged, comparison.managed[0])
   expect unmanaged.counts.promotions == 0 and unmanaged.allocator_counts.reservations == 0
   expect managed.counts.misses < unmanaged.counts.misses
   expect managed.counts.faults == unmanaged.counts.faults
@@ -82,9 +82,9 @@ test "so does one with the smallest cache or the largest" {
 
 test "a run is the same whichever other policies are chosen, and in whatever order" {
   settings = Settings { ..small, memories: [40, 100], policies: [:copy, :reserve, :eager] }
-  together = run(settings).runs
+  together = run(settings).runs()
   policy = each(Policy.all)
-  expect run(Settings { ..settings, policies: [policy] }).runs
+  expect run(Settings { ..settings, policies: [policy] }).runs()
     == together.filter(one => one.config.policy is none or one.config.policy == policy)
 }
 
@@ -122,9 +122,9 @@ test "promoting early changes only reserve's runs" (frames: FewFrames, promote_a
   usual = run(Settings { ..small, memories: [frames] })
   early = run(Settings { ..small, memories: [frames], promote_at })
   expect early.outcome == usual.outcome and early.accesses == usual.accesses
-  for at, one in early.runs {
+  for at, one in early.runs() {
     if one.config.policy != :reserve {
-      expect Run { ..one, config: usual.runs[at].config } == usual.runs[at]
+      expect Run { ..one, config: usual.runs()[at].config } == usual.runs()[at]
     }
   }
 }

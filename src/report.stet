@@ -16,7 +16,7 @@ pub table Check | finding: Str {
 
 // With prices, it's the report of a race, which names each policy and says what it cost.
 pub fn text(results: Results, check: Check, prices: Prices?) -> Text {
-  comparisons = results.comparisons()
+  comparisons = results.comparisons
   is_race = prices is not none
   var sections: List<Text> = [
     introduction(results, check),

@@ -1,6 +1,6 @@
 // This folder is the simulator as it was before it was tuned, and says what the fast one's results
 // have to be. It runs the workload of ../words on each of its own machines, an access at a time.
-import ../experiment { Results, Run, Settings }
+import ../experiment { Comparison, Results, Run, Settings }
 import ../machine { Config }
 import ../policy { Policy }
 import ./machine as plain_machine { Machine }
@@ -13,10 +13,11 @@ pub fn run(settings: Settings) -> Results {
   workload = Workload.new(plan)
   var plain = PlainMemory.new(workload.space.pages())
   outcome = workload.run(edit plain)
-  var runs = List<Run>(), accesses = Set<Int>()
+  var comparisons = List<Comparison>(), accesses = Set<Int>()
   var managers: List<Policy?> = [none]
   for policy in policies { managers.push(policy) }
   for frames in memories {
+    var runs = List<Run>()
     for policy in managers {
       config = Config { frames, tlb_entries, policy, promote_at }
       var machine = Machine.new(workload.space, config)
@@ -29,8 +30,10 @@ pub fn run(settings: Settings) -> Results {
         usage: machine.usage(),
       })
     }
+
+    comparisons.push(Comparison { unmanaged: runs[0], managed: runs[1..] })
   }
 
   expect accesses.size == 1
-  Results { settings, outcome, accesses: accesses.keys()[0], runs }
+  Results { settings, outcome, accesses: accesses.keys()[0], comparisons }
 }
