@@ -39,6 +39,8 @@ pub data Run { config: Config, counts: Counts, allocator_counts: allocator.Count
 // The runs in one size of memory.
 pub data Comparison { unmanaged: Run, managed: List<Run> }
 
+pub fn Comparison.runs(self) -> List<Run> { [@unmanaged] + @managed }
+
 pub data Results {
   settings: Settings,
   outcome: Outcome,
@@ -53,7 +55,7 @@ pub fn Results.runs(self) -> List<Run> {
     result.has(comparison.unmanaged) and every managed in comparison.managed { result.has(managed) }
   }
 
-  @comparisons.flat_map(comparison => [comparison.unmanaged] + comparison.managed)
+  @comparisons.flat_map(comparison => comparison.runs())
 }
 
 // A machine returned something other than what was stored, which is a bug in the simulator.

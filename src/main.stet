@@ -10,7 +10,7 @@ import ./experiment { Settings }
 import ./machine { FrameCount }
 import ./policy { Percent, Policy }
 import ./prices { Charge, Price, Prices }
-import ./report { Check }
+import ./report { Check, Style }
 import ./tlb { Capacity }
 import ./workload { ChainCount, Plan, max_neighbor_pages }
 
@@ -60,6 +60,10 @@ fn Options.settings(self) -> Settings {
   }
 }
 
+fn Options.style(self) -> Style {
+  if @policy.is_empty() and @cost.is_empty() { :usual } else { :race(Prices { chosen: @cost }) }
+}
+
 fn main() -> u8 {
   // A report only says that every word was right if that check passed.
   claim before report.text(_, check, _) { check is :checksum or every_word.run returned _ }
@@ -69,22 +73,21 @@ fn main() -> u8 {
     return print(e.help.map(line => "{line}\n").join(""))
   }
 
-  is_race = not (options.policy.is_empty() and options.cost.is_empty())
-  race_prices: Prices? = if is_race { Prices { chosen: options.cost } } else { none }
+  style = options.style()
   check: Check = if options.every_word { :every_word } else { :checksum }
   results = match check {
     :checksum => experiment.run(options.settings())
     :every_word => every_word.run(options.settings())
   } catch e {
     message = match e {
-      experiment.Corrupted(bug) => bug.message(is_race)
-      every_word.Bug(bug) => bug.message(is_race)
+      experiment.Corrupted(bug) => bug.message(is_race: style is :race(_))
+      every_word.Bug(bug) => bug.message(is_race: style is :race(_))
     }
 
     return io.report(1, "superpages: bug: {message}")
   }
 
-  print(report.text(results, check, race_prices))
+  print(report.text(results, check, style))
 }
 
 // All of standard output goes through here. It returns the exit code.

@@ -1,10 +1,9 @@
 // Turns an experiment's results into text.
 import unicode { Align }
-import ./allocator
 import ./amount { Amount }
 import ./experiment { Comparison, Results, Run }
 import ./machine { Counts }
-import ./prices { Charge, Prices }
+import ./prices { Charge, Cycles, Prices }
 import ./protein
 import ./workload { Outcome }
 
@@ -14,19 +13,20 @@ pub table Check | finding: Str {
   every_word    | "every word that it read was right"
 }
 
-// With prices, it's the report of a race, which names each policy and says what it cost.
-pub fn text(results: Results, check: Check, prices: Prices?) -> Text {
-  comparisons = results.comparisons
-  is_race = prices is not none
+// A race's report names each policy, and says what it cost at these prices.
+pub type Style = usual | race(Prices)
+
+pub fn text(results: Results, check: Check, style: Style) -> Text {
+  tables = Tables { comparisons: results.comparisons, style }
   var sections: List<Text> = [
     introduction(results, check),
-    translation(comparisons, is_race),
-    fragmentation(comparisons, is_race),
-    paging(comparisons, is_race),
-    management(comparisons, is_race),
+    tables.translation(results.settings.tlb_entries),
+    tables.fragmentation(),
+    tables.paging(),
+    tables.management(),
   ]
 
-  if prices is some(chosen) { sections.push(cost(comparisons, chosen)) }
+  if style is :race(prices) { sections.push(tables.cost(prices)) }
   sections.push(folding(results.outcome))
   sections.join("\n")
 }
@@ -45,132 +45,125 @@ fn introduction(results: Results, check: Check) -> Text {
   lines
 }
 
-fn translation(comparisons: [Comparison], is_race: Bool) -> Text {
-  rows = if is_race { misses_by_run(comparisons) } else { misses_by_memory(comparisons) }
-  entries = comparisons[0].unmanaged.config.tlb_entries.with_noun("entry", "entries")
-  section("Translation, with a cache of {entries}", rows)
-}
+data Tables { comparisons: [Comparison], style: Style }
 
-fn misses_by_run(comparisons: [Comparison]) -> List<Row> {
-  rows_for_runs(comparisons, is_race: true, ["misses", "saved"], (run, unmanaged) => {
-    [run.counts.misses.with_commas(), share_saved(run, unmanaged, counts => counts.misses)]
-  })
-}
+// Each cell has its column's heading, so that the two can't get out of step.
+data Cell { heading: Text, text: Text }
 
-fn misses_by_memory(comparisons: [Comparison]) -> List<Row> {
-  var rows: List<Row> = [row(["memory", "misses without", "with the manager", "saved"])]
-  for comparison in comparisons {
-    without = comparison.unmanaged.counts.misses
-    managed = comparison.managed[0].counts.misses
-    saved = percent(without - managed, without)
-    rows.push(row([
-      memory(comparison.managed[0]),
-      without.with_commas(),
-      managed.with_commas(),
-      saved,
-    ]))
+fn count_cell(heading: Str, count: Int) -> Cell { Cell { heading, text: count.with_commas() } }
+
+fn Tables.translation(self, tlb_entries: Int) -> Text {
+  title = "Translation, with a cache of {tlb_entries.with_noun("entry", "entries")}"
+  match @style {
+    :usual => @format(title, :managed_runs, (run, unmanaged) => [
+      count_cell("misses without", unmanaged.counts.misses),
+      count_cell("with the manager", run.counts.misses),
+      saved_cell(run, unmanaged, counts => counts.misses),
+    ])
+    :race(_) => @format(title, :all_runs, (run, unmanaged) => [
+      count_cell("misses", run.counts.misses),
+      saved_cell(run, unmanaged, counts => counts.misses),
+    ])
   }
-
-  rows
 }
 
-fn fragmentation(comparisons: [Comparison], is_race: Bool) -> Text {
-  headings: [Str] = ["in use", "in superpages", "reserved, idle", "free", "free, scattered"]
-  rows = rows_for_runs(comparisons, is_race, headings, (run, _) => {
+fn Tables.fragmentation(self) -> Text {
+  @format("Fragmentation, as average shares of memory", :all_runs, (run, _) => {
     usage = run.usage
-    parts = [usage.resident(), usage.in_superpages, usage.idle, usage.free, usage.scattered]
-    parts.map(part => percent(part, usage.frames))
+    [
+      Cell { heading: "in use", text: percent(usage.resident(), usage.frames) },
+      Cell { heading: "in superpages", text: percent(usage.in_superpages, usage.frames) },
+      Cell { heading: "reserved, idle", text: percent(usage.idle, usage.frames) },
+      Cell { heading: "free", text: percent(usage.free, usage.frames) },
+      Cell { heading: "free, scattered", text: percent(usage.scattered, usage.frames) },
+    ]
   })
-
-  section("Fragmentation, as average shares of memory", rows)
 }
 
-fn paging(comparisons: [Comparison], is_race: Bool) -> Text {
-  headings: [Str] = [
-    "faults", "evictions", "read in", "written out", "longest scan", "zeroed", "copied",
-  ]
-  shown = if is_race { headings.size } else { headings.size - 2 }
-  section("Paging", rows_for_runs(comparisons, is_race, headings[..shown], (run, _) => {
-    Counts { faults, evictions, page_ins, page_outs, longest_scan, zeroed, copied, .. } = run.counts
-    numbers([faults, evictions, page_ins, page_outs, longest_scan, zeroed, copied][..shown])
-  }))
-}
+fn Tables.paging(self) -> Text {
+  @format("Paging", :all_runs, (run, _) => {
+    var cells: List<Cell> = [
+      count_cell("faults", run.counts.faults),
+      count_cell("evictions", run.counts.evictions),
+      count_cell("read in", run.counts.page_ins),
+      count_cell("written out", run.counts.page_outs),
+      count_cell("longest scan", run.counts.longest_scan),
+    ]
 
-fn management(comparisons: [Comparison], is_race: Bool) -> Text {
-  var rows: List<Row> = [
-    row(["memory", "manager", "reserved", "broken up", "promoted", "demoted", "promoted again"]),
-  ]
-  for comparison in comparisons {
-    for at, run in comparison.managed {
-      Counts { promotions, demotions, repromotions, .. } = run.counts
-      allocator.Counts { reservations, breakups } = run.allocator_counts
-      counts = numbers([reservations, breakups, promotions, demotions, repromotions])
-      size = if at == 0 { memory(run) } else { "" }
-      rows.push(row([size, manager(run, is_race)]) + counts)
+    if @style is :race(_) {
+      cells.push(count_cell("zeroed", run.counts.zeroed))
+      cells.push(count_cell("copied", run.counts.copied))
     }
-  }
 
-  // Outside a race, the manager's column would only ever say "on".
-  if not is_race {
-    for edit cells in rows { _ = cells.remove(1) }
-  }
-
-  section("What the manager did", rows)
+    cells
+  })
 }
 
-fn cost(comparisons: [Comparison], prices: Prices) -> Text {
-  headings = Charge.all.map(charge => charge.heading) + ["total", "saved"]
-  rows = rows_for_runs(comparisons, is_race: true, headings, (run, unmanaged) => {
-    costs =
-      Charge.all.map(charge => prices.cost_of(charge, run.counts)) + [prices.total(run.counts)]
-    saved = share_saved(run, unmanaged, counts => prices.total(counts))
-    costs.map(cycles => cycles.text().with_commas()) + [saved]
-  })
+fn Tables.management(self) -> Text {
+  @format("What the manager did", :managed_runs, (run, _) => [
+    count_cell("reserved", run.allocator_counts.reservations),
+    count_cell("broken up", run.allocator_counts.breakups),
+    count_cell("promoted", run.counts.promotions),
+    count_cell("demoted", run.counts.demotions),
+    count_cell("promoted again", run.counts.repromotions),
+  ])
+}
 
+fn Tables.cost(self, prices: Prices) -> Text {
   listed = Charge.all.map(charge => "{charge.name}={prices.price_of(charge)}").join(" ")
-  section("Cost in cycles, at {listed}", rows)
+  @format("Cost in cycles, at {listed}", :all_runs, (run, unmanaged) => {
+    var cells =
+      Charge.all.map(charge => cost_cell(charge.heading, prices.cost_of(charge, run.counts)))
+    cells.push(cost_cell("total", prices.total(run.counts)))
+    cells.push(saved_cell(run, unmanaged, counts => prices.total(counts)))
+    cells
+  })
 }
 
-type Row = List<Text>
+fn cost_cell(heading: Str, cycles: Cycles) -> Cell {
+  Cell { heading, text: cycles.text().with_commas() }
+}
 
-fn row(cells: [Str]) -> Row { cells.map(cell => "{cell}") }
+type Rows = all_runs | managed_runs
 
-// Makes the headings, and then a row for each run. `cells` also gets its memory's unmanaged run.
-fn rows_for_runs(
-  comparisons: [Comparison],
-  is_race: Bool,
-  headings: [Str],
-  cells: fn(Run, Run) -> Row,
-) -> List<Row> {
-  var rows: List<Row> = [row(["memory", "manager"]) + row(headings)]
-  for comparison in comparisons {
-    unmanaged = comparison.unmanaged
-    rows.push(row([memory(unmanaged), manager(unmanaged, is_race)]) + cells(unmanaged, unmanaged))
-    for run in comparison.managed {
-      rows.push(row(["", manager(run, is_race)]) + cells(run, unmanaged))
+// Makes a table with a row for each of those runs. `cells` also gets its memory's unmanaged run.
+fn Tables.format(self, title: Str, shown: Rows, cells: fn(Run, Run) -> List<Cell>) -> Text {
+  // The manager's column is left out where it would only ever say "on".
+  has_manager = shown is :all_runs or @style is :race(_)
+  var rows = List<List<Cell>>()
+  for comparison in @comparisons {
+    runs = if shown is :all_runs { comparison.runs() } else { comparison.managed }
+    for at, run in runs {
+      size = if at == 0 { "{Amount { pages: run.config.frames }}" } else { "" }
+      var row: List<Cell> = [Cell { heading: "memory", text: size }]
+      if has_manager {
+        row.push(Cell { heading: "manager", text: @manager_of(run) })
+      }
+
+      rows.push(row + cells(run, comparison.unmanaged))
     }
   }
 
-  rows
+  headings = rows[0].map(cell => cell.heading)
+  lines = [headings] + rows.map(row => row.map(cell => cell.text))
+  "{title}\n{unicode.format_table(lines, List.filled(headings.size, Align.right))}"
 }
 
-fn manager(run: Run, is_race: Bool) -> Text {
+fn Tables.manager_of(self, run: Run) -> Text {
   policy = run.config.policy else return "off"
-  if is_race { policy.name } else { "on" }
+  if @style is :race(_) { policy.name } else { "on" }
 }
-
-fn section(title: Str, rows: [Row]) -> Text {
-  "{title}\n{unicode.format_table(rows, List.filled(rows[0].size, Align.right))}"
-}
-
-fn memory(run: Run) -> Text { "{Amount { pages: run.config.frames }}" }
-fn numbers(counts: [Int]) -> Row { counts.map(count => count.with_commas()) }
 
 // The share of a figure that a run saved, against the run without the manager.
-fn share_saved(run: Run, unmanaged: Run, figure: fn(Counts) -> i128) -> Text {
-  if run.config.policy is none { return "-" }
+fn saved_cell(run: Run, unmanaged: Run, figure: fn(Counts) -> i128) -> Cell {
   without = figure(unmanaged.counts)
-  percent(without - figure(run.counts), without)
+  share = if run.config.policy is none {
+    "-"
+  } else {
+    percent(without - figure(run.counts), without)
+  }
+
+  Cell { heading: "saved", text: share }
 }
 
 fn percent(part: i128, whole: i128) -> Text {
