@@ -3,16 +3,18 @@ import ./moves { Layout }
 import ./recording { Recorder }
 import ./workload { Plan, Workload }
 
-// Makes a machine with one region, which starts at page 0.
+// Makes a machine with regions of these sizes, in order from page 0.
 fn machine_with(
-  pages: PageCount,
+  regions: [PageCount],
   frames: FrameCount,
   policy: Policy? = none,
-  promote_at: Percent = 100,
+  promote_at: Percent = default_promote_at,
+  tlb_entries: Capacity = 4,
+  holds_every_word: Bool = false,
 ) -> Machine {
   var space = AddressSpace()
-  _ = space.add_region(pages)
-  Machine.new(space, Config { frames, tlb_entries: 4, policy, promote_at })
+  for pages in regions { _ = space.add_region(pages) }
+  Machine.new(space, Config { frames, tlb_entries, policy, promote_at }, holds_every_word)
 }
 
 fn Machine.load(edit self, page: Page) -> u32 {
@@ -37,7 +39,7 @@ fn Machine.read_pages(edit self, first: Page, end: PageCount) {
 fn Machine.is_resident(self, page: Page) -> Bool { @mmu.tables.walk(page) is not none }
 
 test "a page faults once, and misses only when it has left the cache" {
-  var machine = machine_with(pages: 8, frames: 8)
+  var machine = machine_with(regions: [8], frames: 8)
   machine.write_pages(0, 5)
   machine.read_pages(1, 5)
   machine.read_pages(0, 1)
@@ -45,7 +47,7 @@ test "a page faults once, and misses only when it has left the cache" {
 }
 
 test "only a page that has changed is written out" {
-  var machine = machine_with(pages: 8, frames: 1)
+  var machine = machine_with(regions: [8], frames: 1)
   machine.write_pages(0, 2)
   machine.read_pages(0, 2)
   expect machine.load(5) == 0
@@ -55,7 +57,7 @@ test "only a page that has changed is written out" {
 }
 
 test "the clock spares a page that's in use" {
-  var machine = machine_with(pages: 8, frames: 4)
+  var machine = machine_with(regions: [8], frames: 4)
   machine.write_pages(0, 5)
   machine.read_pages(1, 2)
   machine.write_pages(5, 6)
@@ -64,16 +66,14 @@ test "the clock spares a page that's in use" {
 
 test "a fault doesn't sweep memory, even if every page is in use" {
   // Small regions make more superpages than the hand may pass.
-  var space = AddressSpace()
-  for _ in 0..129 { _ = space.add_region(16) }
   policy: Policy? = if each(false, true) { each(Policy.all) } else { none }
-  var machine = Machine.new(space, Config { frames: 2048, tlb_entries: 4, policy })
+  var machine = machine_with(regions: List.filled(129, 16), frames: 2048, policy)
   machine.write_pages(0, 2049)
   expect machine.counts.longest_scan == 64 and machine.counts.demotions <= 1
 }
 
 test "after 64 entries, the clock takes a page that's in use, though the next is cold" {
-  var machine = machine_with(pages: 67, frames: 66)
+  var machine = machine_with(regions: [67], frames: 66)
   machine.write_pages(0, 66)
   in_use = machine.mmu.owner_of(64) else panic("memory is full")
   cold = machine.mmu.owner_of(65) else panic("memory is full")
@@ -86,7 +86,7 @@ test "after 64 entries, the clock takes a page that's in use, though the next is
 fn Machine.size_at(self, page: Page) -> PageSize { @mmu.mapping_of(page).extent.size }
 
 test "a reservation is promoted as it fills, and then seldom misses" {
-  var machine = machine_with(pages: 256, frames: 256, policy: :reserve)
+  var machine = machine_with(regions: [256], frames: 256, policy: :reserve)
   machine.write_pages(1, 256)
   expect machine.size_at(15) == :small and machine.size_at(16) == :medium
   machine.write_pages(0, 1)
@@ -96,7 +96,7 @@ test "a reservation is promoted as it fills, and then seldom misses" {
 }
 
 test "usage tells superpages, idle frames and scattered free ones apart" {
-  var machine = machine_with(pages: 512 + 16, frames: 1024, policy: :reserve)
+  var machine = machine_with(regions: [512 + 16], frames: 1024, policy: :reserve)
   machine.write_pages(0, 256 + 17)
   machine.write_pages(512, 513)
   expect machine.usage()
@@ -109,21 +109,19 @@ test "usage tells superpages, idle frames and scattered free ones apart" {
 }
 
 test "a superpage never spans two regions" {
-  var space = AddressSpace()
-  for _ in 0..2 { _ = space.add_region(8) }
-  var machine = Machine.new(space, Config { frames: 16, tlb_entries: 4, policy: :reserve })
+  var machine = machine_with(regions: [8, 8], frames: 16, policy: :reserve)
   machine.write_pages(0, 16)
   expect machine.counts.promotions == 0
 }
 
 test "reservations are broken up before anything is evicted" {
-  var machine = machine_with(pages: 512, frames: 256, policy: :reserve)
+  var machine = machine_with(regions: [512], frames: 256, policy: :reserve)
   for page in 0..512 by 2 { machine.write_pages(page, page + 1) }
   expect machine.allocator.counts.breakups > 0 and machine.counts.evictions == 0
 }
 
 test "under pressure a superpage is demoted, and only its cold parts are evicted" {
-  var machine = machine_with(pages: 32, frames: 16, policy: :reserve)
+  var machine = machine_with(regions: [32], frames: 16, policy: :reserve)
   machine.write_pages(0, 16)
   for page in 16..24 {
     machine.write_pages(page, page + 1)
@@ -135,7 +133,7 @@ test "under pressure a superpage is demoted, and only its cold parts are evicted
 }
 
 test "a shortage of one page costs one superpage" {
-  var machine = machine_with(pages: 1025, frames: 1024, policy: :reserve)
+  var machine = machine_with(regions: [1025], frames: 1024, policy: :reserve)
   machine.write_pages(0, 1025)
   machine.read_pages(256, 1024)
   expect machine.counts == Counts { ..machine.counts, demotions: 1, repromotions: 0 }
@@ -143,10 +141,7 @@ test "a shortage of one page costs one superpage" {
 }
 
 test "a lasting shortage demotes a superpage that's always in use" {
-  var space = AddressSpace()
-  _ = space.add_region(16)
-  for _ in 0..400 { _ = space.add_region(1) }
-  var machine = Machine.new(space, Config { frames: 116, tlb_entries: 4, policy: :reserve })
+  var machine = machine_with(regions: [16] + List.filled(400, 1), frames: 116, policy: :reserve)
   machine.write_pages(0, 16)
   for page in 16..416 {
     machine.write_pages(page, page + 1)
@@ -157,11 +152,8 @@ test "a lasting shortage demotes a superpage that's always in use" {
 }
 
 test "busy small superpages don't keep a large one's cold parts in memory" {
-  var space = AddressSpace()
-  _ = space.add_region(256)
-  for _ in 0..8 { _ = space.add_region(16) }
-  for _ in 0..100 { _ = space.add_region(1) }
-  var machine = Machine.new(space, Config { frames: 464, tlb_entries: 4, policy: :reserve })
+  regions: List<PageCount> = [256] + List.filled(8, 16) + List.filled(100, 1)
+  var machine = machine_with(regions, frames: 464, policy: :reserve)
   machine.write_pages(0, 384)
 
   // This uses 229 pages, which is under half of the memory.
@@ -180,9 +172,11 @@ test "a lasting shortage evicts every cold page, whatever the mix of superpages"
   set_time_limit(120s)
 
   // Each superpage stays in use, most of them in full and the rest by one page.
-  var rng = random.new(seed), space = AddressSpace(), hot = List<Page>(), cold = List<Page>()
-  for pages in List.filled(rng.below(3), 256) + List.filled(1 + rng.below(20), 16) {
-    first = space.add_region(pages)
+  var rng = random.new(seed), hot = List<Page>(), cold = List<Page>(), in_superpages = 0
+  superpages: List<PageCount> = List.filled(rng.below(3), 256) + List.filled(1 + rng.below(20), 16)
+  for pages in superpages {
+    first = in_superpages
+    in_superpages += pages
     (is_busy, used) = (rng.chance(0.7), first + rng.below(pages))
     for page in first..first + pages {
       if is_busy or page == used { hot.push(page) } else { cold.push(page) }
@@ -190,12 +184,12 @@ test "a lasting shortage evicts every cold page, whatever the mix of superpages"
   }
 
   // The pressure comes from small pages that are each used once.
-  (in_superpages, spare) = (space.pages(), rng.below(160))
+  spare = rng.below(160)
   frames = in_superpages + spare
-  others = List.filled_by(spare + 3 * frames, _ => space.add_region(1))
-  var machine = Machine.new(space, Config { frames, tlb_entries: 4, policy: :reserve })
+  others = spare + 3 * frames
+  var machine = machine_with(regions: superpages + List.filled(others, 1), frames, policy: :reserve)
   machine.write_pages(0, in_superpages)
-  for other in others {
+  for other in in_superpages..in_superpages + others {
     machine.store(other, 1)
     for page in hot { _ = machine.load(page) }
   }
@@ -204,7 +198,7 @@ test "a lasting shortage evicts every cold page, whatever the mix of superpages"
 }
 
 test "a demoted superpage comes back once all of its pages are used again" {
-  var machine = machine_with(pages: 48, frames: 32, policy: :reserve)
+  var machine = machine_with(regions: [48], frames: 32, policy: :reserve)
   machine.demotion_credit = 32  // This is enough to demote both superpages.
   machine.write_pages(0, 33)
   machine.read_pages(16, 31)
@@ -214,7 +208,7 @@ test "a demoted superpage comes back once all of its pages are used again" {
 }
 
 test "discarding one page of a superpage keeps the others" {
-  var machine = machine_with(pages: 16, frames: 16, policy: :reserve)
+  var machine = machine_with(regions: [16], frames: 16, policy: :reserve)
   machine.write_pages(0, 16)
   machine.discard(0)
   machine.read_pages(1, 16)
@@ -224,7 +218,7 @@ test "discarding one page of a superpage keeps the others" {
 test "a reserved extent is promoted at the given percentage, with no rounding" {
   (promote_at, needed) =
     each((1, 1), (6, 1), (7, 2), (25, 4), (26, 5), (93, 15), (94, 16), (99, 16))
-  var machine = machine_with(pages: 16, frames: 16, policy: :reserve, promote_at)
+  var machine = machine_with(regions: [16], frames: 16, policy: :reserve, promote_at)
   machine.write_pages(0, needed - 1)
   expect machine.counts.promotions == 0
   machine.write_pages(needed - 1, needed)
@@ -238,7 +232,7 @@ test "a reserved extent is promoted at the given percentage, with no rounding" {
 }
 
 test "the pages zeroed for a part count toward its large extent, which is one promotion" {
-  var machine = machine_with(pages: 256, frames: 256, policy: :reserve, promote_at: 25)
+  var machine = machine_with(regions: [256], frames: 256, policy: :reserve, promote_at: 25)
   for first in [0, 16, 32] { machine.write_pages(first, first + 4) }
   machine.write_pages(48, 51)
   expect machine.counts.promotions == 3 and machine.allocator.idle_frames() == 256 - 51
@@ -249,7 +243,7 @@ test "the pages zeroed for a part count toward its large extent, which is one pr
 }
 
 test "a large extent is promoted early even if the faulting page's part isn't" {
-  var machine = machine_with(pages: 256, frames: 256, policy: :reserve, promote_at: 25)
+  var machine = machine_with(regions: [256], frames: 256, policy: :reserve, promote_at: 25)
   for first in [0, 16, 32] { machine.write_pages(first, first + 4) }
   for first in 48..128 by 16 { machine.write_pages(first, first + 3) }
   expect machine.counts.promotions == 3
@@ -258,7 +252,7 @@ test "a large extent is promoted early even if the faulting page's part isn't" {
 }
 
 test "a large extent's percentage isn't rounded either" {
-  var machine = machine_with(pages: 256, frames: 256, policy: :reserve, promote_at: 93)
+  var machine = machine_with(regions: [256], frames: 256, policy: :reserve, promote_at: 93)
   for first in 0..256 by 16 { machine.write_pages(first, first + 14) }
   for first in 0..112 by 16 { machine.write_pages(first + 14, first + 15) }
 
@@ -269,7 +263,7 @@ test "a large extent's percentage isn't rounded either" {
 }
 
 test "an early superpage is referenced, and dirty just if one of its pages was" {
-  var machine = machine_with(pages: 256, frames: 256, policy: :reserve, promote_at: 7)
+  var machine = machine_with(regions: [256], frames: 256, policy: :reserve, promote_at: 7)
   was_dirty = each(false, true)
   if was_dirty { machine.store(200, 1) } else { _ = machine.load(200) }
   for page in [0, 1, 100] { _ = machine.load(page) }
@@ -279,14 +273,14 @@ test "an early superpage is referenced, and dirty just if one of its pages was" 
 
 test "nothing outside a reservation is promoted early" {
   // The medium reservations fill all but two frames, which leaves the last pages with none.
-  var machine = machine_with(pages: 256, frames: 242, policy: :reserve, promote_at: 1)
+  var machine = machine_with(regions: [256], frames: 242, policy: :reserve, promote_at: 1)
   machine.write_pages(0, 242)
   expect machine.counts == Counts { misses: 17, faults: 17, zeroed: 242, promotions: 15 }
   expect machine.size_at(0) == :medium and machine.size_at(241) == :small
 }
 
 test "a part that stays reserved after a breakup is promoted early, but not its large extent" {
-  var machine = machine_with(pages: 256, frames: 256, policy: :reserve, promote_at: 25)
+  var machine = machine_with(regions: [256], frames: 256, policy: :reserve, promote_at: 25)
   for first in [0, 16, 32] { machine.write_pages(first, first + 4) }
   for first in 48..112 by 16 { machine.write_pages(first, first + 3) }
   machine.discard(98)
@@ -295,7 +289,7 @@ test "a part that stays reserved after a breakup is promoted early, but not its 
 }
 
 test "an unreserved large extent is still promoted once early parts put it in order" {
-  var machine = machine_with(pages: 256, frames: 256, policy: :reserve, promote_at: 25)
+  var machine = machine_with(regions: [256], frames: 256, policy: :reserve, promote_at: 25)
 
   // This gives up the large reservation, so each later part gets a block of its own.
   machine.write_pages(0, 4)
@@ -309,11 +303,13 @@ test "an unreserved large extent is still promoted once early parts put it in or
 }
 
 // Leaves old words in the frames, which are all free, and just this page in the backing store.
-fn machine_with_saved(saved: Page, promote_at: Percent) -> Machine {
-  var space = AddressSpace()
-  _ = space.add_region(1024)
-  config = Config { frames: 256, tlb_entries: 4, policy: :reserve, promote_at }
-  var machine = Machine.new(space, config, holds_every_word: true)
+fn machine_with_saved(
+  saved: Page,
+  policy: Policy,
+  promote_at: Percent = default_promote_at,
+) -> Machine {
+  var machine =
+    machine_with(regions: [1024], frames: 256, policy, promote_at, holds_every_word: true)
   for page in 0..1024 {
     machine.write_pages(page, page + 1)
     machine.store_word(page * words_per_page + 9, 1)
@@ -324,13 +320,14 @@ fn machine_with_saved(saved: Page, promote_at: Percent) -> Machine {
   }
 
   expect machine.allocator.buddy.free_frames() == 256 and machine.written_out.has(saved)
+  expect machine.counts.page_ins == 0
   machine.counts = Counts {}
   machine
 }
 
 test "an extent that lacks a page in the backing store waits until that's read in or freed" {
   saved = each(0, 21, 255)
-  var machine = machine_with_saved(saved, promote_at: 1)
+  var machine = machine_with_saved(saved, :reserve, promote_at: 1)
   (sibling, cousin) = (saved ^ 1, saved ^ 16)
   expect machine.load(sibling) == 0 and machine.size_at(sibling) == :small
   expect machine.load(cousin) == 0 and machine.size_at(cousin) == :medium
@@ -350,7 +347,7 @@ test "an extent that lacks a page in the backing store waits until that's read i
 }
 
 test "eager maps the largest extent that fits its region, in one fault" {
-  var machine = machine_with(pages: 256 + 16 + 3, frames: 1024, policy: :eager)
+  var machine = machine_with(regions: [256 + 16 + 3], frames: 1024, policy: :eager)
   for page in [100, 260, 273] { expect machine.load(page) == 0 }
   expect [0, 256, 273].map(page => machine.size_at(page).pages) == [256, 16, 1]
   expect machine.counts == Counts { misses: 3, faults: 3, zeroed: 273, promotions: 2 }
@@ -360,14 +357,14 @@ test "eager maps the largest extent that fits its region, in one fault" {
 }
 
 test "eager makes do with the blocks that are free, and evicts nothing for one" {
-  var machine = machine_with(pages: 256, frames: 18, policy: :eager)
+  var machine = machine_with(regions: [256], frames: 18, policy: :eager)
   for page in [0, 16, 32] { machine.store(page, 1) }
   expect [0, 16, 32].map(page => machine.size_at(page).pages) == [16, 1, 1]
   expect machine.counts.evictions == 0
 }
 
 test "eager passes over an extent that has a page resident" {
-  var machine = machine_with(pages: 256, frames: 1024, policy: :eager)
+  var machine = machine_with(regions: [256], frames: 1024, policy: :eager)
   machine.write_pages(0, 256)
   for page in 0..31 { machine.discard(page) }
   expect machine.load(0) == 0 and machine.load(16) == 0
@@ -376,14 +373,8 @@ test "eager passes over an extent that has a page resident" {
 }
 
 test "eager passes over an extent that has a page in the backing store, until that's freed" {
-  var machine = machine_with(pages: 1024, frames: 256, policy: :eager)
-  machine.write_pages(0, 1024)
   saved = each(0, 21, 255)
-  for page in 0..1024 {
-    if page != saved { machine.discard(page) }
-  }
-
-  expect machine.allocator.buddy.free_frames() == 256
+  var machine = machine_with_saved(saved, :eager)
   (sibling, cousin) = (saved ^ 1, saved ^ 16)
   if each(false, true) {
     machine.discard(saved)
@@ -397,7 +388,7 @@ test "eager passes over an extent that has a page in the backing store, until th
 }
 
 test "a page that was evicted clean isn't in the backing store, so it doesn't stop eager" {
-  var machine = machine_with(pages: 32, frames: 16, policy: :eager)
+  var machine = machine_with(regions: [32], frames: 16, policy: :eager)
   for page in 0..32 { _ = machine.load(page) }
   for page in 16..32 { machine.discard(page) }
   expect not machine.is_resident(3)
@@ -410,7 +401,7 @@ fn Machine.write_backward(edit self, first: Page, end: PageCount) {
 }
 
 test "copy moves an extent into a block at its last fault, and frees the old frames" {
-  var machine = machine_with(pages: 16, frames: 32, policy: :copy)
+  var machine = machine_with(regions: [16], frames: 32, policy: :copy)
   machine.write_backward(0, 16)
   machine.read_pages(0, 16)
   expect machine.counts == Counts { misses: 16, faults: 16, zeroed: 16, copied: 16, promotions: 1 }
@@ -419,7 +410,7 @@ test "copy moves an extent into a block at its last fault, and frees the old fra
 }
 
 test "a page is copied twice on its way into a large superpage" {
-  var machine = machine_with(pages: 256, frames: 768, policy: :copy)
+  var machine = machine_with(regions: [256], frames: 768, policy: :copy)
   machine.write_backward(0, 256)
   machine.read_pages(0, 256)
   expect machine.counts
@@ -428,13 +419,13 @@ test "a page is copied twice on its way into a large superpage" {
 }
 
 test "pages that already lie in order aren't copied" {
-  var machine = machine_with(pages: 256, frames: 768, policy: :copy)
+  var machine = machine_with(regions: [256], frames: 768, policy: :copy)
   machine.write_pages(0, 256)
   expect machine.counts.promotions == 17 and machine.counts.copied == 0
 }
 
 test "nor is a large extent that the copying of its last part puts in order" {
-  var machine = machine_with(pages: 256 + 16, frames: 768, policy: :copy)
+  var machine = machine_with(regions: [256 + 16], frames: 768, policy: :copy)
 
   // Other pages hold the last part's place while its first 15 pages fault.
   machine.write_pages(0, 240)
@@ -447,7 +438,7 @@ test "nor is a large extent that the copying of its last part puts in order" {
 }
 
 test "copy evicts nothing for a block, and only a fault makes it try again" {
-  var machine = machine_with(pages: 32, frames: 32, policy: :copy)
+  var machine = machine_with(regions: [32], frames: 32, policy: :copy)
   machine.write_backward(1, 16)
   machine.write_pages(16, 18)
   machine.discard(16)
@@ -467,7 +458,7 @@ test "copy evicts nothing for a block, and only a fault makes it try again" {
 }
 
 test "an extent with a cold page isn't copied" {
-  var machine = machine_with(pages: 16, frames: 32, policy: :copy)
+  var machine = machine_with(regions: [16], frames: 32, policy: :copy)
   machine.write_backward(1, 16)
   machine.mmu.set_referenced(9, false)
   machine.write_pages(0, 1)
@@ -475,7 +466,7 @@ test "an extent with a cold page isn't copied" {
 }
 
 test "a copied superpage is dirty just if one of its pages was" {
-  var machine = machine_with(pages: 16, frames: 32, policy: :copy)
+  var machine = machine_with(regions: [16], frames: 32, policy: :copy)
   was_dirty = each(false, true)
   if was_dirty { machine.store(9, 1) }
   for page in reverse 0..16 { _ = machine.load(page) }
@@ -485,6 +476,7 @@ test "a copied superpage is dirty just if one of its pages was" {
 // The generated steps run over two regions, which have room for every size of page.
 const first_region = 256 + 16 + 3
 const used_pages = first_region + 20
+const step_regions: [PageCount] = [first_region, used_pages - first_region]
 
 type UsedPage = Int where 0 <= it < used_pages
 type FewFrames = Int where 1 <= it <= 320
@@ -521,12 +513,8 @@ fn Machine.would_fill(self, page: Page, size: PageSize) -> Bool {
 }
 
 // Takes the steps on a machine and on plain memory, and checks the rules on the way.
-fn run_beside_plain_memory(config: Config, steps: [Step]) -> Counts {
-  var space = AddressSpace()
-  _ = space.add_region(first_region)
-  _ = space.add_region(used_pages - first_region)
-  var plain = List.filled(space.pages(), u32(0)), machine = Machine.new(space, config)
-  var stored = Set<Page>()
+fn run_beside_plain_memory(edit machine: Machine, steps: [Step]) {
+  var plain = List.filled(machine.space.pages(), u32(0)), stored = Set<Page>()
   for number, step in steps {
     for page in step.pages() {
       unused = machine.unused_frames()
@@ -551,16 +539,15 @@ fn run_beside_plain_memory(config: Config, steps: [Step]) -> Counts {
       faulted = machine.counts.faults > earlier.faults
       expect machine.counts.page_ins - earlier.page_ins
         == Int(faulted and machine.written_out.has(page))
-      expect machine.counts.copied == earlier.copied or (faulted and config.policy == :copy)
+      expect machine.counts.copied == earlier.copied or (faulted and machine.policy == :copy)
       if filled is some(size) { expect machine.size_at(page).pages >= size.pages }
     }
 
-    owners = List.filled_by(config.frames, frame => machine.mmu.owner_of(frame))
+    owners = List.filled_by(machine.mmu.frames(), frame => machine.mmu.owner_of(frame))
     expect machine.unused_frames() == owners.count(owner => owner is none)
   }
 
   for page in stored { expect machine.load(page) == plain[page] }
-  machine.counts
 }
 
 fn Machine.unused_frames(self) -> Int { @allocator.buddy.free_frames() + @allocator.idle_frames() }
@@ -571,14 +558,13 @@ test "the machine reads back what plain memory does" (
   policy: Policy?,
   steps: List<Step>,
 ) {
-  _ = run_beside_plain_memory(Config { frames, tlb_entries, policy }, steps)
+  var machine = machine_with(step_regions, frames, policy, tlb_entries: tlb_entries)
+  run_beside_plain_memory(edit machine, steps)
 }
 
 test "so does one that promotes early" (frames: FewFrames, promote_at: Percent, steps: List<Step>) {
-  _ = run_beside_plain_memory(
-    Config { frames, tlb_entries: 4, policy: :reserve, promote_at },
-    steps,
-  )
+  var machine = machine_with(step_regions, frames, policy: :reserve, promote_at)
+  run_beside_plain_memory(edit machine, steps)
 }
 
 // Generated runs are short, so these steps make sure that everything happens many times over.
@@ -598,31 +584,29 @@ fn many_steps() -> List<Step> {
 }
 
 test "it reads back through a long run of promotions, demotions and evictions" {
-  promote_at = each(100, 25)
-  config = Config { frames: each(100, 280), tlb_entries: 4, policy: :reserve, promote_at }
-  counts = run_beside_plain_memory(config, many_steps())
+  (frames, promote_at) = (each(100, 280), each(100, 25))
+  var machine = machine_with(step_regions, frames, policy: :reserve, promote_at)
+  run_beside_plain_memory(edit machine, many_steps())
+  counts = machine.counts
   expect counts.promotions > 50 and counts.demotions > 50
   expect counts.page_ins > 50 and counts.page_outs > 50
 
   // The smaller machine thrashes, so a demoted extent seldom stays whole for long enough.
-  if config.frames == 280 { expect counts.repromotions > 50 }
+  if frames == 280 { expect counts.repromotions > 50 }
 }
 
 test "so do the rival policies" {
-  config = Config {
-    frames: each(100, 280),
-    tlb_entries: 4,
-    policy: each(Policy.eager, Policy.copy),
-  }
-
-  counts = run_beside_plain_memory(config, many_steps())
+  policy = each(Policy.eager, Policy.copy)
+  var machine = machine_with(step_regions, frames: each(100, 280), policy)
+  run_beside_plain_memory(edit machine, many_steps())
+  counts = machine.counts
   expect counts.promotions > 50 and counts.demotions > 50
   expect counts.page_ins > 50 and counts.page_outs > 50
-  if config.policy == :copy { expect counts.copied > 500 }
+  if policy is :copy { expect counts.copied > 500 }
 }
 
 test "without the manager, the misses are those of a plain LRU list" (pages: List<FewEntries>) {
-  var machine = machine_with(pages: 16, frames: 16), recent = List<Int>(), misses = 0
+  var machine = machine_with(regions: [16], frames: 16), recent = List<Int>(), misses = 0
   for number, page in pages {
     if number % 3 == 2 { machine.store(page, 1) } else { _ = machine.load(page) }
     if not recent.last_items(4).has(page) { misses += 1 }
@@ -653,14 +637,12 @@ test "a stale page in the backing store changes the checksum" {
 }
 
 test "every word survives promotion, demotion and eviction, until its page is discarded" {
-  var space = AddressSpace()
   words = 40 * words_per_page
-  _ = space.add_region(40)
 
   // Copying needs a second block.
   policy = each(Policy.all)
-  config = Config { frames: if policy is :copy { 36 } else { 20 }, tlb_entries: 4, policy }
-  var machine = Machine.new(space, config, holds_every_word: true)
+  frames = if policy is :copy { 36 } else { 20 }
+  var machine = machine_with(regions: [40], frames, policy, holds_every_word: true)
   for address in 0..words { machine.store_word(address, u32(address + 1)) }
 
   // One of these is in the backing store, and the other is in a frame.
@@ -675,11 +657,8 @@ test "every word survives promotion, demotion and eviction, until its page is di
 }
 
 test "every word of an eager superpage is zero, whatever its frames last held" {
-  var space = AddressSpace()
   words = 16 * words_per_page
-  _ = space.add_region(32)
-  config = Config { frames: 16, tlb_entries: 4, policy: :eager }
-  var machine = Machine.new(space, config, holds_every_word: true)
+  var machine = machine_with(regions: [32], frames: 16, policy: :eager, holds_every_word: true)
   for address in 0..words { machine.store_word(address, 1) }
   for page in 0..16 { machine.discard(page) }
   for address in words..2 * words { expect machine.load_word(address) == 0 }
