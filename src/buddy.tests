@@ -7,7 +7,7 @@ fn frames_in_free_runs(taken: [Bool], order: Order) -> Int {
   taken.chunks(run).filter(chunk => chunk.size == run and not chunk.has(true)).size * run
 }
 
-test "it agrees with a flag for each frame" (frames: Frames, steps: List<Step>) {
+test "the buddy allocator agrees with a flag for each frame" (frames: Frames, steps: List<Step>) {
   var buddy = Buddy.new(frames), taken = List.filled(frames, false), held = List<(Frame, Order)>()
   for step in steps {
     match step {

@@ -25,12 +25,12 @@ test "the quick summaries agree with going through every access" (seed: u64, fir
   _ = check_moves(seed, first, 300)
 }
 
-test "they agree on a long run, in which some moves reach far" {
+test "the quick summaries are right on a long run, in which some moves reach far" {
   expect check_moves(each(1, 2, 3), 0, 30_000) > 10
 }
 
 // There a step to the right leads to the next page too.
-test "they agree where a chain lies across the end of a page" {
+test "the quick summaries are right where a chain lies across the end of a page" {
   for seed in 0..40 {
     _ = check_moves(u64(seed), page_step - 24 * protein.cell_step, 300)
   }

@@ -24,7 +24,7 @@ test "a small experiment passes, with the ordinary run's results" (
 // This is enough for large superpages.
 const larger_plan = Plan { chains: 130, moves: 12_000, neighbor_pages: 200, seed: 7 }
 
-test "so does one with large superpages, from ample memory to far too little" {
+test "an experiment with large superpages passes, from ample memory to far too little" {
   set_time_limit(120s)
   expect_ordinary_results(Settings {
     plan: larger_plan,
@@ -34,7 +34,7 @@ test "so does one with large superpages, from ample memory to far too little" {
   })
 }
 
-test "so does one that promotes early" {
+test "an experiment that promotes early passes, with the ordinary run's results" {
   set_time_limit(120s)
   expect_ordinary_results(Settings {
     plan: larger_plan,
@@ -66,7 +66,7 @@ test "a difference in any machine's results is noticed, and that machine is name
   expect bug_in(word_runs, results) == Bug.wrong_counts(right[at].run.config)
 }
 
-test "so is a difference in the folds, the traces or the number of accesses" {
+test "a difference in the folds, the traces or the number of accesses is noticed" {
   (right, results) = both_ways()
   var word_runs = copy right
   edit changed = word_runs[each(0..right.size)]

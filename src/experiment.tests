@@ -28,13 +28,13 @@ test "with memory to spare, the manager saves misses and costs no faults" {
   expect managed.counts.faults == unmanaged.counts.faults
 }
 
-test "a run that reads anything else is refused" {
+test "a run whose checksum is wrong is refused" {
   config = Config { frames: 100, tlb_entries: 4, policy: :reserve }
   machine = Machine.new(Workload.new(small.plan).space, config)
   expect checked_run(config, machine, expected_checksum: 1) fails Corrupted { .. }
 }
 
-test "its message names the policy in a race" {
+test "a corrupted run's message names the policy only in a race" {
   corrupted = Corrupted { config: Config { frames: 256, tlb_entries: 4, policy: :reserve } }
   expect "{corrupted.message(is_race: false)}"
     == "with 1M, the workload didn't read back what it wrote"
@@ -64,7 +64,7 @@ test "a small experiment has the plain simulator's results" (
   expect_plain_results(Settings { plan, memories: [frames], tlb_entries, policies: Policy.all })
 }
 
-test "so does one with large superpages, from ample memory to far too little" {
+test "large superpages give the plain simulator's results, from ample memory to far too little" {
   set_time_limit(120s)
   expect_plain_results(Settings {
     plan: larger_plan,
@@ -74,7 +74,7 @@ test "so does one with large superpages, from ample memory to far too little" {
   })
 }
 
-test "so does one with the smallest cache or the largest" {
+test "the smallest cache and the largest give the plain simulator's results" {
   set_time_limit(120s)
   tlb_entries = each(1, 2, 3, Int.max_value())
   expect_plain_results(Settings { ..small, memories: [3, 30, 100], tlb_entries })
@@ -106,7 +106,7 @@ test "a small experiment that promotes early has the plain simulator's results" 
   })
 }
 
-test "so does one that promotes large extents early" {
+test "promoting large extents early gives the plain simulator's results" {
   set_time_limit(120s)
   expect_plain_results(Settings {
     plan: larger_plan,

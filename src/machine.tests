@@ -251,7 +251,7 @@ test "a large extent is promoted early even if the faulting page's part isn't" {
   expect machine.counts.promotions == 4 and machine.size_at(200) == :large
 }
 
-test "a large extent's percentage isn't rounded either" {
+test "a large extent is promoted at the given percentage, with no rounding" {
   var machine = machine_with(regions: [256], frames: 256, policy: :reserve, promote_at: 93)
   for first in 0..256 by 16 { machine.write_pages(first, first + 14) }
   for first in 0..112 by 16 { machine.write_pages(first + 14, first + 15) }
@@ -424,7 +424,7 @@ test "pages that already lie in order aren't copied" {
   expect machine.counts.promotions == 17 and machine.counts.copied == 0
 }
 
-test "nor is a large extent that the copying of its last part puts in order" {
+test "a large extent isn't copied if the copying of its last part puts it in order" {
   var machine = machine_with(regions: [256 + 16], frames: 768, policy: :copy)
 
   // Other pages hold the last part's place while its first 15 pages fault.
@@ -562,7 +562,11 @@ test "the machine reads back what plain memory does" (
   run_beside_plain_memory(edit machine, steps)
 }
 
-test "so does one that promotes early" (frames: FewFrames, promote_at: Percent, steps: List<Step>) {
+test "a machine that promotes early reads back what plain memory does" (
+  frames: FewFrames,
+  promote_at: Percent,
+  steps: List<Step>,
+) {
   var machine = machine_with(step_regions, frames, policy: :reserve, promote_at)
   run_beside_plain_memory(edit machine, steps)
 }
@@ -583,7 +587,7 @@ fn many_steps() -> List<Step> {
   steps
 }
 
-test "it reads back through a long run of promotions, demotions and evictions" {
+test "reserve reads back through a long run of promotions, demotions and evictions" {
   (frames, promote_at) = (each(100, 280), each(100, 25))
   var machine = machine_with(step_regions, frames, policy: :reserve, promote_at)
   run_beside_plain_memory(edit machine, many_steps())
@@ -595,7 +599,7 @@ test "it reads back through a long run of promotions, demotions and evictions" {
   if frames == 280 { expect counts.repromotions > 50 }
 }
 
-test "so do the rival policies" {
+test "eager and copy read back through a long run of promotions, demotions and evictions" {
   policy = each(Policy.eager, Policy.copy)
   var machine = machine_with(step_regions, frames: each(100, 280), policy)
   run_beside_plain_memory(edit machine, many_steps())

@@ -4,7 +4,7 @@ import unix { Process }
 import /src/address_space { AddressSpace }
 import /src/machine { Config, FrameCount, Machine }
 import /src/moves { Layout }
-import /src/policy { Percent, Policy }
+import /src/policy { Percent, Policy, default_promote_at }
 import /src/recording { Event, Recording }
 import /src/visit { Visit }
 
@@ -37,7 +37,7 @@ fn Phase.event(self, number: Int, frames: FrameCount) -> Event {
   }
 }
 
-data Manager { policy: Policy?, promote_at: Percent = 100 }
+data Manager { policy: Policy?, promote_at: Percent = default_promote_at }
 
 fn new_machine(frames: FrameCount, manager: Manager) -> Machine {
   var space = AddressSpace()
@@ -74,11 +74,17 @@ fn small_times(manager: Manager) -> List<Int> {
   times
 }
 
-fn has_done_enough(machine: Machine, policy: Policy) -> Bool {
+// The times would say little if these hadn't happened.
+fn has_done_enough(machine: Machine, manager: Manager) -> Bool {
   counts = machine.counts
+  if counts.page_ins < large_frames / 2 { return false }
+  policy = manager.policy else return true
+
+  has_mapped_ahead = counts.zeroed + counts.page_ins >= counts.faults + large_frames
+  if manager.promote_at < 100 and not has_mapped_ahead { return false }
   counts.promotions >= 1000 and counts.demotions >= 1000 and match policy {
     :reserve => machine.allocator.counts.breakups >= 1000
-    :eager => counts.zeroed + counts.page_ins >= counts.faults + large_frames
+    :eager => has_mapped_ahead
     :copy => counts.copied >= large_frames
   }
 }
@@ -96,13 +102,8 @@ fn main() -> u8 {
       if large > allowed_ratio * small { return 1 }
     }
 
-    // The times would say little if these hadn't happened.
-    counts = machine.counts
-    if counts.page_ins < large_frames / 2
-        or (manager.promote_at < 100
-          and counts.zeroed + counts.page_ins < counts.faults + large_frames)
-        or (manager.policy is some(managed) and not has_done_enough(machine, managed)) {
-      Console.print("too little happened: {counts} and {machine.allocator.counts}")
+    if not has_done_enough(machine, manager) {
+      Console.print("too little happened: {machine.counts} and {machine.allocator.counts}")
       return 1
     }
   }

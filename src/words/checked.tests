@@ -24,6 +24,6 @@ test "a lost store is noticed" {
   expect loads_with(:lost_stores) fails WrongWord { found: 0, .. }
 }
 
-test "so is a page of the neighbor's that keeps its words when it's freed" {
+test "a page of the neighbor's that keeps its words when it's freed is noticed" {
   expect loads_with(:lost_discards) fails WrongWord { expected: 0, .. }
 }
