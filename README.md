@@ -19,6 +19,7 @@ A repeat is refused with status 2, even if the values are equal, so comparing tw
 
 The first report begins like this, and ends with a drawing of the winning chain's last fold.
 
+    $ tmp/main
     Folded 1,024 chains in 1,000,000 moves, with seed 1.
     Each run made 46,090,887 accesses, and the checksum of its pages was right.
 
@@ -37,8 +38,11 @@ reservation, `reserve` looks at the 64 KiB around the page, and then at the whol
 and in use, and not as faults. An extent has to wait while it lacks a page that's in the backing store,
 since zeroing that would lose it, and nothing is read in to make a superpage.
 
-This is from `tmp/main -m 64M -m 22M --promote-at 25`, whose third line gives the percentage.
+The report's third line gives the percentage.
 
+    $ tmp/main -m 64M -m 22M --promote-at 25
+    Folded 1,024 chains in 1,000,000 moves, with seed 1.
+    Each run made 46,090,887 accesses, and the checksum of its pages was right.
     Reserved extents were promoted once 25% full.
 
     Translation, with a cache of 32 entries
@@ -60,8 +64,9 @@ only changes the rows for `reserve`. It's refused if policies are chosen and tha
 | `copy` | Each fault gets one frame. If that leaves an extent resident and referenced but out of order, it's copied into a free block: 64 KiB first, and then 1 MiB |
 
 They all have the same clock and demotion, and promote pages that already lie in order. These are two
-of the tables from `tmp/main -m 64M -m 22M --policy reserve --policy eager --policy copy`.
+of a race's tables.
 
+    $ tmp/main -m 64M -m 22M --policy reserve --policy eager --policy copy
     Translation, with a cache of 32 entries
     memory  manager     misses  saved
        64M      off  2,089,747      -
