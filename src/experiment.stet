@@ -1,5 +1,5 @@
 // Runs one workload without the manager and under each policy, in each size of memory, and checks
-// every run against plain memory.
+// every run against flat memory.
 import parallel
 import ./allocator
 import ./amount { Amount }
@@ -83,7 +83,7 @@ pub fn run(settings: Settings) -> Results {
   new_machines = parallel.map(configs, config => Machine.new(unstarted.space, config))
   Finished { workload, recorder, machines } = pipeline.run(unstarted, new_machines, part_size)
 
-  checksum = recorder.plain.checksum
+  checksum = recorder.flat.checksum
   runs = List.filled_by(configs.size, at => checked_run(configs[at], machines[at], checksum))
   comparisons = runs.chunks(1 + settings.policies.size).map(in_one_size => {
     Comparison { unmanaged: in_one_size[0], managed: in_one_size[1..] }

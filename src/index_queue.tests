@@ -1,6 +1,6 @@
 type Index = Int where 0 <= it < 6
 
-test "a queue agrees with a plain list" (toggles: List<Index>) {
+test "a queue agrees with a list" (toggles: List<Index>) {
   var queue = IndexQueue.new(6), model = List<Size>()
   for index in toggles {
     if model.find(index) is some(at) {

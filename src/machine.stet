@@ -56,46 +56,47 @@ pub type Machine {
   samples: Usage = Usage {},
   pub readonly counts: Counts = Counts {},
 
-  // This has had the same visits and discards, but has a word for each page and never moves one.
-  plain: ProofOnly<Ram>,
+  // Flat memory has had the same visits and discards, but has a word for each page and never moves
+  // one.
+  flat: ProofOnly<Ram>,
 
   // A machine may also hold every word, for loads and stores to use in place of visits. Those reach
-  // `plain_pages` too, which never moves a page.
+  // `flat_pages` too, which never moves a page.
   contents: Contents?,
-  plain_pages: ProofOnly<List<PageWords>>,
+  flat_pages: ProofOnly<List<PageWords>>,
 }
   claim @ram.words.size == @mmu.frames()
-  claim @backing_store.size == @plain.words.size == @mmu.tables.pages()
+  claim @backing_store.size == @flat.words.size == @mmu.tables.pages()
   // The allocator and the page tables agree about which frame each page has.
   claim @allocator.frames == @mmu.frames()
   claim every page: Page { @allocator.frame_of(page) == @mmu.tables.frame_of(page) }
   // Neither rival reserves, and nor does a machine without the manager.
   claim @policy == :reserve or @allocator.reserves_nothing()
-  // The visits have read what they would have in plain memory.
-  claim @ram.checksum == @plain.checksum
+  // The visits have read what they would have in flat memory.
+  claim @ram.checksum == @flat.checksum
   // A resident page's frame has what was last written to it.
   claim every page: Page {
-    if @mmu.tables.frame_of(page) is some(frame) { @ram.words[frame] == @plain.words[page] }
+    if @mmu.tables.frame_of(page) is some(frame) { @ram.words[frame] == @flat.words[page] }
   }
   // Any page that isn't dirty, resident or not, can be read in again.
   claim every page: Page {
-    if page < @plain.words.size and not @mmu.tables.is_dirty(page) {
-      @saved_word(page) == @plain.words[page]
+    if page < @flat.words.size and not @mmu.tables.is_dirty(page) {
+      @saved_word(page) == @flat.words[page]
     }
   }
   // The last two hold of all of a page's words, if the machine has them.
-  claim @plain_pages.size == @plain.words.size
+  claim @flat_pages.size == @flat.words.size
   claim if @contents is some(held) {
-    held.frames.size == @mmu.frames() and held.backing_store.size == @plain_pages.size
+    held.frames.size == @mmu.frames() and held.backing_store.size == @flat_pages.size
   }
   claim every page: Page {
     if @contents is some(held) and @mmu.tables.frame_of(page) is some(frame) {
-      held.frames[frame] == @plain_pages[page]
+      held.frames[frame] == @flat_pages[page]
     }
   }
   claim every page: Page {
-    if @contents is some(held) and page < @plain_pages.size and not @mmu.tables.is_dirty(page) {
-      @plain_pages[page]
+    if @contents is some(held) and page < @flat_pages.size and not @mmu.tables.is_dirty(page) {
+      @flat_pages[page]
         == if @written_out.has(page) { held.backing_store[page] } else { PageWords.zeros() }
     }
   }
@@ -107,7 +108,7 @@ spec fn Machine.saved_word(self, page: Int) -> u32 {
 // This is the last value that was stored at an address, or 0 if its page is new or discarded.
 spec fn Machine.last_stored(self, address: Address) -> u32 {
   page = address / words_per_page
-  if page < @plain_pages.size { @plain_pages[page].get(address % words_per_page) } else { 0 }
+  if page < @flat_pages.size { @flat_pages[page].get(address % words_per_page) } else { 0 }
 }
 
 pub fn Machine.new(
@@ -125,15 +126,15 @@ pub fn Machine.new(
     ram: Ram.new(config.frames),
     backing_store: List.filled(space.pages(), 0),
     written_out: BitSet.of_words(List.filled(space.pages().ceil_div(64), 0)),
-    plain: proof_only(Ram.new(space.pages())),
+    flat: proof_only(Ram.new(space.pages())),
     contents: if holds_every_word { Contents.new(config.frames, space.pages()) } else { none },
-    plain_pages: proof_only(range_list(0, space.pages()).map(_ => PageWords.zeros())),
+    flat_pages: proof_only(range_list(0, space.pages()).map(_ => PageWords.zeros())),
     space,
   }
 }
 
 pub fn Machine.load_word(edit self, address: Address) -> u32 {
-  claim result == @last_stored(address) and @plain_pages == old @plain_pages
+  claim result == @last_stored(address) and @flat_pages == old @flat_pages
 
   frame = @translate(address / words_per_page, :load)
   held = @contents else panic("the machine holds every word")
@@ -149,12 +150,12 @@ pub fn Machine.store_word(edit self, address: Address, value: u32) {
   frame = @translate(page, :store)
   edit held = @contents else panic("the machine holds every word")
   held.frames[frame].set(address % words_per_page, value)
-  @plain_pages = proof_only(@plain_pages.with_item_at(page, held.frames[frame]))
+  @flat_pages = proof_only(@flat_pages.with_item_at(page, held.frames[frame]))
 }
 
 // Gives a page back to the system. It's all zeros again.
 pub fn Machine.discard(edit self, page: Page) {
-  claim @plain == (old @plain).cleared(page)
+  claim @flat == (old @flat).cleared(page)
   claim every address: Address {
     @last_stored(address)
       == if address / words_per_page == page { 0 } else { (old self).last_stored(address) }
@@ -168,12 +169,12 @@ pub fn Machine.discard(edit self, page: Page) {
   }
 
   @written_out.remove(page)
-  @plain = proof_only(@plain.cleared(page))
-  @plain_pages = proof_only(
-    if page < @plain_pages.size {
-      @plain_pages.with_item_at(page, PageWords.zeros())
+  @flat = proof_only(@flat.cleared(page))
+  @flat_pages = proof_only(
+    if page < @flat_pages.size {
+      @flat_pages.with_item_at(page, PageWords.zeros())
     } else {
-      @plain_pages
+      @flat_pages
     },
   )
 }
@@ -191,7 +192,7 @@ fn Machine.translate(edit self, page: Page, access: Access) -> Frame {
   claim @mmu.tables.frame_of(page) == result and @mmu.tables.is_marked_for(Visit(page, access))
 
   // Faults, evictions, promotions and demotions don't change what any page holds.
-  claim @plain == old @plain and @plain_pages == old @plain_pages
+  claim @flat == old @flat and @flat_pages == old @flat_pages
 
   // Only a fault moves a page, and only under the copy policy.
   claim (@policy == :copy and not (old self).has_frame(page)) or @has_moved_nothing(old self)
@@ -214,7 +215,7 @@ fn Machine.reference(edit self, page: Page) {
 
 fn Machine.handle_fault(edit self, page: Page) {
   proved require @mmu.tables.walk(page) is none
-  claim @mmu.tables.walk(page) is not none and @plain == old @plain
+  claim @mmu.tables.walk(page) is not none and @flat == old @flat
 
   // Nothing is evicted to make a superpage. One page may be, but only if every frame holds one.
   claim (old @allocator).is_exhausted() or @keeps_residents(old self)
@@ -247,7 +248,7 @@ fn Machine.handle_fault(edit self, page: Page) {
 // Gives the page a single frame, which it fills with zeros or from the backing store.
 inline fn Machine.map_one(edit self, page: Page, to_reserve: PageSize) {
   proved require not @has_frame(page) and (@policy == :reserve or to_reserve is :small)
-  claim @has_frame(page) and @plain == old @plain and @plain_pages == old @plain_pages
+  claim @has_frame(page) and @flat == old @flat and @flat_pages == old @flat_pages
   claim (old @allocator).is_exhausted() or @keeps_residents(old self)
   claim Machine.evict.calls.size <= 1
 

@@ -512,25 +512,25 @@ fn Machine.would_fill(self, page: Page, size: PageSize) -> Bool {
     and allocator.idle_frames() == @allocator.idle_frames() - 1
 }
 
-// Takes the steps on a machine and on plain memory, and checks the rules on the way.
-fn run_beside_plain_memory(edit machine: Machine, steps: [Step]) {
-  var plain = List.filled(machine.space.pages(), u32(0)), stored = Set<Page>()
+// Takes the steps on a machine and on flat memory, and checks the rules on the way.
+fn run_beside_flat_memory(edit machine: Machine, steps: [Step]) {
+  var flat = List.filled(machine.space.pages(), u32(0)), stored = Set<Page>()
   for number, step in steps {
     for page in step.pages() {
       unused = machine.unused_frames()
       earlier = copy machine.counts
       filled = [PageSize.large, PageSize.medium].first_where(size => machine.would_fill(page, size))
       match step.action {
-        :load => expect machine.load(page) == plain[page]
+        :load => expect machine.load(page) == flat[page]
         :store => {
           value = u32(256 * (1000 * number + page + 1) + step.low_byte)
           machine.store(page, value)
-          plain[page] = value
+          flat[page] = value
           stored.add(page)
         }
         :discard => {
           machine.discard(page)
-          plain[page] = 0
+          flat[page] = 0
           continue
         }
       }
@@ -547,28 +547,28 @@ fn run_beside_plain_memory(edit machine: Machine, steps: [Step]) {
     expect machine.unused_frames() == owners.count(owner => owner is none)
   }
 
-  for page in stored { expect machine.load(page) == plain[page] }
+  for page in stored { expect machine.load(page) == flat[page] }
 }
 
 fn Machine.unused_frames(self) -> Int { @allocator.buddy.free_frames() + @allocator.idle_frames() }
 
-test "the machine reads back what plain memory does" (
+test "the machine reads back what flat memory does" (
   frames: FewFrames,
   tlb_entries: FewEntries,
   policy: Policy?,
   steps: List<Step>,
 ) {
   var machine = machine_with(step_regions, frames, policy, tlb_entries: tlb_entries)
-  run_beside_plain_memory(edit machine, steps)
+  run_beside_flat_memory(edit machine, steps)
 }
 
-test "a machine that promotes early reads back what plain memory does" (
+test "a machine that promotes early reads back what flat memory does" (
   frames: FewFrames,
   promote_at: Percent,
   steps: List<Step>,
 ) {
   var machine = machine_with(step_regions, frames, policy: :reserve, promote_at)
-  run_beside_plain_memory(edit machine, steps)
+  run_beside_flat_memory(edit machine, steps)
 }
 
 // Generated runs are short, so these steps make sure that everything happens many times over.
@@ -590,7 +590,7 @@ fn many_steps() -> List<Step> {
 test "reserve reads back through a long run of promotions, demotions and evictions" {
   (frames, promote_at) = (each(100, 280), each(100, 25))
   var machine = machine_with(step_regions, frames, policy: :reserve, promote_at)
-  run_beside_plain_memory(edit machine, many_steps())
+  run_beside_flat_memory(edit machine, many_steps())
   counts = machine.counts
   expect counts.promotions > 50 and counts.demotions > 50
   expect counts.page_ins > 50 and counts.page_outs > 50
@@ -602,14 +602,14 @@ test "reserve reads back through a long run of promotions, demotions and evictio
 test "eager and copy read back through a long run of promotions, demotions and evictions" {
   policy = each(Policy.eager, Policy.copy)
   var machine = machine_with(step_regions, frames: each(100, 280), policy)
-  run_beside_plain_memory(edit machine, many_steps())
+  run_beside_flat_memory(edit machine, many_steps())
   counts = machine.counts
   expect counts.promotions > 50 and counts.demotions > 50
   expect counts.page_ins > 50 and counts.page_outs > 50
   if policy is :copy { expect counts.copied > 500 }
 }
 
-test "without the manager, the misses are those of a plain LRU list" (pages: List<FewEntries>) {
+test "without the manager, the misses are those of an LRU list" (pages: List<FewEntries>) {
   var machine = machine_with(regions: [16], frames: 16), recent = List<Int>(), misses = 0
   for number, page in pages {
     if number % 3 == 2 { machine.store(page, 1) } else { _ = machine.load(page) }
@@ -637,7 +637,7 @@ test "a stale page in the backing store changes the checksum" {
     part += 1
   }
 
-  expect (machine.ram.checksum != recorder.plain.checksum) == loses_writes
+  expect (machine.ram.checksum != recorder.flat.checksum) == loses_writes
 }
 
 test "every word survives promotion, demotion and eviction, until its page is discarded" {

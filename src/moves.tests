@@ -1,11 +1,11 @@
 import random
 import ./pages { Address }
-import ./words/memory { Memory, PlainMemory }
-import ./words/protein as plain_protein { Chain }
+import ./words/memory { Memory, FlatMemory }
+import ./words/protein as word_protein { Chain }
 import ./protein { Chains }
 
 // Lists the page of each access. The lattice is at page 0, so those are the parts' numbers too.
-type Watched { memory: PlainMemory, accesses: List<(Part, Access)> = [] }
+type Watched { memory: FlatMemory, accesses: List<(Part, Access)> = [] }
 
 Watched is Memory {
   fn load(edit self, address: Address) -> u32 {
@@ -27,21 +27,21 @@ fn accesses_of(move: Move, cells: [Cell]) -> List<(Part, Access)> {
   accesses
 }
 
-test "a move's accesses are those of the plain program" (seed: u64, first: Cell) {
-  plain = Chain { record: lattice_words, lattice: 0 }
-  var watched = Watched { memory: PlainMemory.new(5) }, plain_rng = random.new(seed)
+test "a move's accesses are those of the word workload" (seed: u64, first: Cell) {
+  word_chain = Chain { record: lattice_words, lattice: 0 }
+  var watched = Watched { memory: FlatMemory.new(5) }, word_rng = random.new(seed)
   var chains = Chains.new(1), rng = random.new(seed), cells = List<Cell>()
-  plain.start(edit watched, first / cell_step)
+  word_chain.start(edit watched, first / cell_step)
   expect accesses_of(chains.lay_out(0, first / cell_step), []) == watched.accesses[lattice_words..]
 
   chances = protein.chances_at(0.4)
   for _ in 0..300 {
     watched.accesses.clear()
-    contacts = plain.try_move(edit watched, edit plain_rng, temperature: 0.4)
+    contacts = word_chain.try_move(edit watched, edit word_rng, temperature: 0.4)
     move = chains.try_move(0, edit rng, chances, edit cells)
     expect accesses_of(move, cells) == watched.accesses
     expect contacts == if move.fate is :kept { Int(chains.contacts[0]) } else { none }
   }
 
-  expect chains.shape(0) == plain.shape(edit watched)
+  expect chains.shape(0) == word_chain.shape(edit watched)
 }

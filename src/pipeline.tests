@@ -32,6 +32,6 @@ test "jobs that overlap and end in any order give the same results" (seed: u64) 
   expect overlapped.recorder.accesses == in_one_part.recorder.accesses
   for at, machine in overlapped.machines {
     expect machine.counts == in_one_part.machines[at].counts
-    expect machine.ram.checksum == in_one_part.recorder.plain.checksum
+    expect machine.ram.checksum == in_one_part.recorder.flat.checksum
   }
 }

@@ -30,10 +30,10 @@ pub fn Recording.visits_of(self, first_move: Int, end_move: Int) -> [Visit] {
   @visits[@first_visits[first_move]..@first_visits[end_move]]
 }
 
-// `plain` has no machine behind it, and says what each machine has to read.
-pub type Recorder { pub readonly accesses: Size = 0, pub readonly plain: Ram }
+// `flat` has no machine behind it, and says what each machine has to read.
+pub type Recorder { pub readonly accesses: Size = 0, pub readonly flat: Ram }
 
-pub fn Recorder.new(pages: PageCount) -> Recorder { Recorder { plain: Ram.new(pages) } }
+pub fn Recorder.new(pages: PageCount) -> Recorder { Recorder { flat: Ram.new(pages) } }
 
 // Fills in a recording from its activity.
 pub fn Recorder.record(edit self, edit recording: Recording) {
@@ -50,7 +50,7 @@ pub fn Recorder.record(edit self, edit recording: Recording) {
       :run(visit, accesses) => @add_run(edit recording, visit, accesses)
       :discard(page) => {
         recording.events.push(:discard(page))
-        @plain.words[page] = 0
+        @flat.words[page] = 0
       }
       :moves(end) => {
         @add_moves(edit recording, next_move, end)
@@ -75,7 +75,7 @@ fn Recorder.add_run(edit self, edit recording: Recording, visit: Visit, accesses
   if before_sample == 0 { recording.events.push(:sample) }
   recording.events.push(:visit(visit))
   if 0 < before_sample < accesses { recording.events.push(:sample) }
-  @plain.visit(visit.page(), visit)
+  @flat.visit(visit.page(), visit)
   @accesses += accesses
 }
 
@@ -105,5 +105,5 @@ simd fn Recorder.add_moves(edit self, edit recording: Recording, first: Size, en
   @accesses = accesses
   recording.visits.truncate(visit_count)
   recording.events.push(:moves(u32(unlisted), u32(end)))
-  @plain.visit_all(recording.visits[first_visit..], (_, visit) => visit.page())
+  @flat.visit_all(recording.visits[first_visit..], (_, visit) => visit.page())
 }

@@ -99,7 +99,7 @@ fn touch_in_list(edit recent: List<Extent>, capacity: Int, extent: Extent) -> Bo
 }
 
 // These caches span several windows, and the batches are as large as they can be.
-test "full batches miss as a plain list does" (seed: u64, capacity: ManyEntries) {
+test "full batches miss as an LRU list does" (seed: u64, capacity: ManyEntries) {
   var rng = random.new(seed), tlb = Tlb.new(1024, capacity, slack: 1000), touches = Touches {}
   var recent = List<Extent>()
   for _ in 0..3 {

@@ -1,18 +1,19 @@
-// This folder is the simulator as it was before it was tuned, and says what the fast one's results
-// have to be. It runs the workload of ../words on each of its own machines, an access at a time.
+// This folder is the plain simulator: a slow, obvious model of the machine and every policy, which
+// says what the fast one's results have to be. So a rule has to change in both, and they mustn't
+// share its code. It runs the word workload on each of its own machines, an access at a time.
 import ../experiment { Comparison, Results, Run, Settings }
 import ../machine { Config }
 import ../policy { Policy }
 import ./machine as plain_machine { Machine }
-import ../words/memory { PlainMemory }
-import ../words/workload as plain_workload { Workload }
+import ../words/memory { FlatMemory }
+import ../words/workload as word_workload { Workload }
 
 pub fn run(settings: Settings) -> Results {
   Settings { plan, memories, tlb_entries, policies, .. } = settings
   promote_at = settings.promote_at else 100
   workload = Workload.new(plan)
-  var plain = PlainMemory.new(workload.space.pages())
-  outcome = workload.run(edit plain)
+  var flat = FlatMemory.new(workload.space.pages())
+  outcome = workload.run(edit flat)
   var comparisons = List<Comparison>(), accesses = Set<Int>()
   var managers: List<Policy?> = [none]
   for policy in policies { managers.push(policy) }

@@ -46,8 +46,8 @@ spec fn are_translated(tables: PageTables, visits: [Visit], frames: [u32]) -> Bo
   }
 }
 
-// A batch of visits to frames does what the same visits do to plain memory.
-proof fn batch_matches_plain(
+// A batch of visits to frames does what the same visits do to flat memory.
+proof fn batch_matches_flat(
   machine: Machine,
   frames: [Int],
   pages: [Int],
@@ -64,19 +64,19 @@ proof fn batch_matches_plain(
   }
 
   spec ram = machine.ram.after_all(frames, visits, count)
-  spec plain = machine.plain.after_all(pages, visits, count)
-  claim ram.checksum == plain.checksum
+  spec flat = machine.flat.after_all(pages, visits, count)
+  claim ram.checksum == flat.checksum
   claim every page: Page {
-    if tables.frame_of(page) is some(frame) { ram.words[frame] == plain.words[page] }
+    if tables.frame_of(page) is some(frame) { ram.words[frame] == flat.words[page] }
   }
 
   claim every page: Page {
-    if page < plain.words.size and not tables.is_dirty(page) {
-      plain.words[page] == machine.plain.words[page]
+    if page < flat.words.size and not tables.is_dirty(page) {
+      flat.words[page] == machine.flat.words[page]
     }
   }
 
   if count > 0 {
-    batch_matches_plain(machine, frames, pages, visits, count - 1)
+    batch_matches_flat(machine, frames, pages, visits, count - 1)
   }
 }

@@ -6,7 +6,7 @@ import ./workload as word_workload { Workload }
 fn loads_with(fault: Fault?) -> Int {
   workload = Workload.new(Plan { chains: 1, moves: 12, neighbor_pages: 8, seed: 1 })
   pages = workload.space.pages()
-  var checked = Checked.new(Faulty { plain: PlainMemory.new(pages), fault }, pages)
+  var checked = Checked.new(Faulty { flat: FlatMemory.new(pages), fault }, pages)
   _ = workload.run(edit checked)
   checked.memory.loads
 }

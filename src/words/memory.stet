@@ -1,4 +1,4 @@
-// What a program sees of memory, and a plain version with no machine behind it.
+// What a program sees of memory, and a flat version: one array, with no machine behind it.
 import ../pages { Address, Page, PageCount, words_per_page }
 
 // A load gave something other than what was last stored, which is a bug in the simulator.
@@ -14,13 +14,13 @@ pub trait Memory {
 }
 
 // This says what the machine's loads have to return.
-pub type PlainMemory { pub readonly words: List<u32> }
+pub type FlatMemory { pub readonly words: List<u32> }
 
-pub fn PlainMemory.new(pages: PageCount) -> PlainMemory {
-  PlainMemory { words: List.filled(pages * words_per_page, 0) }
+pub fn FlatMemory.new(pages: PageCount) -> FlatMemory {
+  FlatMemory { words: List.filled(pages * words_per_page, 0) }
 }
 
-pub PlainMemory is Memory {
+pub FlatMemory is Memory {
   fn load(edit self, address: Address) -> u32 { @words[address] }
   fn store(edit self, address: Address, value: u32) { @words[address] = value }
 

@@ -1,6 +1,7 @@
-// The workload as the simulated program runs it: an access at a time, with all of its data in a
-// Memory. ../workload.stet describes it, and works out the same accesses far more quickly. This one
-// is the check on that, so they mustn't share their folding or the layout of their arrays.
+// The word workload, which runs as the simulated program would: an access at a time, with all of
+// its data in a Memory. ../workload.stet describes it, and works out the same accesses far more
+// quickly. This one is the check on that, so they mustn't share their folding or the layout of
+// their arrays.
 import random
 import ../address_space { AddressSpace }
 import ../pages { Address, words_per_page }
