@@ -43,10 +43,6 @@ pub fn IndexQueue.oldest(self) -> Size? {
   if @size == 0 { none } else { Size(@links[@limit()].next) }
 }
 
-pub fn IndexQueue.newest(self) -> Size? {
-  if @size == 0 { none } else { Size(@links[@limit()].previous) }
-}
-
 pub fn IndexQueue.push(edit self, index: Size) {
   require index < @limit(), not @has(index)
   claim @limit() == old @limit()

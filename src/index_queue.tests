@@ -1,5 +1,15 @@
 type Index = Int where 0 <= it < 6
 
+fn oldest_first(take queue: IndexQueue) -> List<Size> {
+  var members = List<Size>()
+  while queue.oldest() is some(index) {
+    members.push(index)
+    queue.remove(index)
+  }
+
+  members
+}
+
 test "a queue agrees with a list" (toggles: List<Index>) {
   var queue = IndexQueue.new(6), model = List<Size>()
   for index in toggles {
@@ -12,7 +22,7 @@ test "a queue agrees with a list" (toggles: List<Index>) {
     }
 
     expect queue.size == model.size
-    expect queue.oldest() == model.first() and queue.newest() == model.last()
+    expect oldest_first(queue) == model
     for other in 0..8 { expect queue.has(other) == model.has(other) }
   }
 }

@@ -43,7 +43,9 @@ fn Neighbor.random_length(edit self) -> Int { @rng.below(buffer_pages + 1) }
 
 fn Neighbor.fill(edit self, first: Page, pages: Int, edit activity: Activity) {
   for page in first..first + pages {
-    _ = @rng.next()  // This is the word that it stores.
+    // The neighbor in ./words draws the word that it stores. This one needs no word, but has to
+    // draw it too, or the two would go on to choose different buffers and lengths.
+    _ = @rng.next()
     activity.add_run(page, :store)
   }
 }

@@ -12,7 +12,7 @@ pub type PageCount = Int where 0 <= it <= max_pages
 // A virtual address counts words.
 pub type Address = Int where 0 <= it < max_pages * words_per_page
 
-// The two larger sizes are the superpages. Each size has its own level in the page tables.
+// The two larger sizes are the superpages. A size has 2^order pages.
 pub table PageSize | order: Int | pages: Int {
   small            | 0          | 1
   medium           | 4          | 16

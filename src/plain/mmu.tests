@@ -1,5 +1,4 @@
-// The page tables, their cache, and the owner of each frame. Only this module can change them, so
-// its claims hold whatever the memory manager does.
+// The page tables, their cache, and the owner of each frame.
 import ../pages { Extent, Frame, Page, PageCount }
 import ./page_tables { Entry, Mapping, PageTables }
 import ./tlb { Capacity, Tlb }
