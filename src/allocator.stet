@@ -147,18 +147,9 @@ pub fn Allocator.allocate_all(edit self, extent: Extent) -> Frame? {
 
   if @placements.unfilled_pages(extent) < extent.size.pages { return none }
   first_frame = try @buddy.allocate(extent.size.order)
-  prove every frame: Frame {
-    if first_frame <= frame < first_frame + extent.size.pages { (old @buddy).is_free(frame) }
-  }
-
-  prove first_frame + extent.size.pages <= @frames
+  proof a_free_block_is_in_memory(old self, @buddy, first_frame, extent.size)
   @placements.place_all(extent, proof_only(first_frame))
-  prove every taken: Frame {
-    if first_frame <= taken < first_frame + extent.size.pages {
-      @placements.frame_for(extent.first() + taken - first_frame) == taken
-    }
-  }
-
+  proof each_frame_has_a_page(@placements, extent, first_frame)
   first_frame
 }
 
@@ -175,11 +166,7 @@ pub fn Allocator.move_all(edit self, extent: Extent, old_frames: [Frame]) -> Fra
   claim if result is some(first_frame) { @has_given_block(old self, extent, first_frame) }
 
   first_frame = try @buddy.allocate(extent.size.order)
-  prove every frame: Frame {
-    if first_frame <= frame < first_frame + extent.size.pages { (old @buddy).is_free(frame) }
-  }
-
-  prove first_frame + extent.size.pages <= @frames
+  proof a_free_block_is_in_memory(old self, @buddy, first_frame, extent.size)
   spec before_freeing = @buddy
   for done, frame in old_frames {
     // Just the old frames of the pages that are done have been freed.
@@ -194,12 +181,7 @@ pub fn Allocator.move_all(edit self, extent: Extent, old_frames: [Frame]) -> Fra
   }
 
   @placements.place_all(extent, proof_only(first_frame))
-  prove every taken: Frame {
-    if first_frame <= taken < first_frame + extent.size.pages {
-      @placements.frame_for(extent.first() + taken - first_frame) == taken
-    }
-  }
-
+  proof each_frame_has_a_page(@placements, extent, first_frame)
   first_frame
 }
 
@@ -257,11 +239,7 @@ fn Allocator.start_reservation(edit self, extent: Extent, page: Page) -> Frame? 
   }
 
   first_frame = try @buddy.allocate(extent.size.order)
-  prove every frame: Frame {
-    if first_frame <= frame < first_frame + extent.size.pages { (old @buddy).is_free(frame) }
-  }
-
-  prove first_frame + extent.size.pages <= @frames
+  proof a_free_block_is_in_memory(old self, @buddy, first_frame, extent.size)
   @counts.reservations += 1
   @placements.add(extent, first_frame)
   frame = @placements.fill(extent, page)
@@ -275,12 +253,7 @@ fn Allocator.start_reservation(edit self, extent: Extent, page: Page) -> Frame? 
     }
   }
 
-  prove every taken: Frame {
-    if first_frame <= taken < first_frame + extent.size.pages {
-      @placements.frame_for(extent.first() + taken - first_frame) == taken
-    }
-  }
-
+  proof each_frame_has_a_page(@placements, extent, first_frame)
   frame
 }
 

@@ -1,5 +1,41 @@
-// What's true while reservations are being broken up, and once every frame holds a page.
+// What's true when a block is given out, while reservations are being broken up, and once every
+// frame holds a page.
 part of allocator
+
+// The buddy allocator doesn't know the size of memory. But the frames that it has just given out
+// were free, and only a frame that exists can be.
+proof fn a_free_block_is_in_memory(
+  before: Allocator,
+  after: Buddy,
+  first_frame: Frame,
+  size: PageSize,
+) {
+  require first_frame % size.pages == 0, before.buddy.is_with_block(after, first_frame, size.order)
+  claim every frame: Frame {
+    if first_frame <= frame < first_frame + size.pages { before.buddy.is_free(frame) }
+  }
+
+  claim first_frame + size.pages <= before.frames
+
+  prove before.buddy.is_free(first_frame + size.pages - 1)
+}
+
+// A block's frames aren't free any more, so to show that none is lost, this names the page that
+// each one is for.
+proof fn each_frame_has_a_page(placements: Placements, extent: Extent, first_frame: Frame) {
+  require extent.end() <= max_pages
+  require every page: Page {
+    if extent.has(page) {
+      placements.frame_for(page) == first_frame + page - extent.first()
+    }
+  }
+
+  claim every frame: Frame {
+    if first_frame <= frame < first_frame + extent.size.pages {
+      placements.frame_for(extent.first() + frame - first_frame) == frame
+    }
+  }
+}
 
 // Says whether the same pages have the same frames, and no other page has become reserved.
 spec fn Allocator.has_only_split(self, before: Allocator) -> Bool {
